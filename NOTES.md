@@ -1,0 +1,24 @@
+# Notes
+
+## Open questions for the owner
+SPEC.md doesn't give the contract's terms. Each question has the answer that the program uses.
+
+1. **Does failing the incoming check put a sample at the customer's risk?** Yes, with or without a
+   waiver. A waiver counts even if the sample passed. With no check and no waiver, the center has the risk.
+2. **Is an own-risk sample refunded if it can't be repeated?** Only if the center bears its shortfall,
+   because a whole run failed. Otherwise the price stands.
+3. **How long does a failed run excuse an own-risk sample?** Until that sample is on an accepted run that
+   finished on a later day. Till then the center bears all of its shortfall, and not only that run's part.
+4. **May extra work be charged without asking?** No. The customer agrees to a limit for each sample.
+5. **Do tags that are merely alike clash?** No. Case and surrounding spaces are ignored, but tags that
+   differ by one base, or of which one begins the other, may share a run.
+
+## What must always hold
+1. Reads from every accepted run count once toward my sample's promise, and no others count.
+2. A sample sent at my own risk never earns a free repeat unless a whole run that it was on failed.
+3. Samples with the same tag never share a top-up run.
+4. A shortfall that the center bears is always made good, by a repeat or a refund, and never by both.
+5. I'm never charged for the center's shortfall or above what I agreed, and never refunded more than I paid.
+6. A repeat that I'm promised can be done: its missing reads are all booked, on runs of its own recipe that
+   aren't overfull, and there's material for it.
+7. My invoice adds up, and has exactly the refunds and charges that were decided.
