@@ -1,0 +1,126 @@
+// What the center knows: its contract and recipes, the prepaid orders, and the runs so far.
+import json { Json }
+import time
+
+pub type Reads = Int where it >= 0
+pub type PositiveReads = Int where it >= 1
+pub type Percent = Int where 0 <= it <= 100
+
+// An amount in the center's one currency.
+pub type Amount = Decimal(2)
+pub type Price = Amount where it >= 0
+
+// A laboratory reading. Readings that are compared must be in the same unit.
+pub type Reading = Decimal(3)
+pub type Measure = Reading where it >= 0
+
+pub type Name = Text where not it.is_blank(), "can't be blank"
+
+pub data Records {
+  contract: Contract,
+  recipes: Map<Text, Recipe>,
+  orders: List<Order>,
+  runs: List<Run>,
+}
+
+pub Records is Json
+
+pub data Contract {
+  min_concentration: Measure,
+  min_integrity: Measure,
+  max_runs_per_sample: u8,            // Failed runs count too.
+  refund_up_to_percent: Percent = 0,  // The center refunds a shortfall this small, with no repeat.
+}
+
+// A way to sequence, such as an instrument and a read length. Samples are compatible if they have
+// the same recipe. A load is one sample's place on one run.
+pub data Recipe {
+  reads_per_run: PositiveReads,
+  material_per_load: Measure,
+  fee_per_load: Price,
+  price_per_million_reads: Price,
+  is_retired: Bool = false,
+}
+
+pub data Order { id: Name, customer: Name, samples: List<Sample> }
+
+pub data Sample {
+  id: Name,
+  recipe: Text,
+  tag: Name,
+  promised_reads: PositiveReads,
+  prepaid: Price,
+  material_left: Measure,
+  incoming_check: IncomingCheck? = none,
+  is_own_risk: Bool = false,        // The customer signed a waiver.
+  max_extra_charge: Price? = none,  // This is none unless the customer agreed to extra work.
+}
+
+pub data IncomingCheck { concentration: Measure, integrity: Measure }
+
+pub type Outcome = accepted | failed
+
+// `yields` has the usable reads of each sample that was on the run, by the sample's id.
+pub data Run { id: Name, finished: time.Date, outcome: Outcome, yields: Map<Text, Reads> }
+
+// A reason why records can't be settled.
+pub type Problem =
+  | repeated_order(Text)
+  | repeated_sample(Text)
+  | repeated_run(Text)
+  | unknown_recipe(sample: Text, recipe: Text)
+  | unknown_sample(run: Text, sample: Text)
+
+pub Problem is Shown {
+  fn text(self) -> Text {
+    match self {
+      :repeated_order(id) => "order {id} is listed twice"
+      :repeated_sample(id) => "sample {id} is listed twice"
+      :repeated_run(id) => "run {id} is listed twice"
+      :unknown_recipe(sample, recipe) => "sample {sample} has the unknown recipe {recipe}"
+      :unknown_sample(run, sample) => "run {run} has a yield for the unknown sample {sample}"
+    }
+  }
+}
+
+// Fails unless every id names exactly one thing.
+pub fn Records.validate(self) {
+  claim if succeeds { has_distinct_ids(@runs) }
+
+  sample_ids = @validate_orders()
+  validate_runs(@runs, sample_ids)
+}
+
+pub spec fn has_distinct_ids(runs: [Run]) -> Bool {
+  every i in 0..runs.size {
+    every j in 0..i { runs[i].id != runs[j].id }
+  }
+}
+
+// Returns the ids of all the samples.
+fn Records.validate_orders(self) -> Set<Text> {
+  var order_ids = Set<Text>(), sample_ids = Set<Text>()
+  for order in @orders {
+    if not order_ids.add(order.id) { fail Problem.repeated_order(order.id) }
+    for sample in order.samples {
+      if not sample_ids.add(sample.id) { fail Problem.repeated_sample(sample.id) }
+      if not @recipes.has(sample.recipe) { fail Problem.unknown_recipe(sample.id, sample.recipe) }
+    }
+  }
+
+  sample_ids
+}
+
+fn validate_runs(runs: [Run], sample_ids: Set<Text>) {
+  claim if succeeds { has_distinct_ids(runs) }
+
+  var run_ids = Set<Text>()
+  for run in runs {
+    if not run_ids.add(run.id) { fail Problem.repeated_run(run.id) }
+
+    // Skipping a misspelled id would lose its reads, and make a shortfall out of nothing.
+    for sample, _ in run.yields {
+      if not sample_ids.has(sample) { fail Problem.unknown_sample(run.id, sample) }
+    }
+  }
+}

@@ -1,0 +1,38 @@
+import ./fixtures { one_order, run, sample }
+
+test "sound records are accepted" {
+  one_order([], []).validate()
+  one_order([sample("a"), sample("b")], [run("R1", 1, :accepted, [("a", 5)])]).validate()
+}
+
+test "a run that's listed twice is refused, so that it can't count twice" {
+  twice = run("R1", 1, :accepted, [("a", 5)])
+  runs = [twice, run("R2", 1, :failed, []), twice]
+  expect one_order([sample("a")], runs).validate() fails :repeated_run("R1")
+}
+
+test "an order or a sample can't be listed twice" {
+  var records = one_order([sample("a")], [])
+  records.orders.push(Order { id: "O1", customer: "Eden", samples: [sample("a")] })
+  expect records.validate() fails :repeated_order("O1")
+
+  records.orders[1].id = "O2"
+  expect records.validate() fails :repeated_sample("a")
+}
+
+test "an id that names nothing is refused" {
+  expect one_order([Sample { ..sample("a"), recipe: "long" }], []).validate() fails :unknown_recipe(
+    "a",
+    "long",
+  )
+  expect one_order([sample("a")], [run("R1", 1, :failed, [("A", 0)])])
+    .validate() fails :unknown_sample("R1", "A")
+}
+
+test "in JSON, a run can't give a sample two yields, or a negative one" {
+  text = json.encode(one_order([sample("a")], [run("R1", 1, :accepted, [("a", 5)])]))
+  expect json.decode_strict<Records>(text).runs[0].yields.get("a") == 5
+
+  damaged = text.replace(`{"a":5}`, each(`{"a":5,"a":5}`, `{"a":-1}`))
+  expect json.decode_strict<Records>(damaged) fails json.Error { .. }
+}
