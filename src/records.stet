@@ -70,6 +70,7 @@ pub type Problem =
   | repeated_run(Text)
   | unknown_recipe(sample: Text, recipe: Text)
   | unknown_sample(run: Text, sample: Text)
+  | too_large(id: Text)  // A sample's or an order's sums don't fit in 64 bits.
 
 pub Problem is Shown {
   fn text(self) -> Text {
@@ -79,6 +80,7 @@ pub Problem is Shown {
       :repeated_run(id) => "run {id} is listed twice"
       :unknown_recipe(sample, recipe) => "sample {sample} has the unknown recipe {recipe}"
       :unknown_sample(run, sample) => "run {run} has a yield for the unknown sample {sample}"
+      :too_large(id) => "the numbers for {id} are too large to add up"
     }
   }
 }

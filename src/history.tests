@@ -1,0 +1,39 @@
+import ./fixtures { run }
+
+test "reads add up over accepted runs, and a failed run's don't count" {
+  histories = Histories.new([
+    run("R1", 1, :accepted, [("a", 5), ("b", 7)]),
+    run("R2", 2, :failed, [("a", 100)]),
+    run("R3", 3, :accepted, [("a", 5)]),
+  ])
+
+  expect (histories.of("a").delivered, histories.of("a").run_count) == (10, 3)
+  expect (histories.of("b").delivered, histories.of("b").run_count) == (7, 1)
+  expect histories.of("c") == History {}
+}
+
+// Each entry is the day and the outcome of a run that the sample was on.
+fn is_open(entries: [(Int, Outcome)]) -> Bool {
+  runs = entries.map(((day, outcome)) => run("R", day, outcome, [("a", 1)]))
+  Histories.new(runs).of("a").has_open_failure()
+}
+
+test "a failure is open until an accepted run on a later day, however the runs are listed" {
+  expect not is_open([(1, :accepted)])
+  expect is_open([(1, :failed)])
+  expect is_open([(1, :failed), (1, :accepted)])
+  expect is_open([(3, :failed), (2, :accepted), (1, :failed)])
+  expect not is_open([(3, :accepted), (2, :failed), (1, :accepted)])
+}
+
+test "another sample's runs neither open a failure nor close one" {
+  histories =
+    Histories.new([run("R1", 1, :failed, [("a", 0)]), run("R2", 2, :accepted, [("b", 1)])])
+  expect histories.of("a").has_open_failure()
+  expect not histories.of("b").has_open_failure()
+}
+
+test "reads that add up to too many are refused" {
+  runs = [run("R1", 1, :accepted, [("a", Int.max_value())]), run("R2", 2, :accepted, [("a", 1)])]
+  expect Histories.new(runs) fails :too_large("a")
+}
