@@ -4,7 +4,7 @@ import ./records { Outcome, Problem, Reads, Run }
 
 pub data History {
   delivered: Reads = 0,
-  run_count: Int = 0,
+  run_count: Size = 0,
   last_accepted: time.Date? = none,
   last_failed: time.Date? = none,
 }

@@ -40,7 +40,10 @@ pub data Recipe {
   fee_per_load: Price,
   price_per_million_reads: Price,
   is_retired: Bool = false,
-}
+} where fee_per_load > 0 or price_per_million_reads > 0, "extra work must have a price"
+
+// The fewest loads that can give one sample this many reads.
+pub fn Recipe.loads_for(self, reads: PositiveReads) -> Int { reads.ceil_div(@reads_per_run) }
 
 pub data Order { id: Name, customer: Name, samples: List<Sample> }
 

@@ -1,0 +1,149 @@
+// Chooses what's done about a sample's shortfall.
+import ./history { History }
+import ./liability { Ground, ground_for, is_at_customer_risk }
+import ./records { Amount, Contract, PositiveReads, Price, Recipe, Sample }
+
+// A sample that hasn't been on a run yet isn't short.
+pub type Status = not_run | met | short(Shortfall)
+
+pub data Shortfall { missing: PositiveReads, ground: Ground, remedy: Remedy }
+
+pub type Remedy =
+  | free_repeat
+  | paid_repeat(charge: Price)
+  | refund(amount: Price, reason: Obstacle)
+  | price_stands(reason: Obstacle)
+
+// A reason not to repeat a sample.
+pub type Obstacle =
+  | recipe_retired
+  | run_limit
+  | too_little_material
+  | small_shortfall
+  | not_agreed
+  | over_agreed_limit
+
+pub fn Remedy.is_repeat(self) -> Bool { self is :free_repeat | :paid_repeat(_) }
+
+pub fn decide(contract: Contract, recipe: Recipe, sample: Sample, history: History) -> Status {
+  claim is_fair(result, contract, recipe, sample, history)
+
+  if history.run_count == 0 { return :not_run }
+  missing = PositiveReads.of(sample.promised_reads - history.delivered) else return :met
+  ground = ground_for(contract, sample, history)
+  obstacle = obstacle_to_repeat(contract, recipe, sample, history, missing)
+  remedy = match ground.bearer {
+    :center => center_remedy(contract, sample, missing, obstacle)
+    :customer => customer_remedy(recipe, sample, missing, obstacle)
+  }
+
+  :short(Shortfall { missing, ground, remedy })
+}
+
+// A repeat has to cover all the missing reads, which may take a load on each of several runs.
+fn obstacle_to_repeat(
+  contract: Contract,
+  recipe: Recipe,
+  sample: Sample,
+  history: History,
+  missing: PositiveReads,
+) -> Obstacle? {
+  loads = recipe.loads_for(missing)
+  if recipe.is_retired { return :recipe_retired }
+  if loads > Int(contract.max_runs_per_sample) - history.run_count { return :run_limit }
+  material = i128(recipe.material_per_load.units) * loads
+  if material > sample.material_left.units { return :too_little_material }
+  none
+}
+
+fn center_remedy(
+  contract: Contract,
+  sample: Sample,
+  missing: PositiveReads,
+  obstacle: Obstacle?,
+) -> Remedy {
+  require missing <= sample.promised_reads
+
+  if obstacle is some(reason) { return :refund(refund_for(sample, missing), reason) }
+  if i128(missing) * 100 <= i128(sample.promised_reads) * contract.refund_up_to_percent {
+    return :refund(refund_for(sample, missing), :small_shortfall)
+  }
+
+  :free_repeat
+}
+
+fn customer_remedy(
+  recipe: Recipe,
+  sample: Sample,
+  missing: PositiveReads,
+  obstacle: Obstacle?,
+) -> Remedy {
+  if obstacle is some(reason) { return :price_stands(reason) }
+  limit = sample.max_extra_charge else return :price_stands(:not_agreed)
+  if charge_for(recipe, missing) is some(charge) and charge <= limit { return :paid_repeat(charge) }
+  :price_stands(:over_agreed_limit)
+}
+
+// The missing reads' share of the price, rounded up to a cent.
+fn refund_for(sample: Sample, missing: PositiveReads) -> Price {
+  require missing <= sample.promised_reads
+
+  sample.prepaid.mul_div(missing, sample.promised_reads, :ceiling) else never
+}
+
+// Returns none if the charge is too large for an Amount, and so above any limit. It's rounded up,
+// so that no repeat becomes free by being small.
+fn charge_for(recipe: Recipe, missing: PositiveReads) -> Price? {
+  fees = try recipe.fee_per_load.mul_div(recipe.loads_for(missing), 1, :ceiling)
+  reads = try recipe.price_per_million_reads.mul_div(missing, 1_000_000, :ceiling)
+  try fees.checked_add(reads)
+}
+
+// All that the contract promises about one sample. Amounts are in cents.
+pub spec fn is_fair(
+  status: Status,
+  contract: Contract,
+  recipe: Recipe,
+  sample: Sample,
+  history: History,
+) -> Bool {
+  missing = sample.promised_reads - history.delivered
+  :short(shortfall) = status else {
+    return if history.run_count == 0 { status is :not_run } else { status is :met and missing <= 0 }
+  }
+
+  customer_bears = is_at_customer_risk(contract, sample) and not history.has_open_failure()
+  loads = missing.ceil_div(recipe.reads_per_run)
+  can_repeat = not recipe.is_retired
+    and history.run_count + loads <= contract.max_runs_per_sample
+    and loads * recipe.material_per_load.units <= sample.material_left.units
+  is_small = missing * 100 <= sample.promised_reads * contract.refund_up_to_percent
+  share = (sample.prepaid.units * missing).ceil_div(sample.promised_reads)
+  cost = loads * recipe.fee_per_load.units
+    + (missing * recipe.price_per_million_reads.units).ceil_div(1_000_000)
+  is_agreed = sample.max_extra_charge is some(limit) and cost <= limit.units
+
+  history.run_count != 0
+    and shortfall.missing == missing
+    and (shortfall.ground.bearer == :customer) == customer_bears
+    and match shortfall.remedy {
+      :free_repeat => not customer_bears and can_repeat and not is_small
+      :refund(amount, _) =>
+        not customer_bears and (is_small or not can_repeat) and amount.units == share
+      :paid_repeat(charge) => customer_bears and can_repeat and is_agreed and charge.units == cost
+      :price_stands(_) => customer_bears and not (can_repeat and is_agreed)
+    }
+}
+
+// These say what must never happen to either side, whatever the rules above are.
+pub proof fn does_no_harm(contract: Contract, recipe: Recipe, sample: Sample, history: History) {
+  spec status = decide(contract, recipe, sample, history)
+
+  claim if status is :short(Shortfall { remedy: :refund(amount, _), .. }) {
+    amount <= sample.prepaid and (amount > 0 or sample.prepaid == 0)
+  }
+
+  claim if status is :short(Shortfall { remedy: :paid_repeat(charge), .. }) {
+    charge > 0 and sample.max_extra_charge is some(limit) and charge <= limit
+  }
+}
