@@ -1,0 +1,172 @@
+// Groups the samples that are to be repeated into top-up runs.
+import unicode
+import ./records { PositiveReads, Reads, Recipe }
+
+// Reads to be sequenced for one sample.
+pub data Load { sample: Text, recipe: Text, tag: Text, reads: PositiveReads }
+
+pub data TopUpRun { recipe: Text, loads: List<Load> }
+
+// Books every repeat. One that's larger than a run is split into the fewest loads that hold it.
+pub fn plan(repeats: [Load], recipes: Map<Text, Recipe>) -> List<TopUpRun> {
+  require every repeat in repeats { recipes.has(repeat.recipe) }
+
+  claim every run in result { is_runnable(run, recipes) }
+  claim every run in result {
+    every load in run.loads { is_part_of_any(load, repeats) }
+  }
+
+  claim every id: Text { booked_reads(result, id) == reads_of(repeats, id) }
+
+  var loads = split_all(repeats, recipes)
+
+  // Placing the largest loads first leaves the small ones to fill the gaps. This usually takes few
+  // runs, but not always the fewest.
+  loads.sort_by(load => (load.recipe[..], -load.reads, load.sample[..]))
+  pack(loads, recipes).map(open => TopUpRun { recipe: open.recipe, loads: open.loads })
+}
+
+fn split_all(repeats: [Load], recipes: Map<Text, Recipe>) -> List<Load> {
+  require every repeat in repeats { recipes.has(repeat.recipe) }
+
+  claim every load in result { fits_a_run(load, recipes) and is_part_of_any(load, repeats) }
+  claim every id: Text { reads_of(result, id) == reads_of(repeats, id) }
+
+  var loads = List<Load>()
+  for done, repeat in repeats {
+    invariant every load in loads { fits_a_run(load, recipes) and is_part_of_any(load, repeats) }
+    invariant every id: Text { reads_of(loads, id) == reads_of(repeats[..done], id) }
+
+    loads.append(split(repeat, recipes[repeat.recipe].reads_per_run))
+  }
+
+  loads
+}
+
+fn split(repeat: Load, capacity: PositiveReads) -> List<Load> {
+  claim result.size == repeat.reads.ceil_div(capacity)
+  claim every id: Text { reads_of(result, id) == reads_of([repeat], id) }
+  claim every load in result {
+    load.reads <= capacity and load == Load { ..repeat, reads: load.reads }
+  }
+
+  var loads = List<Load>(), left = repeat.reads
+  while left > capacity {
+    invariant left == repeat.reads - loads.size * capacity
+
+    loads.push(Load { ..repeat, reads: capacity })
+    left -= capacity
+  }
+
+  loads.push(Load { ..repeat, reads: left })
+  loads
+}
+
+// Puts each load on the first run that can take it, or else on a new one.
+fn pack(loads: [Load], recipes: Map<Text, Recipe>) -> List<OpenRun> {
+  proved require every load in loads { fits_a_run(load, recipes) }
+
+  claim every run in result {
+    recipes.get(run.recipe) is some(recipe) and run.capacity == recipe.reads_per_run
+  }
+
+  claim every id: Text {
+    result.sum(run => reads_of(run.loads, id)) == reads_of(loads, id)
+  }
+
+  var runs = List<OpenRun>()
+  for done, load in loads {
+    invariant every id: Text {
+      runs.sum(run => reads_of(run.loads, id)) == reads_of(loads[..done], id)
+    }
+
+    invariant every run in runs {
+      every placed in run.loads { loads.has(placed) }
+    }
+
+    key = tag_key(load.tag)
+    if runs.find_where(run => run.can_take(load, key)) is some(at) {
+      runs[at].add(load, key)
+    } else {
+      runs.push(OpenRun.new(load, key, recipes[load.recipe].reads_per_run))
+    }
+  }
+
+  runs
+}
+
+// A sequencer can't tell "acgt " from "ACGT", so neither may we.
+fn tag_key(tag: Str) -> Text { unicode.name_key(tag) }
+
+// A run that's being filled.
+type OpenRun {
+  recipe: Text,
+  capacity: PositiveReads,
+  room: Reads,
+  loads: List<Load>,
+  tag_keys: Set<Text>,
+}
+  claim @room == @capacity - @loads.sum(load => load.reads)
+  claim every load in @loads { load.recipe == @recipe and @tag_keys.has(tag_key(load.tag)) }
+  claim @loads.size > 0 and has_distinct_tags(@loads)
+
+fn OpenRun.new(take load: Load, take key: Text, capacity: PositiveReads) -> OpenRun {
+  proved require key == tag_key(load.tag) and load.reads <= capacity
+
+  OpenRun {
+    recipe: load.recipe,
+    capacity,
+    room: capacity - load.reads,
+    loads: [load],
+    tag_keys: Set.of([key]),
+  }
+}
+
+fn OpenRun.can_take(self, load: Load, key: Str) -> Bool {
+  load.reads <= @room and load.recipe == @recipe and not @tag_keys.has(key)
+}
+
+fn OpenRun.add(edit self, take load: Load, take key: Text) {
+  proved require key == tag_key(load.tag) and @can_take(load, key)
+
+  claim @loads == old @loads + [old load]
+  claim @recipe == old @recipe and @capacity == old @capacity
+
+  @room -= load.reads
+  _ = @tag_keys.add(key)
+  @loads.push(load)
+}
+
+spec fn fits_a_run(load: Load, recipes: Map<Text, Recipe>) -> Bool {
+  recipes.get(load.recipe) is some(recipe) and load.reads <= recipe.reads_per_run
+}
+
+pub spec fn has_distinct_tags(loads: [Load]) -> Bool {
+  every i in 0..loads.size {
+    every j in 0..i {
+      loads[i].tag != loads[j].tag and tag_key(loads[i].tag) != tag_key(loads[j].tag)
+    }
+  }
+}
+
+pub spec fn is_runnable(run: TopUpRun, recipes: Map<Text, Recipe>) -> Bool {
+  run.loads.size > 0
+    and has_distinct_tags(run.loads)
+    and (every load in run.loads { load.recipe == run.recipe })
+    and recipes.get(run.recipe) is some(recipe)
+    and run.loads.sum(load => load.reads) <= recipe.reads_per_run
+}
+
+pub spec fn reads_of(loads: [Load], id: Text) -> Int {
+  loads.sum(load => if load.sample == id { load.reads } else { 0 })
+}
+
+pub spec fn booked_reads(runs: [TopUpRun], id: Text) -> Int {
+  runs.sum(run => reads_of(run.loads, id))
+}
+
+pub spec fn is_part_of_any(load: Load, repeats: [Load]) -> Bool {
+  any repeat in repeats {
+    load.sample == repeat.sample and load.recipe == repeat.recipe and load.tag == repeat.tag
+  }
+}

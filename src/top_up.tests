@@ -1,0 +1,37 @@
+import ./fixtures { recipe }
+
+// Plans runs of 10 reads, and writes each as its recipe and its loads.
+fn planned(repeats: [Load]) -> List<Text> {
+  small = Recipe { ..recipe(), reads_per_run: 10 }
+  runs = plan(repeats, Map.of_pairs([("short", small), ("long", small)]))
+  runs.map(run => "{run.recipe}: " + run.loads.map(load => "{load.sample}{load.reads}").join(" "))
+}
+
+fn load(sample: Str, tag: Str, reads: PositiveReads) -> Load {
+  Load { sample, recipe: "short", tag, reads }
+}
+
+expect planned([]).is_empty()
+
+test "samples share a run until it's full, with the largest placed first" {
+  expect planned([load("a", "A", 3), load("b", "C", 4), load("c", "G", 6), load("d", "T", 7)])
+    == ["short: d7 a3", "short: c6 b4"]
+  expect planned([load("a", "A", 5), load("b", "C", 6)]) == ["short: b6", "short: a5"]
+}
+
+test "samples with the same tag are kept apart, however it's typed" {
+  twin = load("b", each("ACGT", "acgt", " ACGT\u{a0}"), 1)
+  expect planned([load("a", "ACGT", 1), twin, load("c", "ACGA", 1)])
+    == ["short: a1 c1", "short: b1"]
+}
+
+test "samples with different recipes are kept apart" {
+  expect planned([load("a", "A", 1), Load { ..load("b", "C", 1), recipe: "long" }])
+    == ["long: b1", "short: a1"]
+}
+
+test "a repeat that's larger than a run is split" {
+  expect planned([load("a", "A", 20)]) == ["short: a10", "short: a10"]
+  expect planned([load("a", "A", 21), load("b", "C", 2)])
+    == ["short: a10", "short: a10", "short: b2 a1"]
+}
