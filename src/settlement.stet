@@ -1,0 +1,125 @@
+// The library's entry point, which settles all the orders in a center's records.
+import json { Json }
+import ./history { Histories, History, accepted_reads, describes, lost_a_run }
+import ./invoice { Invoice, add_up, adds_up, is_line_for, line_for }
+import ./liability { is_at_customer_risk }
+import ./records { Order, Problem, Records, Sample, has_distinct_ids }
+import ./remedy { Shortfall, Status, decide, is_fair }
+import ./top_up { Load, TopUpRun, booked_reads, is_runnable, reads_of }
+
+// Orders and their samples are listed as they were in the records.
+pub data Settlement { orders: List<SettledOrder>, top_up_runs: List<TopUpRun> }
+pub data SettledOrder { id: Text, customer: Text, decisions: List<Decision>, invoice: Invoice }
+pub data Decision { sample: Sample, history: History, status: Status }
+
+pub Settlement is Json
+
+// Fails with a Problem if the records contradict themselves, or their sums are too large.
+pub fn settle(records: Records) -> Settlement {
+  claim if succeeds {
+    has_distinct_ids(records.runs)
+      and result.orders.size == records.orders.size
+      and every i, order in records.orders { is_settled(result.orders[i], order, records) }
+  }
+
+  claim if succeeds {
+    every run in result.top_up_runs {
+      is_runnable(run, records.recipes)
+        and every load in run.loads { is_for_a_sample(load, result.orders) }
+    }
+  }
+
+  claim if succeeds {
+    every id: Text {
+      booked_reads(result.top_up_runs, id)
+        == result.orders.sum(order => owed_reads(order.decisions, id))
+    }
+  }
+
+  records.validate()
+  histories = Histories(records.runs)
+  orders = records.orders.map(order => settle_order(order, records, histories))
+  Settlement { orders, top_up_runs: top_up.plan(repeats_for(orders), records.recipes) }
+}
+
+fn settle_order(order: Order, records: Records, histories: Histories) -> SettledOrder {
+  proved require every id: Text { describes(histories.of(id), records.runs, id) }
+
+  claim if succeeds { is_settled(result, order, records) }
+
+  decisions = order.samples.map(sample => {
+    recipe = records.recipes.get(sample.recipe) else panic("the records were validated")
+    history = histories.of(sample.id)
+    Decision { sample, history, status: decide(records.contract, recipe, sample, history) }
+  })
+
+  lines = decisions.map(decision => line_for(decision.sample, decision.status))
+  invoice = add_up(lines) else fail Problem.too_large(order.id)
+  SettledOrder { id: order.id, customer: order.customer, decisions, invoice }
+}
+
+fn repeats_for(orders: [SettledOrder]) -> List<Load> {
+  claim every load in result { is_for_a_sample(load, orders) }
+  claim every id: Text {
+    reads_of(result, id) == orders.sum(order => owed_reads(order.decisions, id))
+  }
+
+  orders.flat_map(order => order.decisions.filter_map(decision => decision.repeat()))
+}
+
+fn Decision.repeat(self) -> Load? {
+  :short(shortfall) = @status else return none
+  if not shortfall.remedy.is_repeat() { return none }
+  Load { sample: @sample.id, recipe: @sample.recipe, tag: @sample.tag, reads: shortfall.missing }
+}
+
+pub spec fn is_settled(settled: SettledOrder, order: Order, records: Records) -> Bool {
+  settled.id == order.id
+    and settled.customer == order.customer
+    and settled.decisions.size == order.samples.size
+    and settled.invoice.lines.size == order.samples.size
+    and adds_up(settled.invoice)
+    and every i, sample in order.samples {
+      is_decided(settled.decisions[i], sample, records)
+        and is_line_for(settled.invoice.lines[i], sample, settled.decisions[i].status)
+    }
+}
+
+pub spec fn is_decided(decision: Decision, sample: Sample, records: Records) -> Bool {
+  decision.sample == sample
+    and describes(decision.history, records.runs, sample.id)
+    and records.recipes.get(sample.recipe) is some(recipe)
+    and is_fair(decision.status, records.contract, recipe, sample, decision.history)
+}
+
+spec fn owed_reads(decisions: [Decision], id: Text) -> Int {
+  decisions.sum(decision => match decision.status {
+    :short(Shortfall { missing, remedy: :free_repeat | :paid_repeat(_), .. })
+      if decision.sample.id == id => missing
+    else => 0
+  })
+}
+
+spec fn is_for_a_sample(load: Load, orders: [SettledOrder]) -> Bool {
+  any order in orders {
+    any decision in order.decisions {
+      load.sample == decision.sample.id
+        and load.recipe == decision.sample.recipe
+        and load.tag == decision.sample.tag
+    }
+  }
+}
+
+// The specification's own rules, for each decision that `settle` makes.
+pub proof fn keeps_the_promises(decision: Decision, sample: Sample, records: Records) {
+  require is_decided(decision, sample, records)
+
+  claim decision.history.delivered == accepted_reads(records.runs, sample.id)
+  claim if decision.status is :short(Shortfall { remedy: :free_repeat | :refund(_, _), .. }) {
+    not is_at_customer_risk(records.contract, sample) or lost_a_run(records.runs, sample.id)
+  }
+
+  claim if decision.status is :short(Shortfall { remedy: :paid_repeat(_) | :price_stands(_), .. }) {
+    is_at_customer_risk(records.contract, sample) and not lost_a_run(records.runs, sample.id)
+  }
+}

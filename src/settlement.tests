@@ -1,0 +1,58 @@
+import ./fixtures { one_order, run, sample }
+import ./remedy { Remedy }
+
+fn Settlement.remedies(self) -> List<Remedy?> {
+  @orders.flat_map(order => order.decisions.map(decision => {
+    if decision.status is :short(shortfall) { shortfall.remedy } else { none }
+  }))
+}
+
+fn Settlement.samples_by_run(self) -> List<List<Text>> {
+  @top_up_runs.map(top_up_run => top_up_run.loads.map(load => load.sample))
+}
+
+test "one order can have each kind of remedy" {
+  samples = [
+    sample("met"),
+    sample("free"),
+    Sample { ..sample("spent"), material_left: 0 },
+    Sample { ..sample("paid"), is_own_risk: true, max_extra_charge: 100 },
+    Sample { ..sample("stands"), is_own_risk: true },
+  ]
+
+  var first = run("R1", 1, :accepted, samples.map(short => (short.id, 15_000_000)))
+  first.yields["met"] = 20_000_000
+  settlement = settle(one_order(samples, [first]))
+  expect settlement.remedies() == [
+    none,
+    :free_repeat,
+    :refund(50, :too_little_material),
+    :paid_repeat(45),
+    :price_stands(:not_agreed),
+  ]
+  expect settlement.samples_by_run() == [["free", "paid"]]
+  expect settlement.orders[0].invoice.revised_total == 995
+}
+
+test "orders share top-up runs, unless their tags clash" {
+  var records = one_order([sample("a")], [run("R1", 1, :failed, [("a", 0), ("b", 0), ("c", 0)])])
+  samples = [Sample { ..sample("b"), tag: "A" }, sample("c")]
+  records.orders.push(Order { id: "O2", customer: "Eden", samples })
+  expect settle(records).samples_by_run() == [["a", "c"], ["b"]]
+}
+
+test "a failed run earns an own-risk sample one free repeat, and no second" {
+  risky = Sample { ..sample("a"), is_own_risk: true }
+  var records = one_order([risky], [run("R1", 1, :failed, [("a", 20_000_000)])])
+  expect settle(records).remedies() == [:free_repeat]
+
+  records.runs.push(run("R2", 2, :accepted, [("a", 0)]))
+  expect settle(records).remedies() == [:price_stands(:not_agreed)]
+}
+
+test "records with a problem aren't settled" {
+  expect settle(one_order([sample("a"), sample("a")], [])) fails :repeated_sample("a")
+
+  dear = Sample { ..sample("a"), prepaid: records.Amount.units(Int.max_value()) }
+  expect settle(one_order([dear, sample("b")], [])) fails :too_large("O1")
+}
