@@ -1,6 +1,9 @@
 // Ordinary records, for tests to vary.
 import time
-import ./records { Contract, IncomingCheck, Order, Outcome, Reads, Recipe, Records, Run, Sample }
+import ./records {
+  Contract, IncomingCheck, Order, Outcome, Price, Reads, Recipe, Records, Run, Sample,
+}
+import ./remedy { Charge, NoRepeat, Obstacle, Refund, Remedy }
 
 pub fn contract() -> Contract {
   Contract { min_concentration: 2, min_integrity: 7, max_runs_per_sample: 4 }
@@ -42,3 +45,7 @@ pub fn one_order(samples: [Sample], runs: [Run]) -> Records {
     runs,
   }
 }
+
+pub fn paid_repeat(amount: Price) -> Remedy { :paid_repeat(Charge { amount }) }
+pub fn refund(amount: Price, reason: Obstacle) -> Remedy { :refund(Refund { amount, reason }) }
+pub fn price_stands(reason: Obstacle) -> Remedy { :price_stands(NoRepeat { reason }) }

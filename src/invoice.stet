@@ -20,8 +20,8 @@ pub fn line_for(sample: Sample, status: Status) -> Line {
   line = Line { sample: sample.id, paid: sample.prepaid, refund: 0, charge: 0 }
   :short(shortfall) = status else return line
   match shortfall.remedy {
-    :refund(refund, _) => Line { ..line, refund }
-    :paid_repeat(charge) => Line { ..line, charge }
+    :refund(refund) => Line { ..line, refund: refund.amount }
+    :paid_repeat(charge) => Line { ..line, charge: charge.amount }
     :free_repeat | :price_stands(_) => line
   }
 }
@@ -43,14 +43,9 @@ fn total(lines: [Line], column: pure fn(Line) -> Price) -> Amount? {
 
 pub spec fn is_line_for(line: Line, sample: Sample, status: Status) -> Bool {
   remedy = if status is :short(shortfall) { shortfall.remedy } else { none }
-  line.sample == sample.id
-    and line.paid == sample.prepaid
-    and (if remedy is some(:refund(amount, _)) { line.refund == amount } else { line.refund == 0 })
-    and (if remedy is some(:paid_repeat(charge)) {
-      line.charge == charge
-    } else {
-      line.charge == 0
-    })
+  refund: Price = if remedy is some(:refund(given)) { given.amount } else { 0 }
+  charge: Price = if remedy is some(:paid_repeat(asked)) { asked.amount } else { 0 }
+  line == Line { sample: sample.id, paid: sample.prepaid, refund, charge }
 }
 
 pub spec fn adds_up(invoice: Invoice) -> Bool {

@@ -1,4 +1,4 @@
-import ./fixtures { sample }
+import ./fixtures { paid_repeat, price_stands, refund, sample }
 import ./remedy { Remedy, Shortfall }
 
 fn line(id: Str, remedy: Remedy) -> Line {
@@ -8,13 +8,13 @@ fn line(id: Str, remedy: Remedy) -> Line {
 test "only a refund or a paid repeat changes a line" {
   unchanged = Line { sample: "a", paid: 200, refund: 0, charge: 0 }
   expect line_for(sample("a"), :met) == unchanged
-  expect line("a", each(:free_repeat, :price_stands(:not_agreed))) == unchanged
-  expect line("a", :refund(50, :run_limit)) == Line { ..unchanged, refund: 50 }
-  expect line("a", :paid_repeat(45)) == Line { ..unchanged, charge: 45 }
+  expect line("a", each(:free_repeat, price_stands(:not_agreed))) == unchanged
+  expect line("a", refund(50, :run_limit)) == Line { ..unchanged, refund: 50 }
+  expect line("a", paid_repeat(45)) == Line { ..unchanged, charge: 45 }
 }
 
 test "refunds are set against charges" {
-  lines = [line("a", :refund(50.25, :run_limit)), line("b", :paid_repeat(45))]
+  lines = [line("a", refund(50.25, :run_limit)), line("b", paid_repeat(45))]
   expect add_up(lines) == Invoice {
     lines,
     paid: 400,

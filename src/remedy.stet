@@ -1,4 +1,5 @@
 // Chooses what's done about a sample's shortfall.
+import json { Json }
 import ./history { History }
 import ./liability { Ground, ground_for, is_at_customer_risk }
 import ./records { Amount, Contract, PositiveReads, Price, Recipe, Sample }
@@ -8,11 +9,14 @@ pub type Status = not_run | met | short(Shortfall)
 
 pub data Shortfall { missing: PositiveReads, ground: Ground, remedy: Remedy }
 
-pub type Remedy =
-  | free_repeat
-  | paid_repeat(charge: Price)
-  | refund(amount: Price, reason: Obstacle)
-  | price_stands(reason: Obstacle)
+pub type Remedy = free_repeat | paid_repeat(Charge) | refund(Refund) | price_stands(NoRepeat)
+
+pub data Charge { amount: Price }
+pub data Refund { amount: Price, reason: Obstacle }
+pub data NoRepeat { reason: Obstacle }
+
+pub Status is Json { tag = :member("kind") }
+pub Remedy is Json { tag = :member("kind") }
 
 // A reason not to repeat a sample.
 pub type Obstacle =
@@ -64,9 +68,10 @@ fn center_remedy(
 ) -> Remedy {
   require missing <= sample.promised_reads
 
-  if obstacle is some(reason) { return :refund(refund_for(sample, missing), reason) }
+  amount = refund_for(sample, missing)
+  if obstacle is some(reason) { return :refund(Refund { amount, reason }) }
   if i128(missing) * 100 <= i128(sample.promised_reads) * contract.refund_up_to_percent {
-    return :refund(refund_for(sample, missing), :small_shortfall)
+    return :refund(Refund { amount, reason: :small_shortfall })
   }
 
   :free_repeat
@@ -78,10 +83,13 @@ fn customer_remedy(
   missing: PositiveReads,
   obstacle: Obstacle?,
 ) -> Remedy {
-  if obstacle is some(reason) { return :price_stands(reason) }
-  limit = sample.max_extra_charge else return :price_stands(:not_agreed)
-  if charge_for(recipe, missing) is some(charge) and charge <= limit { return :paid_repeat(charge) }
-  :price_stands(:over_agreed_limit)
+  if obstacle is some(reason) { return :price_stands(NoRepeat { reason }) }
+  limit = sample.max_extra_charge else return :price_stands(NoRepeat { reason: :not_agreed })
+  if charge_for(recipe, missing) is some(amount) and amount <= limit {
+    return :paid_repeat(Charge { amount })
+  }
+
+  :price_stands(NoRepeat { reason: :over_agreed_limit })
 }
 
 // The missing reads' share of the price, rounded up to a cent.
@@ -128,9 +136,10 @@ pub spec fn is_fair(
     and (shortfall.ground.bearer == :customer) == customer_bears
     and match shortfall.remedy {
       :free_repeat => not customer_bears and can_repeat and not is_small
-      :refund(amount, _) =>
-        not customer_bears and (is_small or not can_repeat) and amount.units == share
-      :paid_repeat(charge) => customer_bears and can_repeat and is_agreed and charge.units == cost
+      :refund(refund) =>
+        not customer_bears and (is_small or not can_repeat) and refund.amount.units == share
+      :paid_repeat(charge) =>
+        customer_bears and can_repeat and is_agreed and charge.amount.units == cost
       :price_stands(_) => customer_bears and not (can_repeat and is_agreed)
     }
 }
@@ -139,11 +148,11 @@ pub spec fn is_fair(
 pub proof fn does_no_harm(contract: Contract, recipe: Recipe, sample: Sample, history: History) {
   spec status = decide(contract, recipe, sample, history)
 
-  claim if status is :short(Shortfall { remedy: :refund(amount, _), .. }) {
+  claim if status is :short(Shortfall { remedy: :refund(Refund { amount, .. }), .. }) {
     amount <= sample.prepaid and (amount > 0 or sample.prepaid == 0)
   }
 
-  claim if status is :short(Shortfall { remedy: :paid_repeat(charge), .. }) {
-    charge > 0 and sample.max_extra_charge is some(limit) and charge <= limit
+  claim if status is :short(Shortfall { remedy: :paid_repeat(Charge { amount }), .. }) {
+    amount > 0 and sample.max_extra_charge is some(limit) and amount <= limit
   }
 }

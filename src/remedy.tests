@@ -1,4 +1,4 @@
-import ./fixtures { contract, march, recipe, sample }
+import ./fixtures { contract, march, paid_repeat, price_stands, recipe, refund, sample }
 
 // A sample that was promised 20 million reads for 200.00, and got 15 million from one run.
 data Case {
@@ -32,11 +32,11 @@ test "the center refunds what it can't repeat" {
   expect case.remedy() == :free_repeat
 
   case.sample.material_left = 9.999
-  expect case.remedy() == :refund(50, :too_little_material)
+  expect case.remedy() == refund(50, :too_little_material)
   case.history.run_count = 4
-  expect case.remedy() == :refund(50, :run_limit)
+  expect case.remedy() == refund(50, :run_limit)
   case.recipe.is_retired = true
-  expect case.remedy() == :refund(50, :recipe_retired)
+  expect case.remedy() == refund(50, :recipe_retired)
 }
 
 test "a shortfall that's larger than a run needs material and room for each load" {
@@ -46,35 +46,35 @@ test "a shortfall that's larger than a run needs material and room for each load
   expect case.remedy() == :free_repeat
 
   case.sample.material_left = 29
-  expect case.remedy() == :refund(50, :too_little_material)
+  expect case.remedy() == refund(50, :too_little_material)
   case.recipe.reads_per_run = 1_500_000
-  expect case.remedy() == :refund(50, :run_limit)
+  expect case.remedy() == refund(50, :run_limit)
 }
 
 test "a small shortfall is refunded, rounded up to a cent" {
   var case = Case {}
   case.terms.refund_up_to_percent = 25
-  expect case.remedy() == :refund(50, :small_shortfall)
+  expect case.remedy() == refund(50, :small_shortfall)
 
   case.history.delivered = 14_999_999
   expect case.remedy() == :free_repeat
   case.history.delivered = 19_999_999
-  expect case.remedy() == :refund(0.01, :small_shortfall)
+  expect case.remedy() == refund(0.01, :small_shortfall)
 }
 
 test "an own-risk sample is repeated only at a price that the customer agreed to" {
-  expect own_risk(45).remedy() == :paid_repeat(45)
-  expect own_risk(44.99).remedy() == :price_stands(:over_agreed_limit)
-  expect own_risk(none).remedy() == :price_stands(:not_agreed)
+  expect own_risk(45).remedy() == paid_repeat(45)
+  expect own_risk(44.99).remedy() == price_stands(:over_agreed_limit)
+  expect own_risk(none).remedy() == price_stands(:not_agreed)
 }
 
 test "an own-risk sample gets a free repeat or a refund only after a failed run" {
   var case = own_risk(45)
   case.sample.material_left = 0
-  expect case.remedy() == :price_stands(:too_little_material)
+  expect case.remedy() == price_stands(:too_little_material)
 
   case.history.last_failed = march(2)
-  expect case.remedy() == :refund(50, :too_little_material)
+  expect case.remedy() == refund(50, :too_little_material)
   case.sample.material_left = 10
   expect case.remedy() == :free_repeat
 }
@@ -86,8 +86,8 @@ test "the largest numbers don't overflow" {
   case.sample.prepaid = most
   case.recipe.reads_per_run = Int.max_value()
   case.recipe.price_per_million_reads = most
-  expect case.remedy() == :price_stands(:over_agreed_limit)
+  expect case.remedy() == price_stands(:over_agreed_limit)
 
   case.history = History { run_count: 4, last_failed: march(1) }
-  expect case.remedy() == :refund(most, :run_limit)
+  expect case.remedy() == refund(most, :run_limit)
 }

@@ -115,7 +115,7 @@ pub proof fn keeps_the_promises(decision: Decision, sample: Sample, records: Rec
   require is_decided(decision, sample, records)
 
   claim decision.history.delivered == accepted_reads(records.runs, sample.id)
-  claim if decision.status is :short(Shortfall { remedy: :free_repeat | :refund(_, _), .. }) {
+  claim if decision.status is :short(Shortfall { remedy: :free_repeat | :refund(_), .. }) {
     not is_at_customer_risk(records.contract, sample) or lost_a_run(records.runs, sample.id)
   }
 

@@ -1,4 +1,4 @@
-import ./fixtures { one_order, run, sample }
+import ./fixtures { one_order, paid_repeat, price_stands, refund, run, sample }
 import ./remedy { Remedy }
 
 fn Settlement.remedies(self) -> List<Remedy?> {
@@ -26,9 +26,9 @@ test "one order can have each kind of remedy" {
   expect settlement.remedies() == [
     none,
     :free_repeat,
-    :refund(50, :too_little_material),
-    :paid_repeat(45),
-    :price_stands(:not_agreed),
+    refund(50, :too_little_material),
+    paid_repeat(45),
+    price_stands(:not_agreed),
   ]
   expect settlement.samples_by_run() == [["free", "paid"]]
   expect settlement.orders[0].invoice.revised_total == 995
@@ -47,7 +47,7 @@ test "a failed run earns an own-risk sample one free repeat, and no second" {
   expect settle(records).remedies() == [:free_repeat]
 
   records.runs.push(run("R2", 2, :accepted, [("a", 0)]))
-  expect settle(records).remedies() == [:price_stands(:not_agreed)]
+  expect settle(records).remedies() == [price_stands(:not_agreed)]
 }
 
 test "records with a problem aren't settled" {

@@ -1,0 +1,52 @@
+// These tests run the real main on a simulated machine.
+import server/scenarios { CommandResult, run_command }
+
+const spring_bytes: [u8] = embed "../examples/spring.json"
+
+fn spring() -> Str { spring_bytes.utf8() else panic("the example is UTF-8") }
+
+fn with_tool(scene: fn()) {
+  scenarios.run(main, autostart: false, files: [("spring.json", spring())], scene)
+}
+
+test "the settlement is printed as JSON" with scenarios {
+  with_tool(() => {
+    output = run_command("spring.json")
+    expect run_command("", input: spring()) == output
+
+    document = json.parse(output.stdout)
+    barley = document.at("orders").item(0)
+    expect barley.at("invoice").at("balance").float() == -50.0
+
+    remedy = barley.at("decisions").item(2).at("status").at("remedy")
+    expect remedy.at("kind").text() == "refund"
+    expect remedy.at("reason").text() == "too_little_material"
+    expect document.at("top_up_runs").item(1).at("loads").item(0).at("sample").text() == "barley-2"
+  })
+}
+
+// Runs the example with one piece of its text changed, and returns why it's refused.
+fn refusal(before: Str, after: Str) -> Text {
+  output = run_command("", input: spring().replace(before, after))
+  expect (output.exit_code, output.stdout) == (1, "")
+  output.stderr
+}
+
+test "bad records are refused, with the place and the reason" with scenarios {
+  with_tool(() => {
+    expect refusal(`"R3"`, `"R1"`) == "shortfall: run R1 is listed twice\n"
+    expect refusal(`"is_own_risk"`, `"own_risk"`).contains("own_risk")
+    expect refusal(`"prepaid": 200`, `"prepaid": -1`).contains("orders[0].samples[0].prepaid")
+    expect refusal(`"prepaid": 200`, `"prepaid": 1.005`).contains("orders[0].samples[0].prepaid")
+    expect refusal(`"ATCACG"`, `" "`).contains("can't be blank")
+    expect refusal(`25, "price_per_million_reads": 4`, `0, "price_per_million_reads": 0`)
+      .contains("extra work must have a price")
+  })
+}
+
+test "a file that can't be read exits with 2" with scenarios {
+  with_tool(() => {
+    expect run_command("x")
+      == CommandResult { exit_code: 2, stderr: "shortfall: \"x\": no such file or folder\n" }
+  })
+}
