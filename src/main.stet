@@ -4,12 +4,16 @@ import io
 import json
 import system
 import ./records { Records }
+import ./report
 import ./settlement { settle }
 
 // Settles the prepaid sequencing orders in a JSON file, or on standard input.
-data Options { file: cli.File? }
+data Options {
+  file: cli.File?,
+  as_json: Bool,  // print JSON instead of a report
+}
 
-Options is cli.Cli { file as "FILE" }
+Options is cli.Cli { file as "FILE", as_json as "--json" }
 
 const exit_bad_records: u8 = 1
 const exit_io_error: u8 = 2
@@ -22,7 +26,12 @@ fn main() -> u8 {
 
   records = json.decode_strict<Records>(input) catch e { return complain(exit_bad_records, "{e}") }
   settled = settle(records) catch problem { return complain(exit_bad_records, "{problem}") }
-  output = json.pretty(json.encode(settled)) + "\n"
+  output = if options.as_json {
+    json.pretty(json.encode(settled)) + "\n"
+  } else {
+    report.render(settled)
+  }
+
   io.write_stdout(output) catch e { return complain(exit_io_error, "output was lost: {e}") }
 
   0

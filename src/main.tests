@@ -2,6 +2,7 @@
 import server/scenarios { CommandResult, run_command }
 
 const spring_bytes: [u8] = embed "../examples/spring.json"
+const spring_report: [u8] = embed "../examples/spring.txt"
 
 fn spring() -> Str { spring_bytes.utf8() else panic("the example is UTF-8") }
 
@@ -9,10 +10,16 @@ fn with_tool(scene: fn()) {
   scenarios.run(main, autostart: false, files: [("spring.json", spring())], scene)
 }
 
-test "the settlement is printed as JSON" with scenarios {
+test "the example's report" with scenarios {
   with_tool(() => {
-    output = run_command("spring.json")
-    expect run_command("", input: spring()) == output
+    expect run_command("spring.json") == CommandResult { stdout: spring_report.utf8_lossy() }
+  })
+}
+
+test "the settlement can be printed as JSON" with scenarios {
+  with_tool(() => {
+    output = run_command("spring.json --json")
+    expect run_command("--json", input: spring()) == output
 
     document = json.parse(output.stdout)
     barley = document.at("orders").item(0)
