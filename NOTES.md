@@ -8,7 +8,7 @@ SPEC.md doesn't give the contract's terms. Each question has the answer that the
 2. **Is an own-risk sample refunded if it can't be repeated?** Only if the center bears its shortfall,
    because a whole run failed. Otherwise the price stands.
 3. **How long does a failed run excuse an own-risk sample?** Until that sample is on an accepted run that
-   finished on a later day. Till then the center bears all of its shortfall, and not only that run's part.
+   has a later date. Till then the center bears all of its shortfall, and not only that run's part.
 4. **May extra work be charged without asking?** No. The customer agrees to a limit for each sample.
 5. **Do tags that are merely alike clash?** No. Case and surrounding spaces are ignored, but tags that
    differ by one base, or of which one begins the other, may share a run.

@@ -34,7 +34,7 @@ pub fn sample(id: Str) -> Sample {
 pub fn march(day: Int) -> time.Date { time.Date.of(2026, 3, day) else panic("not a day of March") }
 
 pub fn run(id: Str, day: Int, outcome: Outcome, yields: [(Text, Reads)]) -> Run {
-  Run { id, finished: march(day), outcome, yields: Map.of_pairs(yields) }
+  Run { id, date: march(day), outcome, yields: Map.of_pairs(yields) }
 }
 
 pub fn one_order(samples: [Sample], runs: [Run]) -> Records {

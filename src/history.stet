@@ -5,12 +5,13 @@ import ./records { Outcome, Problem, Reads, Run }
 pub data History {
   delivered: Reads = 0,
   run_count: Size = 0,
+  is_on_pending_run: Bool = false,
   last_accepted: time.Date? = none,
   last_failed: time.Date? = none,
 }
 
 // True if a whole run failed, and the sample hasn't been on an accepted run since. A run that
-// finished on the same day can't have been the failed one's repeat.
+// has the same date isn't taken for the failed one's repeat.
 pub fn History.has_open_failure(self) -> Bool {
   failed = @last_failed else return false
   accepted = @last_accepted else return true
@@ -63,9 +64,10 @@ fn History.after(self, run: Run, reads: Reads) -> History? {
       ..self,
       delivered: try @delivered.checked_add(reads),
       run_count,
-      last_accepted: later(@last_accepted, run.finished),
+      last_accepted: later(@last_accepted, run.date),
     }
-    :failed => History { ..self, run_count, last_failed: later(@last_failed, run.finished) }
+    :failed => History { ..self, run_count, last_failed: later(@last_failed, run.date) }
+    :pending => History { ..self, run_count, is_on_pending_run: true }
   }
 }
 
@@ -93,15 +95,15 @@ pub spec fn was_on(run: Run, id: Text, outcome: Outcome) -> Bool {
 pub spec fn lost_a_run(runs: [Run], id: Text) -> Bool {
   any lost in runs {
     was_on(lost, id, :failed) and every run in runs {
-      if was_on(run, id, :accepted) { run.finished <= lost.finished }
+      if was_on(run, id, :accepted) { run.date <= lost.date }
     }
   }
 }
 
 spec fn is_latest(latest: time.Date?, runs: [Run], id: Text, outcome: Outcome) -> Bool {
   if latest is some(date) {
-    (any run in runs { was_on(run, id, outcome) and run.finished == date }) and every run in runs {
-      if was_on(run, id, outcome) { run.finished <= date }
+    (any run in runs { was_on(run, id, outcome) and run.date == date }) and every run in runs {
+      if was_on(run, id, outcome) { run.date <= date }
     }
   } else {
     every run in runs { not was_on(run, id, outcome) }
@@ -111,6 +113,7 @@ spec fn is_latest(latest: time.Date?, runs: [Run], id: Text, outcome: Outcome) -
 pub spec fn describes(history: History, runs: [Run], id: Text) -> Bool {
   history.delivered == accepted_reads(runs, id)
     and history.run_count == runs.count(run => run.yields.has(id))
+    and history.is_on_pending_run == (any run in runs { was_on(run, id, :pending) })
     and is_latest(history.last_accepted, runs, id, :accepted)
     and is_latest(history.last_failed, runs, id, :failed)
 }

@@ -61,10 +61,11 @@ pub data Sample {
 
 pub data IncomingCheck { concentration: Measure, integrity: Measure }
 
-pub type Outcome = accepted | failed
+// A pending run is booked or under way, or hasn't been reviewed yet.
+pub type Outcome = accepted | failed | pending
 
 // `yields` has the usable reads of each sample that was on the run, by the sample's id.
-pub data Run { id: Name, finished: time.Date, outcome: Outcome, yields: Map<Text, Reads> }
+pub data Run { id: Name, date: time.Date, outcome: Outcome, yields: Map<Text, Reads> }
 
 // A reason why records can't be settled.
 pub type Problem =

@@ -4,8 +4,8 @@ import ./history { History }
 import ./liability { Ground, ground_for, is_at_customer_risk }
 import ./records { Amount, Contract, PositiveReads, Price, Recipe, Sample }
 
-// A sample that hasn't been on a run yet isn't short.
-pub type Status = not_run | met | short(Shortfall)
+// A sample isn't short until it has been run, and all its results are in.
+pub type Status = not_run | running | met | short(Shortfall)
 
 pub data Shortfall { missing: PositiveReads, ground: Ground, remedy: Remedy }
 
@@ -34,6 +34,8 @@ pub fn decide(contract: Contract, recipe: Recipe, sample: Sample, history: Histo
 
   if history.run_count == 0 { return :not_run }
   missing = PositiveReads.of(sample.promised_reads - history.delivered) else return :met
+  if history.is_on_pending_run { return :running }
+
   ground = ground_for(contract, sample, history)
   obstacle = obstacle_to_repeat(contract, recipe, sample, history, missing)
   remedy = match ground.bearer {
@@ -116,9 +118,10 @@ pub spec fn is_fair(
   history: History,
 ) -> Bool {
   missing = sample.promised_reads - history.delivered
-  :short(shortfall) = status else {
-    return if history.run_count == 0 { status is :not_run } else { status is :met and missing <= 0 }
-  }
+  if history.run_count == 0 { return status is :not_run }
+  if missing <= 0 { return status is :met }
+  if history.is_on_pending_run { return status is :running }
+  :short(shortfall) = status else return false
 
   customer_bears = is_at_customer_risk(contract, sample) and not history.has_open_failure()
   loads = missing.ceil_div(recipe.reads_per_run)
@@ -131,8 +134,7 @@ pub spec fn is_fair(
     + (missing * recipe.price_per_million_reads.units).ceil_div(1_000_000)
   is_agreed = sample.max_extra_charge is some(limit) and cost <= limit.units
 
-  history.run_count != 0
-    and shortfall.missing == missing
+  shortfall.missing == missing
     and (shortfall.ground.bearer == :customer) == customer_bears
     and match shortfall.remedy {
       :free_repeat => not customer_bears and can_repeat and not is_small

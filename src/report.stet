@@ -23,6 +23,7 @@ fn order_section(order: SettledOrder) -> Text {
 fn decision_row(decision: Decision) -> List<Text> {
   (bearer, outcome): (Text, Text) = match decision.status {
     :not_run => ("", "not run yet")
+    :running => ("", "waiting for a run")
     :met => ("", "promise met")
     :short(shortfall) => (ground_text(shortfall.ground), remedy_text(shortfall.remedy))
   }

@@ -56,3 +56,14 @@ test "records with a problem aren't settled" {
   dear = Sample { ..sample("a"), prepaid: records.Amount.units(Int.max_value()) }
   expect settle(one_order([dear, sample("b")], [])) fails :too_large("O1")
 }
+
+test "a repeat that's under way isn't booked again, and its reads count once it's accepted" {
+  runs = [run("R1", 1, :accepted, [("a", 15_000_000)]), run("R2", 2, :pending, [("a", 5_000_000)])]
+  var records = one_order([sample("a")], runs)
+  waiting = settle(records)
+  expect waiting.orders[0].decisions[0].status == :running
+  expect waiting.top_up_runs.is_empty()
+
+  records.runs[1].outcome = :accepted
+  expect settle(records).orders[0].decisions[0].status == :met
+}
