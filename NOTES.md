@@ -12,6 +12,8 @@ SPEC.md doesn't give the contract's terms. Each question has the answer that the
 4. **May extra work be charged without asking?** No. The customer agrees to a limit for each sample.
 5. **Do tags that are merely alike clash?** No. Case and surrounding spaces are ignored, but tags that
    differ by one base, or of which one begins the other, may share a run.
+6. **Does a refund return earlier charges for extra work?** Yes, all of them, since that work didn't make
+   the sample whole.
 
 ## What must always hold
 1. Reads from every accepted run count once toward my sample's promise, and no others count.

@@ -17,7 +17,7 @@ pub data Invoice {
 pub fn line_for(sample: Sample, status: Status) -> Line {
   claim is_line_for(result, sample, status)
 
-  line = Line { sample: sample.id, paid: sample.prepaid, refund: 0, charge: 0 }
+  line = Line { sample: sample.id, paid: sample.net_paid(), refund: 0, charge: 0 }
   :short(shortfall) = status else return line
   match shortfall.remedy {
     :refund(refund) => Line { ..line, refund: refund.amount }
@@ -45,7 +45,11 @@ pub spec fn is_line_for(line: Line, sample: Sample, status: Status) -> Bool {
   remedy = if status is :short(shortfall) { shortfall.remedy } else { none }
   refund: Price = if remedy is some(:refund(given)) { given.amount } else { 0 }
   charge: Price = if remedy is some(:paid_repeat(asked)) { asked.amount } else { 0 }
-  line == Line { sample: sample.id, paid: sample.prepaid, refund, charge }
+  paid = sample.prepaid.units + sample.extra_paid.units - (sample.refunded else 0).units
+  line.sample == sample.id
+    and line.paid.units == paid
+    and line.refund == refund
+    and line.charge == charge
 }
 
 pub spec fn adds_up(invoice: Invoice) -> Bool {

@@ -45,6 +45,10 @@ test "bad records are refused, with the place and the reason" with scenarios {
     expect refusal(`"is_own_risk"`, `"own_risk"`).contains("own_risk")
     expect refusal(`"prepaid": 200`, `"prepaid": -1`).contains("orders[0].samples[0].prepaid")
     expect refusal(`"prepaid": 200`, `"prepaid": 1.005`).contains("orders[0].samples[0].prepaid")
+    expect refusal(`"prepaid": 200`, `"prepaid": 200, "refunded": 200.01`)
+      .contains("more was refunded than was paid")
+    expect refusal(`"prepaid": 200`, `"prepaid": 200, "extra_paid": 92233720368547758.07`)
+      .contains("the payments are too large to add up")
     expect refusal(`"ATCACG"`, `" "`).contains("can't be blank")
     expect refusal(`25, "price_per_million_reads": 4`, `0, "price_per_million_reads": 0`)
       .contains("extra work must have a price")

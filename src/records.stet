@@ -57,7 +57,14 @@ pub data Sample {
   incoming_check: IncomingCheck? = none,
   is_own_risk: Bool = false,        // The customer signed a waiver.
   max_extra_charge: Price? = none,  // This is none unless the customer agreed to extra work.
+  extra_paid: Price = 0,            // What earlier settlements charged for extra work.
+  refunded: Price? = none,          // What an earlier settlement refunded, which closed the sample.
 }
+  where prepaid.checked_add(extra_paid) is not none, "the payments are too large to add up",
+    (refunded else 0) - extra_paid <= prepaid, "more was refunded than was paid"
+
+// What the center holds for this sample.
+pub fn Sample.net_paid(self) -> Price { @prepaid + @extra_paid - (@refunded else 0) }
 
 pub data IncomingCheck { concentration: Measure, integrity: Measure }
 

@@ -5,7 +5,7 @@ import ./liability { Ground, ground_for, is_at_customer_risk }
 import ./records { Amount, Contract, PositiveReads, Price, Recipe, Sample }
 
 // A sample isn't short until it has been run, and all its results are in.
-pub type Status = not_run | running | met | short(Shortfall)
+pub type Status = not_run | running | met | already_refunded | short(Shortfall)
 
 pub data Shortfall { missing: PositiveReads, ground: Ground, remedy: Remedy }
 
@@ -34,6 +34,7 @@ pub fn decide(contract: Contract, recipe: Recipe, sample: Sample, history: Histo
 
   if history.run_count == 0 { return :not_run }
   missing = PositiveReads.of(sample.promised_reads - history.delivered) else return :met
+  if sample.refunded is not none { return :already_refunded }
   if history.is_on_pending_run { return :running }
 
   ground = ground_for(contract, sample, history)
@@ -87,18 +88,20 @@ fn customer_remedy(
 ) -> Remedy {
   if obstacle is some(reason) { return :price_stands(NoRepeat { reason }) }
   limit = sample.max_extra_charge else return :price_stands(NoRepeat { reason: :not_agreed })
-  if charge_for(recipe, missing) is some(amount) and amount <= limit {
+  if charge_for(recipe, missing) is some(amount) and amount <= limit - sample.extra_paid {
     return :paid_repeat(Charge { amount })
   }
 
   :price_stands(NoRepeat { reason: :over_agreed_limit })
 }
 
-// The missing reads' share of the price, rounded up to a cent.
+// The missing reads' share of the price, rounded up to a cent. Any charges for extra work come back
+// too, or a paid repeat that the center lost would leave the customer out of pocket.
 fn refund_for(sample: Sample, missing: PositiveReads) -> Price {
   require missing <= sample.promised_reads
 
-  sample.prepaid.mul_div(missing, sample.promised_reads, :ceiling) else never
+  share = sample.prepaid.mul_div(missing, sample.promised_reads, :ceiling) else never
+  share + sample.extra_paid
 }
 
 // Returns none if the charge is too large for an Amount, and so above any limit. It's rounded up,
@@ -120,6 +123,7 @@ pub spec fn is_fair(
   missing = sample.promised_reads - history.delivered
   if history.run_count == 0 { return status is :not_run }
   if missing <= 0 { return status is :met }
+  if sample.refunded is not none { return status is :already_refunded }
   if history.is_on_pending_run { return status is :running }
   :short(shortfall) = status else return false
 
@@ -129,17 +133,18 @@ pub spec fn is_fair(
     and history.run_count + loads <= contract.max_runs_per_sample
     and loads * recipe.material_per_load.units <= sample.material_left.units
   is_small = missing * 100 <= sample.promised_reads * contract.refund_up_to_percent
-  share = (sample.prepaid.units * missing).ceil_div(sample.promised_reads)
+  owed = (sample.prepaid.units * missing).ceil_div(sample.promised_reads) + sample.extra_paid.units
   cost = loads * recipe.fee_per_load.units
     + (missing * recipe.price_per_million_reads.units).ceil_div(1_000_000)
-  is_agreed = sample.max_extra_charge is some(limit) and cost <= limit.units
+  is_agreed =
+    sample.max_extra_charge is some(limit) and sample.extra_paid.units + cost <= limit.units
 
   shortfall.missing == missing
     and (shortfall.ground.bearer == :customer) == customer_bears
     and match shortfall.remedy {
       :free_repeat => not customer_bears and can_repeat and not is_small
       :refund(refund) =>
-        not customer_bears and (is_small or not can_repeat) and refund.amount.units == share
+        not customer_bears and (is_small or not can_repeat) and refund.amount.units == owed
       :paid_repeat(charge) =>
         customer_bears and can_repeat and is_agreed and charge.amount.units == cost
       :price_stands(_) => customer_bears and not (can_repeat and is_agreed)
@@ -151,10 +156,16 @@ pub proof fn does_no_harm(contract: Contract, recipe: Recipe, sample: Sample, hi
   spec status = decide(contract, recipe, sample, history)
 
   claim if status is :short(Shortfall { remedy: :refund(Refund { amount, .. }), .. }) {
-    amount <= sample.prepaid and (amount > 0 or sample.prepaid == 0)
+    sample.refunded is none
+      and amount.units <= sample.prepaid.units + sample.extra_paid.units
+      and (amount > 0 or sample.prepaid == 0)
   }
 
   claim if status is :short(Shortfall { remedy: :paid_repeat(Charge { amount }), .. }) {
-    amount > 0 and sample.max_extra_charge is some(limit) and amount <= limit
+    amount > 0
+      and sample.max_extra_charge is some(limit)
+      and amount.units + sample.extra_paid.units <= limit.units
   }
+
+  claim if status is :short(shortfall) and shortfall.remedy.is_repeat() { sample.refunded is none }
 }

@@ -24,6 +24,7 @@ fn decision_row(decision: Decision) -> List<Text> {
   (bearer, outcome): (Text, Text) = match decision.status {
     :not_run => ("", "not run yet")
     :running => ("", "waiting for a run")
+    :already_refunded => ("", "already refunded")
     :met => ("", "promise met")
     :short(shortfall) => (ground_text(shortfall.ground), remedy_text(shortfall.remedy))
   }

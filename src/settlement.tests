@@ -67,3 +67,39 @@ test "a repeat that's under way isn't booked again, and its reads count once it'
   records.runs[1].outcome = :accepted
   expect settle(records).orders[0].decisions[0].status == :met
 }
+
+test "a sample that was refunded gets nothing more" {
+  refunded = Sample { ..sample("a"), refunded: 50 }
+  settlement = settle(one_order([refunded], [run("R1", 1, :accepted, [("a", 15_000_000)])]))
+  expect settlement.orders[0].decisions[0].status == :already_refunded
+  expect settlement.top_up_runs.is_empty()
+
+  invoice = settlement.orders[0].invoice
+  expect (invoice.revised_total, invoice.balance) == (150, 0)
+}
+
+// An own-risk sample was 5 million reads short, and its repeat, which cost 45.00, yielded none.
+fn after_paid_repeat(outcome: records.Outcome) -> Records {
+  paid = Sample { ..sample("a"), is_own_risk: true, max_extra_charge: 90, extra_paid: 45 }
+  one_order(
+    [paid],
+    [run("R1", 1, :accepted, [("a", 15_000_000)]), run("R2", 2, outcome, [("a", 0)])],
+  )
+}
+
+test "the agreed limit covers all of a sample's charges together" {
+  var records = after_paid_repeat(:accepted)
+  expect settle(records).remedies() == [paid_repeat(45)]
+
+  records.orders[0].samples[0].max_extra_charge = 89.99
+  expect settle(records).remedies() == [price_stands(:over_agreed_limit)]
+}
+
+test "a paid repeat whose run failed is done again for free, or its charge comes back" {
+  var records = after_paid_repeat(:failed)
+  expect settle(records).remedies() == [:free_repeat]
+
+  records.orders[0].samples[0].material_left = 0
+  expect settle(records).remedies() == [refund(95, :too_little_material)]
+  expect settle(records).orders[0].invoice.revised_total == 150
+}
