@@ -1,0 +1,212 @@
+// Compares whole settlements with a slow model of the contract, which shares no code with them. The
+// numbers are small, so that tags, dates and limits often tie.
+import ./fixtures { march }
+import ./records {
+  Amount, Contract, IncomingCheck, Order, Outcome, Reading, Reads, Recipe, Records, Run, Sample,
+}
+import ./remedy { Shortfall }
+import ./settlement { Settlement, settle }
+import ./top_up { Load }
+
+type Few = Int where 0 <= it <= 3
+type Several = Int where 0 <= it <= 12
+
+data DrawnSample {
+  is_long: Bool,
+  is_in_second_order: Bool,
+  tag: Few,
+  promised: Several,
+  price: Several,
+  material: Several,
+  readings: (Few, Few)?,
+  is_own_risk: Bool,
+  limit: Several?,
+  extra_paid: Few,
+  yields: [Few?; 3],  // There's one for each run, which is none if the sample wasn't on it.
+}
+
+data World {
+  samples: List<DrawnSample>,
+  runs: [(Few, Outcome); 3],
+  spare_runs: Few,
+  refund_quarters: Few,
+  is_long_retired: Bool,
+}
+
+const million = 1_000_000
+const tags: List<Text> = ["AC", "ac ", "GG", "TT"]
+
+fn World.records(self) -> Records {
+  var orders: List<Order> = [
+    Order { id: "O1", customer: "Kew", samples: [] },
+    Order { id: "O2", customer: "Eden", samples: [] },
+  ]
+
+  var runs = List.filled_by(3, i => Run {
+    id: "R{i}",
+    date: march(@runs[i].0 + 1),
+    outcome: @runs[i].1,
+    yields: Map(),
+  })
+
+  for at, drawn in @samples {
+    orders[if drawn.is_in_second_order { 1 } else { 0 }].samples.push(drawn.sample("s{at}"))
+    for i, millions in drawn.yields {
+      if millions is some(count) { runs[i].yields["s{at}"] = count * million }
+    }
+  }
+
+  contract = Contract {
+    min_concentration: 0.001,
+    min_integrity: 0.002,
+    max_runs_per_sample: u8(3 + @spare_runs),
+    refund_up_to_percent: 25 * @refund_quarters,
+  }
+
+  short = Recipe {
+    reads_per_run: 10 * million,
+    material_per_load: 0.001,
+    fee_per_load: 0.02,
+    price_per_million_reads: 0.01,
+  }
+
+  long = Recipe { ..short, reads_per_run: 4 * million, is_retired: @is_long_retired }
+  Records { contract, recipes: Map.of_pairs([("short", short), ("long", long)]), orders, runs }
+}
+
+fn DrawnSample.sample(self, id: Str) -> Sample {
+  Sample {
+    id,
+    recipe: if @is_long { "long" } else { "short" },
+    tag: tags[@tag],
+    promised_reads: (@promised + 1) * million,
+    prepaid: Amount.units(@price * 101),
+    material_left: Reading.units(@material),
+    incoming_check: @readings.map(pair => IncomingCheck {
+      concentration: Reading.units(pair.0),
+      integrity: Reading.units(pair.1),
+    }),
+    is_own_risk: @is_own_risk,
+    max_extra_charge: @limit.map(cents => Amount.units(2 * cents)),
+    extra_paid: Amount.units(@extra_paid),
+  }
+}
+
+// What a sample gets. Money is in cents.
+data Expected { delivered: Int, refund: Int = 0, charge: Int = 0, reads: Int = 0, loads: Int = 0 }
+
+fn model(records: Records, sample: Sample) -> Expected {
+  runs = records.runs.filter(run => run.yields.has(sample.id))
+  accepted = runs.filter(run => run.outcome == :accepted)
+  nothing = Expected { delivered: accepted.sum(run => run.yields[sample.id]) }
+  missing = sample.promised_reads - nothing.delivered
+  if missing <= 0 or runs.is_empty() or runs.any(run => run.outcome == :pending) { return nothing }
+
+  recipe = records.recipes[sample.recipe]
+  var loads = 1
+  while loads * recipe.reads_per_run < missing { loads += 1 }
+  repeated = Expected { ..nothing, reads: missing, loads }
+  can_repeat = not recipe.is_retired
+    and runs.size + loads <= records.contract.max_runs_per_sample
+    and recipe.material_per_load * loads <= sample.material_left
+
+  is_poor = sample.incoming_check is some(found)
+    and (found.concentration < 0.001 or found.integrity < 0.002)
+  is_excused =
+    runs.any(run => run.outcome == :failed and not accepted.any(good => good.date > run.date))
+  if (sample.is_own_risk or is_poor) and not is_excused {
+    charge = 2 * loads + missing / million
+    is_agreed =
+      sample.max_extra_charge is some(limit) and sample.extra_paid.units + charge <= limit.units
+    return if can_repeat and is_agreed { Expected { ..repeated, charge } } else { nothing }
+  }
+
+  is_small = 100 * missing <= records.contract.refund_up_to_percent * sample.promised_reads
+  if can_repeat and not is_small { return repeated }
+
+  var share = 0
+  while share * sample.promised_reads < sample.prepaid.units * missing { share += 1 }
+  Expected { ..nothing, refund: share + sample.extra_paid.units }
+}
+
+test "every sample gets what the model says" (world: World) {
+  records = world.records()
+  settled = settle(records)
+  all_loads = settled.top_up_runs.flat_map(run => run.loads)
+  for i, order in records.orders {
+    invoice = settled.orders[i].invoice
+    var total = 0
+    for j, sample in order.samples {
+      expected = model(records, sample)
+      loads = all_loads.filter(load => load.sample == sample.id)
+      expect expected == Expected {
+        delivered: settled.orders[i].decisions[j].history.delivered,
+        refund: invoice.lines[j].refund.units,
+        charge: invoice.lines[j].charge.units,
+        reads: loads.sum(load => load.reads),
+        loads: loads.size,
+      }
+
+      total += sample.prepaid.units + sample.extra_paid.units + expected.charge - expected.refund
+    }
+
+    expect invoice.revised_total.units == total
+  }
+}
+
+test "no top-up run has a tag twice, and no two runs could be merged" (world: World) {
+  records = world.records()
+  runs = settle(records).top_up_runs
+  for i, run in runs {
+    capacity = records.recipes[run.recipe].reads_per_run
+    expect can_share(run.loads, capacity)
+    for earlier in runs[..i] {
+      expect earlier.recipe != run.recipe or not can_share(earlier.loads + run.loads, capacity)
+    }
+  }
+}
+
+fn can_share(loads: [Load], capacity: Int) -> Bool {
+  distinct_tags = Set.of(loads.map(load => load.tag.trim().upper_ascii()))
+  distinct_tags.size == loads.size and loads.sum(load => load.reads) <= capacity
+}
+
+// Enters a settlement in the records, with top-up runs that deliver all that they were booked for.
+fn carry_out(edit records: Records, settled: Settlement) {
+  for i, order in settled.orders {
+    for j, line in order.invoice.lines {
+      edit sample = records.orders[i].samples[j]
+      sample.extra_paid += line.charge
+      if order.decisions[j].status is :short(Shortfall { remedy: :refund(_), .. }) {
+        sample.refunded = line.refund
+      }
+    }
+  }
+
+  for i, run in settled.top_up_runs {
+    yields = Map.of(run.loads, load => (load.sample, Reads(load.reads)))
+    records.runs.push(Run { id: "T{i}", date: march(20), outcome: :accepted, yields })
+  }
+}
+
+test "once a settlement has been carried out, nothing more is owed" (world: World) {
+  var records = world.records()
+  first = settle(records)
+  carry_out(edit records, first)
+
+  second = settle(records)
+  expect second.top_up_runs.is_empty()
+  for i, order in second.orders {
+    expect (order.invoice.refunds, order.invoice.charges) == (0, 0)
+    expect order.invoice.revised_total == first.orders[i].invoice.revised_total
+  }
+}
+
+test "the order of the lists doesn't change who shares a run" (world: World) {
+  var records = world.records()
+  before = settle(records).top_up_runs
+  records.runs.reverse()
+  records.orders.reverse()
+  for edit order in records.orders { order.samples.reverse() }
+  expect settle(records).top_up_runs == before
+}
