@@ -18,12 +18,25 @@ pub fn plan(repeats: [Load], recipes: Map<Text, Recipe>) -> List<TopUpRun> {
 
   claim every id: Text { booked_reads(result, id) == reads_of(repeats, id) }
 
-  var loads = split_all(repeats, recipes)
+  loads = split_all(repeats, recipes)
 
-  // Placing the largest loads first leaves the small ones to fill the gaps. This usually takes few
-  // runs, but not always the fewest.
-  loads.sort_by(load => (load.recipe[..], -load.reads, load.sample[..]))
-  pack(loads, recipes).map(open => TopUpRun { recipe: open.recipe, loads: open.loads })
+  // Placing the largest loads first leaves small ones to fill the gaps, which suits runs that are
+  // short of room. Where tags are scarce, it strands the small ones on runs of their own, and a mix
+  // of sizes does better. Neither is sure to take the fewest runs.
+  by_size = pack(loads.sorted_by(load => (load.recipe[..], -load.reads, load.sample[..])), recipes)
+  by_name = pack(loads.sorted_by(load => (load.recipe[..], load.sample[..])), recipes)
+
+  // The proof of the booked reads is slow without these two steps.
+  prove every id: Text {
+    by_size.sum(run => reads_of(run.loads, id)) == reads_of(repeats, id)
+  }
+
+  prove every id: Text {
+    by_name.sum(run => reads_of(run.loads, id)) == reads_of(repeats, id)
+  }
+
+  fewer = if by_name.size < by_size.size { by_name } else { by_size }
+  fewer.map(open => TopUpRun { recipe: open.recipe, loads: open.loads })
 }
 
 fn split_all(repeats: [Load], recipes: Map<Text, Recipe>) -> List<Load> {

@@ -35,3 +35,8 @@ test "a repeat that's larger than a run is split" {
   expect planned([load("a", "A", 21), load("b", "C", 2)])
     == ["short: a10", "short: a10", "short: b2 a1"]
 }
+
+test "large loads don't fill a run that a small one needs for its tag" {
+  expect planned([load("a", "A", 1), load("b", "A", 1), load("c", "C", 5), load("d", "G", 5)])
+    == ["short: a1 c5", "short: b1 d5"]
+}

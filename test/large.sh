@@ -39,5 +39,7 @@ for run in settlement["top_up_runs"]:
 
 # What wasn't booked is refunded, at 1.00 for each 100,000 reads.
 assert sum(order["invoice"]["refunds"] for order in settlement["orders"]) * 100_000 == sum(missing.values())
-print(len(settlement["top_up_runs"]), "runs, and at least", -(-booked // 800_000_000), "are needed")
+
+# The runs are nearly full.
+assert booked >= 0.98 * 800_000_000 * len(settlement["top_up_runs"])
 PYTHON
