@@ -24,3 +24,17 @@ SPEC.md doesn't give the contract's terms. Each question has the answer that the
 6. A repeat that I'm promised can be done: its missing reads are all booked, on runs of its own recipe that
    aren't overfull, and there's material for it.
 7. My invoice adds up, and has exactly the refunds and charges that were decided.
+
+## Other rules
+- Samples from different orders and customers may share a top-up run, and a run needn't be full.
+- A repeat is booked for exactly the missing reads, with no margin.
+- Reads above one sample's promise don't make up for another's shortfall, and aren't charged for.
+- Failed and pending runs count toward `max_runs_per_sample`.
+- A reading that equals the contract's minimum passes the incoming check.
+- If several things prevent a repeat, the reason given is the first of: a retired recipe, the run limit,
+  too little material, and then a small shortfall or the customer's agreement.
+- Ids are compared exactly. A sample's id is unique across all orders.
+- One bad record stops the whole settlement: a repeated or unknown id, an unknown field, a blank name or
+  tag, a negative number, a promise of no reads, a refund above what was paid, or a recipe whose extra work
+  costs nothing.
+- The grouping doesn't depend on the order in which orders, samples or runs are listed.

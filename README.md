@@ -1,3 +1,80 @@
 # Sequencing Shortfall Made Good
 
-A library that settles prepaid sequencing orders that delivered too little usable data.
+A library that settles prepaid sequencing orders that delivered too little usable data. It decides who
+bears each shortfall, groups repeats into top-up runs, refunds what can't be repeated and revises each
+invoice. A small command drives it.
+
+## Running it
+    stet build
+    tmp/main examples/spring.json           # prints the report in examples/spring.txt
+    tmp/main --json < examples/spring.json  # prints the settlement as JSON
+
+It exits with 1 for bad records, and with 2 for a bad option, or input or output that fails. It saves
+nothing. From a module in src/, build or decode a `Records`, and call `settle`:
+
+```stet
+import json
+import ./records { Records }
+import ./settlement { settle }
+
+pub fn print_balances(input: Str) {
+  for order in settle(json.decode_strict<Records>(input)).orders {
+    Console.print("{order.id} {order.invoice.balance}")
+  }
+}
+```
+
+## The records
+[examples/spring.json](examples/spring.json) shows the format. Fields in brackets are optional.
+
+| Record | Fields |
+|-|-|
+| `contract` | `min_concentration` and `min_integrity` for the incoming check, `max_runs_per_sample` (up to 255), [`refund_up_to_percent`] |
+| each of `recipes`, by name | `reads_per_run`, `material_per_load`, `fee_per_load`, `price_per_million_reads`, [`is_retired`] |
+| each of `orders` | `id`, `customer`, `samples` |
+| each of `samples` | `id`, `recipe`, `tag`, `promised_reads`, `prepaid`, `material_left`, [`incoming_check`, with `concentration` and `integrity`], [`is_own_risk`], [`max_extra_charge`], [`extra_paid`], [`refunded`] |
+| each of `runs` | `id`, `date`, `outcome` (`accepted`, `failed` or `pending`), `yields` (usable reads by sample id, with 0 for a sample that gave none) |
+
+A *recipe* is a way to sequence, and samples are compatible if they have the same one. A *load* is one
+sample's place on one run. Money has up to two decimal places, and readings and material up to three.
+
+## How a shortfall is settled
+A sample is short if it has been run, has no run pending, and its accepted runs add up to less than its
+promise. The customer bears that if they signed a waiver (`is_own_risk`) or the sample failed its
+incoming check, unless a whole run failed and the sample has had no accepted run since. Otherwise the
+center does.
+
+A sample can be repeated if its recipe isn't retired, and it has enough material and enough runs left
+for the loads that would cover all its missing reads.
+
+| Borne by | It can be repeated | It can't |
+|-|-|-|
+| the center | A free repeat, or a refund if at most `refund_up_to_percent` of the promise is missing | A refund |
+| the customer | A paid repeat if `max_extra_charge` covers it. Otherwise the price stands | The price stands |
+
+A refund is the missing reads' share of `prepaid`, plus any `extra_paid`. A charge is the fee for each
+load, plus the price of the missing reads. Both are rounded up to a cent.
+
+**To settle again later,** first enter all of the last settlement, or it will be made a second time. Add
+its top-up runs to `runs` (as `pending` until they're done), add each charge to the sample's
+`extra_paid`, put each refund in `refunded`, and update `material_left`.
+
+## What's proved, and what's tested
+These are proved of every settlement that `settle` returns:
+- A sample's delivered reads are the sum over its accepted runs, and no two runs have the same id.
+- A sample at the customer's risk gets no free repeat or refund unless a whole run that it was on failed.
+- Every sample's bearer, remedy and amount are as described above.
+- A refund is never more than was paid, and a refunded sample gets nothing more. A charge is above zero,
+  is never for the center's shortfall, and keeps the sample's charges within the agreed limit.
+- No top-up run has the same tag twice, mixes recipes or is overfull. Each repeat is booked for exactly
+  its missing reads, and nothing else is booked.
+- Each invoice has a line for each sample, with the refund or charge that was decided, and adds up.
+
+These are only tested: that sound records are accepted and other bad ones refused, the reason that's
+given for a decision, that a repeat is booked in just the number of loads that its material was checked
+for, which spellings count as one tag, and the command's input and output. Generated records are also
+compared with a plain model. Sums that don't fit in 64 bits are refused at run time.
+
+The grouping takes few runs, but not always the fewest. Its time grows with the repeats times the
+top-up runs: 100,000 samples that need 1,100 runs take under a second, and about a minute if they all
+have one tag, and need 90,000.
