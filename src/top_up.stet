@@ -11,32 +11,40 @@ pub data TopUpRun { recipe: Text, loads: List<Load> }
 pub fn plan(repeats: [Load], recipes: Map<Text, Recipe>) -> List<TopUpRun> {
   require every repeat in repeats { recipes.has(repeat.recipe) }
 
-  claim every run in result { is_runnable(run, recipes) }
-  claim every run in result {
-    every load in run.loads { is_part_of_any(load, repeats) }
-  }
-
-  claim every id: Text { booked_reads(result, id) == reads_of(repeats, id) }
-
-  loads = split_all(repeats, recipes)
+  claim is_plan_for(result, repeats, recipes)
 
   // Placing the largest loads first leaves small ones to fill the gaps, which suits runs that are
   // short of room. Where tags are scarce, it strands the small ones on runs of their own, and a mix
   // of sizes does better. Neither is sure to take the fewest runs.
-  by_size = pack(loads.sorted_by(load => (load.recipe[..], -load.reads, load.sample[..])), recipes)
-  by_name = pack(loads.sorted_by(load => (load.recipe[..], load.sample[..])), recipes)
+  by_size = plan_in_order(repeats, recipes, :largest_first)
+  by_name = plan_in_order(repeats, recipes, :by_name)
+  if by_name.size < by_size.size { by_name } else { by_size }
+}
 
-  // The proof of the booked reads is slow without these two steps.
-  prove every id: Text {
-    by_size.sum(run => reads_of(run.loads, id)) == reads_of(repeats, id)
+type Placing = largest_first | by_name
+
+fn plan_in_order(repeats: [Load], recipes: Map<Text, Recipe>, placing: Placing) -> List<TopUpRun> {
+  require every repeat in repeats { recipes.has(repeat.recipe) }
+
+  claim is_plan_for(result, repeats, recipes)
+
+  var loads = split_all(repeats, recipes)
+  loads.sort_by(
+    load => (
+      load.recipe[..],
+      if placing == :largest_first { -load.reads } else { 0 },
+      load.sample[..],
+    )
+  )
+  packed = pack(loads, recipes)
+
+  // Sorting and packing only move the loads about.
+  prove every load in loads { is_part_of_any(load, repeats) }
+  prove every run in packed {
+    every load in run.loads { is_part_of_any(load, repeats) }
   }
 
-  prove every id: Text {
-    by_name.sum(run => reads_of(run.loads, id)) == reads_of(repeats, id)
-  }
-
-  fewer = if by_name.size < by_size.size { by_name } else { by_size }
-  fewer.map(open => TopUpRun { recipe: open.recipe, loads: open.loads })
+  packed.map(open => TopUpRun { recipe: open.recipe, loads: open.loads })
 }
 
 fn split_all(repeats: [Load], recipes: Map<Text, Recipe>) -> List<Load> {
@@ -46,10 +54,7 @@ fn split_all(repeats: [Load], recipes: Map<Text, Recipe>) -> List<Load> {
   claim every id: Text { reads_of(result, id) == reads_of(repeats, id) }
 
   var loads = List<Load>()
-  for done, repeat in repeats {
-    invariant every load in loads { fits_a_run(load, recipes) and is_part_of_any(load, repeats) }
-    invariant every id: Text { reads_of(loads, id) == reads_of(repeats[..done], id) }
-
+  for repeat in repeats {
     loads.append(split(repeat, recipes[repeat.recipe].reads_per_run))
   }
 
@@ -148,6 +153,14 @@ fn OpenRun.add(edit self, take load: Load, take key: Text) {
   @room -= load.reads
   _ = @tag_keys.add(key)
   @loads.push(load)
+}
+
+pub spec fn is_plan_for(runs: [TopUpRun], repeats: [Load], recipes: Map<Text, Recipe>) -> Bool {
+  (every run in runs { is_runnable(run, recipes) })
+    and (every run in runs {
+      every load in run.loads { is_part_of_any(load, repeats) }
+    })
+    and every id: Text { booked_reads(runs, id) == reads_of(repeats, id) }
 }
 
 spec fn fits_a_run(load: Load, recipes: Map<Text, Recipe>) -> Bool {
