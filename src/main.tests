@@ -1,5 +1,6 @@
 // These tests run the real main on a simulated machine.
 import server/scenarios { CommandResult, run_command }
+import ./settlement { Settlement }
 
 const spring_bytes: [u8] = embed "../examples/spring.json"
 const spring_report: [u8] = embed "../examples/spring.txt"
@@ -20,6 +21,8 @@ test "the settlement can be printed as JSON" with scenarios {
   with_tool(() => {
     output = run_command("spring.json --json")
     expect run_command("--json", input: spring()) == output
+    expect json.decode_strict<Settlement>(output.stdout)
+      == settle(json.decode_strict<Records>(spring()))
 
     document = json.parse(output.stdout)
     barley = document.at("orders").item(0)
@@ -42,6 +45,14 @@ fn refusal(before: Str, after: Str) -> Text {
 test "bad records are refused, with the place and the reason" with scenarios {
   with_tool(() => {
     expect refusal(`"R3"`, `"R1"`) == "shortfall: run R1 is listed twice\n"
+    expect refusal(`"O-102"`, `"O-101"`) == "shortfall: order O-101 is listed twice\n"
+    expect refusal(`"id": "moss"`, `"id": "fern"`) == "shortfall: sample fern is listed twice\n"
+    expect refusal(`"PE150":`, `"SE50":`)
+      == "shortfall: sample barley-1 has the unknown recipe PE150\n"
+    expect refusal(`"orchid":`, `"Orchid":`)
+      == "shortfall: run R2 has a yield for the unknown sample Orchid\n"
+    expect refusal(`12000000`, `9223372036854775807`)
+      == "shortfall: the numbers for barley-1 are too large to add up\n"
     expect refusal(`"is_own_risk"`, `"own_risk"`).contains("own_risk")
     expect refusal(`"prepaid": 200`, `"prepaid": -1`).contains("orders[0].samples[0].prepaid")
     expect refusal(`"prepaid": 200`, `"prepaid": 1.005`).contains("orders[0].samples[0].prepaid")
@@ -52,6 +63,50 @@ test "bad records are refused, with the place and the reason" with scenarios {
     expect refusal(`"ATCACG"`, `" "`).contains("can't be blank")
     expect refusal(`25, "price_per_million_reads": 4`, `0, "price_per_million_reads": 0`)
       .contains("extra work must have a price")
+  })
+}
+
+test "each field refuses a value that's outside its range" with scenarios {
+  with_tool(() => {
+    for (field, good, bad) in [
+      ("id", `"O-101"`, `""`),
+      ("id", `"moss"`, `""`),
+      ("id", `"R2"`, `""`),
+      ("customer", `"Barley Lab"`, `" "`),
+      ("min_concentration", "2", "-0.001"),
+      ("min_integrity", "7", "-0.001"),
+      ("max_runs_per_sample", "3", "256"),
+      ("reads_per_run", "400000000", "0"),
+      ("material_per_load", "10", "-0.001"),
+      ("fee_per_load", "25", "-0.01"),
+      ("price_per_million_reads", "4", "-0.01"),
+      ("promised_reads", "20000000", "0"),
+      ("material_left", "40", "-0.001"),
+      ("concentration", "8.5", "-0.001"),
+      ("integrity", "9.1", "-0.001"),
+      ("max_extra_charge", "100", "-0.01"),
+      ("date", `"2026-03-02"`, `"2026-02-30"`),
+      ("outcome", `"failed"`, `"lost"`),
+    ] {
+      expect refusal("\"{field}\": {good}", "\"{field}\": {bad}").contains(".{field}")
+    }
+
+    for (field, bad) in [("extra_paid", "-0.01"), ("refunded", "-0.01")] {
+      expect refusal(`"prepaid"`, "\"{field}\": {bad}, \"prepaid\"").contains(".{field}")
+    }
+
+    for percent in [-1, 101] {
+      expect refusal(`"min_integrity"`, "\"refund_up_to_percent\": {percent}, \"min_integrity\"")
+        .contains(".refund_up_to_percent")
+    }
+  })
+}
+
+test "an unknown option exits with 2" with scenarios {
+  with_tool(() => {
+    output = run_command("spring.json --csv")
+    expect (output.exit_code, output.stdout) == (2, "")
+    expect output.stderr.contains("--csv")
   })
 }
 
