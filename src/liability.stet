@@ -15,6 +15,7 @@ pub table Ground | bearer: Party {
 pub fn ground_for(contract: Contract, sample: Sample, history: History) -> Ground {
   claim (result.bearer == :customer)
     == (is_at_customer_risk(contract, sample) and not history.has_open_failure())
+  claim is_ground(result, contract, sample, history)
 
   if history.has_open_failure() { return :run_failed }
   if sample.is_own_risk { return :waiver }
@@ -33,8 +34,29 @@ fn passes(reading: IncomingCheck, contract: Contract) -> Bool {
 }
 
 pub spec fn is_at_customer_risk(contract: Contract, sample: Sample) -> Bool {
-  sample.is_own_risk
-    or (sample.incoming_check is some(reading)
-      and (reading.concentration < contract.min_concentration
-        or reading.integrity < contract.min_integrity))
+  sample.is_own_risk or failed_its_check(contract, sample)
+}
+
+spec fn failed_its_check(contract: Contract, sample: Sample) -> Bool {
+  sample.incoming_check is some(reading)
+    and (reading.concentration < contract.min_concentration
+      or reading.integrity < contract.min_integrity)
+}
+
+// The ground is true of the sample. A failed run comes before a waiver, and a waiver before a
+// check.
+pub spec fn is_ground(
+  ground: Ground,
+  contract: Contract,
+  sample: Sample,
+  history: History,
+) -> Bool {
+  is_excused = history.has_open_failure()
+  match ground {
+    :run_failed => is_excused
+    :waiver => not is_excused and sample.is_own_risk
+    :failed_check =>
+      not is_excused and not sample.is_own_risk and failed_its_check(contract, sample)
+    :center_risk => not is_excused and not is_at_customer_risk(contract, sample)
+  }
 }

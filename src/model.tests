@@ -1,10 +1,11 @@
 // Compares whole settlements with a slow model of the contract, which shares no code with them. The
 // numbers are small, so that tags, dates and limits often tie.
-import ./fixtures { march }
+import ./fixtures { march, paid_repeat, price_stands, refund }
+import ./liability { Ground }
 import ./records {
   Amount, Contract, IncomingCheck, Order, Outcome, Reading, Reads, Recipe, Records, Run, Sample,
 }
-import ./remedy { Shortfall }
+import ./remedy { Obstacle, Remedy, Shortfall, Status }
 import ./settlement { Settlement, settle }
 import ./top_up { Load }
 
@@ -22,6 +23,7 @@ data DrawnSample {
   is_own_risk: Bool,
   limit: Several?,
   extra_paid: Few,
+  refunded: Few,  // The sample was refunded only if this is 3, so that most samples are still open.
   yields: [Few?; 3],  // There's one for each run, which is none if the sample wasn't on it.
 }
 
@@ -89,44 +91,87 @@ fn DrawnSample.sample(self, id: Str) -> Sample {
     is_own_risk: @is_own_risk,
     max_extra_charge: @limit.map(cents => Amount.units(2 * cents)),
     extra_paid: Amount.units(@extra_paid),
+    refunded: if @refunded == 3 { Amount.units(@price * 50) } else { none },
   }
 }
 
 // What a sample gets. Money is in cents.
-data Expected { delivered: Int, refund: Int = 0, charge: Int = 0, reads: Int = 0, loads: Int = 0 }
+data Expected {
+  delivered: Int,
+  status: Status,
+  refund: Int = 0,
+  charge: Int = 0,
+  reads: Int = 0,
+  loads: Int = 0,
+}
 
 fn model(records: Records, sample: Sample) -> Expected {
   runs = records.runs.filter(run => run.yields.has(sample.id))
   accepted = runs.filter(run => run.outcome == :accepted)
-  nothing = Expected { delivered: accepted.sum(run => run.yields[sample.id]) }
-  missing = sample.promised_reads - nothing.delivered
-  if missing <= 0 or runs.is_empty() or runs.any(run => run.outcome == :pending) { return nothing }
+  delivered = accepted.sum(run => run.yields[sample.id])
+  missing = sample.promised_reads - delivered
+  if runs.is_empty() { return Expected { delivered, status: :not_run } }
+  if missing <= 0 { return Expected { delivered, status: :met } }
+  if sample.refunded is not none { return Expected { delivered, status: :already_refunded } }
+  if runs.any(run => run.outcome == :pending) { return Expected { delivered, status: :running } }
 
   recipe = records.recipes[sample.recipe]
   var loads = 1
   while loads * recipe.reads_per_run < missing { loads += 1 }
-  repeated = Expected { ..nothing, reads: missing, loads }
-  can_repeat = not recipe.is_retired
-    and runs.size + loads <= records.contract.max_runs_per_sample
-    and recipe.material_per_load * loads <= sample.material_left
+
+  // All that stands in the way of a repeat is listed, and the first is the reason that's given.
+  var obstacles = List<Obstacle>()
+  if recipe.is_retired { obstacles.push(:recipe_retired) }
+  if runs.size + loads > records.contract.max_runs_per_sample { obstacles.push(:run_limit) }
+  if recipe.material_per_load * loads > sample.material_left {
+    obstacles.push(:too_little_material)
+  }
+
+  ground = model_ground(sample, runs)
+  if ground is :waiver | :failed_check {
+    charge = 2 * loads + missing / million
+    if sample.max_extra_charge is some(limit) {
+      if sample.extra_paid.units + charge > limit.units { obstacles.push(:over_agreed_limit) }
+    } else {
+      obstacles.push(:not_agreed)
+    }
+
+    if obstacles.first() is some(reason) {
+      return Expected { delivered, status: short_by(missing, ground, price_stands(reason)) }
+    }
+
+    status = short_by(missing, ground, paid_repeat(Amount.units(charge)))
+    return Expected { delivered, status, charge, reads: missing, loads }
+  }
+
+  if 100 * missing <= records.contract.refund_up_to_percent * sample.promised_reads {
+    obstacles.push(:small_shortfall)
+  }
+
+  if obstacles.first() is some(reason) {
+    var share = 0
+    while share * sample.promised_reads < sample.prepaid.units * missing { share += 1 }
+    owed = share + sample.extra_paid.units
+    status = short_by(missing, ground, refund(Amount.units(owed), reason))
+    return Expected { delivered, status, refund: owed }
+  }
+
+  Expected { delivered, status: short_by(missing, ground, :free_repeat), reads: missing, loads }
+}
+
+// The runs are those that the sample was on.
+fn model_ground(sample: Sample, runs: [Run]) -> Ground {
+  for lost in runs.filter(run => run.outcome == :failed) {
+    if not runs.any(run => run.outcome == :accepted and run.date > lost.date) { return :run_failed }
+  }
 
   is_poor = sample.incoming_check is some(found)
     and (found.concentration < 0.001 or found.integrity < 0.002)
-  is_excused =
-    runs.any(run => run.outcome == :failed and not accepted.any(good => good.date > run.date))
-  if (sample.is_own_risk or is_poor) and not is_excused {
-    charge = 2 * loads + missing / million
-    is_agreed =
-      sample.max_extra_charge is some(limit) and sample.extra_paid.units + charge <= limit.units
-    return if can_repeat and is_agreed { Expected { ..repeated, charge } } else { nothing }
-  }
+  if sample.is_own_risk { :waiver } else if is_poor { :failed_check } else { :center_risk }
+}
 
-  is_small = 100 * missing <= records.contract.refund_up_to_percent * sample.promised_reads
-  if can_repeat and not is_small { return repeated }
-
-  var share = 0
-  while share * sample.promised_reads < sample.prepaid.units * missing { share += 1 }
-  Expected { ..nothing, refund: share + sample.extra_paid.units }
+fn short_by(missing: Int, ground: Ground, remedy: Remedy) -> Status {
+  :short(Shortfall { missing, ground, remedy })
 }
 
 test "every sample gets what the model says" (world: World) {
@@ -141,6 +186,7 @@ test "every sample gets what the model says" (world: World) {
       loads = all_loads.filter(load => load.sample == sample.id)
       expect expected == Expected {
         delivered: settled.orders[i].decisions[j].history.delivered,
+        status: settled.orders[i].decisions[j].status,
         refund: invoice.lines[j].refund.units,
         charge: invoice.lines[j].charge.units,
         reads: loads.sum(load => load.reads),
@@ -148,6 +194,7 @@ test "every sample gets what the model says" (world: World) {
       }
 
       total += sample.prepaid.units + sample.extra_paid.units + expected.charge - expected.refund
+      total -= (sample.refunded else 0).units
     }
 
     expect invoice.revised_total.units == total

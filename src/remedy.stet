@@ -1,7 +1,7 @@
 // Chooses what's done about a sample's shortfall.
 import json { Json }
 import ./history { History }
-import ./liability { Ground, ground_for, is_at_customer_risk }
+import ./liability { Ground, ground_for, is_at_customer_risk, is_ground }
 import ./records { Amount, Contract, PositiveReads, Price, Recipe, Sample }
 
 // A sample isn't short until it has been run, and all its results are in.
@@ -129,9 +129,9 @@ pub spec fn is_fair(
 
   customer_bears = is_at_customer_risk(contract, sample) and not history.has_open_failure()
   loads = missing.ceil_div(recipe.reads_per_run)
-  can_repeat = not recipe.is_retired
-    and history.run_count + loads <= contract.max_runs_per_sample
-    and loads * recipe.material_per_load.units <= sample.material_left.units
+  has_runs_left = history.run_count + loads <= contract.max_runs_per_sample
+  has_material = loads * recipe.material_per_load.units <= sample.material_left.units
+  can_repeat = not recipe.is_retired and has_runs_left and has_material
   is_small = missing * 100 <= sample.promised_reads * contract.refund_up_to_percent
   owed = (sample.prepaid.units * missing).ceil_div(sample.promised_reads) + sample.extra_paid.units
   cost = loads * recipe.fee_per_load.units
@@ -139,7 +139,23 @@ pub spec fn is_fair(
   is_agreed =
     sample.max_extra_charge is some(limit) and sample.extra_paid.units + cost <= limit.units
 
+  // The reason that's given is true, and is the first one that applies.
+  is_explained = match shortfall.remedy {
+    :free_repeat | :paid_repeat(_) => true
+    :refund(Refund { reason, .. }) | :price_stands(NoRepeat { reason }) => match reason {
+      :recipe_retired => recipe.is_retired
+      :run_limit => not recipe.is_retired and not has_runs_left
+      :too_little_material => not recipe.is_retired and has_runs_left and not has_material
+      :small_shortfall => can_repeat and not customer_bears and is_small
+      :not_agreed => can_repeat and customer_bears and sample.max_extra_charge is none
+      :over_agreed_limit =>
+        can_repeat and customer_bears and sample.max_extra_charge is not none and not is_agreed
+    }
+  }
+
   shortfall.missing == missing
+    and is_ground(shortfall.ground, contract, sample, history)
+    and is_explained
     and (shortfall.ground.bearer == :customer) == customer_bears
     and match shortfall.remedy {
       :free_repeat => not customer_bears and can_repeat and not is_small
@@ -152,8 +168,14 @@ pub spec fn is_fair(
 }
 
 // These say what must never happen to either side, whatever the rules above are.
-pub proof fn does_no_harm(contract: Contract, recipe: Recipe, sample: Sample, history: History) {
-  spec status = decide(contract, recipe, sample, history)
+pub proof fn does_no_harm(
+  status: Status,
+  contract: Contract,
+  recipe: Recipe,
+  sample: Sample,
+  history: History,
+) {
+  require is_fair(status, contract, recipe, sample, history)
 
   claim if status is :short(Shortfall { remedy: :refund(Refund { amount, .. }), .. }) {
     sample.refunded is none
