@@ -98,24 +98,46 @@ pub Problem is Shown {
 
 // Fails unless every id names exactly one thing.
 pub fn Records.validate(self) {
-  claim if succeeds { has_distinct_ids(@runs) }
+  claim succeeds == is_sound(self)
+  claim if fails problem { has_problem(self, problem) }
 
   sample_ids = @validate_orders()
-  validate_runs(@runs, sample_ids)
-}
-
-pub spec fn has_distinct_ids(runs: [Run]) -> Bool {
-  every i in 0..runs.size {
-    every j in 0..i { runs[i].id != runs[j].id }
-  }
+  @validate_runs(sample_ids)
 }
 
 // Returns the ids of all the samples.
 fn Records.validate_orders(self) -> Set<Text> {
+  claim succeeds == has_sound_orders(self)
+  claim if fails problem { has_problem(self, problem) }
+  claim if succeeds {
+    every id: Text { result.has(id) == has_sample(@orders, id) }
+  }
+
   var order_ids = Set<Text>(), sample_ids = Set<Text>()
-  for order in @orders {
+  for i, order in @orders {
+    invariant every id: Text {
+      @orders[..i].count(done => done.id == id) == Int(order_ids.has(id))
+    }
+
+    invariant every id: Text { times_listed(@orders[..i], id) == Int(sample_ids.has(id)) }
+    invariant @orders[..i].all_distinct(done => done.id)
+
+    prove every id: Text {
+      times_listed(@orders, id)
+        >= times_listed(@orders[..i], id) + order.samples.count(done => done.id == id)
+    }
+
+    prove @orders.count(other => other.id == order.id)
+      > @orders[..i].count(done => done.id == order.id)
     if not order_ids.add(order.id) { fail Problem.repeated_order(order.id) }
-    for sample in order.samples {
+    for j, sample in order.samples {
+      invariant every id: Text {
+        times_listed(@orders[..i], id) + order.samples[..j].count(done => done.id == id)
+          == Int(sample_ids.has(id))
+      }
+
+      prove order.samples.count(other => other.id == sample.id)
+        > order.samples[..j].count(done => done.id == sample.id)
       if not sample_ids.add(sample.id) { fail Problem.repeated_sample(sample.id) }
       if not @recipes.has(sample.recipe) { fail Problem.unknown_recipe(sample.id, sample.recipe) }
     }
@@ -124,16 +146,67 @@ fn Records.validate_orders(self) -> Set<Text> {
   sample_ids
 }
 
-fn validate_runs(runs: [Run], sample_ids: Set<Text>) {
-  claim if succeeds { has_distinct_ids(runs) }
+fn Records.validate_runs(self, sample_ids: Set<Text>) {
+  proved require every id: Text { sample_ids.has(id) == has_sample(@orders, id) }
+
+  claim succeeds == has_sound_runs(self)
+  claim if fails problem { has_problem(self, problem) }
 
   var run_ids = Set<Text>()
-  for run in runs {
+  for at, run in @runs {
+    invariant every id: Text {
+      @runs[..at].count(done => done.id == id) == Int(run_ids.has(id))
+    }
+
+    invariant @runs[..at].all_distinct(done => done.id)
+
+    prove @runs.count(other => other.id == run.id) > @runs[..at].count(done => done.id == run.id)
     if not run_ids.add(run.id) { fail Problem.repeated_run(run.id) }
 
     // Skipping a misspelled id would lose its reads, and make a shortfall out of nothing.
     for sample, _ in run.yields {
       if not sample_ids.has(sample) { fail Problem.unknown_sample(run.id, sample) }
     }
+  }
+}
+
+// No id is used twice, and every recipe and sample that's named is in the records.
+pub spec fn is_sound(records: Records) -> Bool {
+  has_sound_orders(records) and has_sound_runs(records)
+}
+
+spec fn has_sound_orders(records: Records) -> Bool {
+  records.orders.all_distinct(order => order.id)
+    and (every id: Text { times_listed(records.orders, id) <= 1 })
+    and every order in records.orders {
+      every sample in order.samples { records.recipes.has(sample.recipe) }
+    }
+}
+
+spec fn has_sound_runs(records: Records) -> Bool {
+  records.runs.all_distinct(run => run.id) and every run in records.runs {
+    every id, _ in run.yields { has_sample(records.orders, id) }
+  }
+}
+
+// How many samples have this id, in all the orders together.
+pub spec fn times_listed(orders: [Order], id: Text) -> Int {
+  orders.sum(order => order.samples.count(sample => sample.id == id))
+}
+
+spec fn has_sample(orders: [Order], id: Text) -> Bool { times_listed(orders, id) > 0 }
+
+// The records really have this contradiction.
+pub spec fn has_problem(records: Records, problem: Problem) -> Bool {
+  match problem {
+    :repeated_order(id) => records.orders.count(order => order.id == id) > 1
+    :repeated_sample(id) => times_listed(records.orders, id) > 1
+    :repeated_run(id) => records.runs.count(run => run.id == id) > 1
+    :unknown_recipe(id, recipe) => not records.recipes.has(recipe) and any order in records.orders {
+      any sample in order.samples { sample.id == id and sample.recipe == recipe }
+    }
+    :unknown_sample(id, sample) => not has_sample(records.orders, sample)
+      and any run in records.runs { run.id == id and run.yields.has(sample) }
+    :too_large(_) => false
   }
 }

@@ -3,7 +3,7 @@ import json { Json }
 import ./history { Histories, History, accepted_reads, describes, lost_a_run }
 import ./invoice { Invoice, add_up, adds_up, is_line_for, line_for }
 import ./liability { is_at_customer_risk }
-import ./records { Order, Problem, Records, Sample, has_distinct_ids }
+import ./records { Order, Problem, Records, Sample, is_sound }
 import ./remedy { Shortfall, Status, decide, is_fair }
 import ./top_up { Load, TopUpRun, booked_reads, is_runnable, reads_of }
 
@@ -17,7 +17,7 @@ pub Settlement is Json
 // Fails with a Problem if the records contradict themselves, or their sums are too large.
 pub fn settle(records: Records) -> Settlement {
   claim if succeeds {
-    has_distinct_ids(records.runs)
+    is_sound(records)
       and result.orders.size == records.orders.size
       and every i, order in records.orders { is_settled(result.orders[i], order, records) }
   }
