@@ -26,9 +26,17 @@ pub fn Histories.new(runs: [Run]) -> Histories {
     every id: Text { describes(result.of(id), runs, id) }
   }
 
+  claim if fails problem {
+    problem is :too_large(id) and accepted_reads(runs, id) > Int.max_value()
+  }
+
   var histories = Histories { by_sample: Map() }
   for at, run in runs {
     invariant every id: Text { describes(histories.of(id), runs[..at], id) }
+
+    prove every id: Text {
+      accepted_reads(runs, id) >= accepted_reads(runs[..at], id) + accepted_reads([run], id)
+    }
 
     histories.add(run)
   }
@@ -41,6 +49,11 @@ pub fn Histories.of(self, sample: Str) -> History { @by_sample.get(sample) else 
 fn Histories.add(edit self, run: Run) {
   claim if succeeds {
     every id: Text { is_after(@of(id), (old self).of(id), run, id) }
+  }
+
+  claim if fails problem {
+    problem is :too_large(id)
+      and (old self).of(id).delivered + accepted_reads([run], id) > Int.max_value()
   }
 
   for sample, reads in run.yields {

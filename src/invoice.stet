@@ -29,6 +29,10 @@ pub fn line_for(sample: Sample, status: Status) -> Line {
 // Returns none if a total is too large for an Amount.
 pub fn add_up(take lines: List<Line>) -> Invoice? {
   claim if result is some(invoice) { invoice.lines == old lines and adds_up(invoice) }
+  claim if result is none {
+    (old lines).sum(line => line.paid.units + line.charge.units) > Int.max_value()
+      or (old lines).sum(line => line.refund.units) > Int.max_value()
+  }
 
   paid = try total(lines, line => line.paid)
   refunds = try total(lines, line => line.refund)

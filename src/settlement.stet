@@ -3,8 +3,8 @@ import json { Json }
 import ./history { Histories, History, accepted_reads, describes, lost_a_run }
 import ./invoice { Invoice, add_up, adds_up, is_line_for, line_for }
 import ./liability { is_at_customer_risk }
-import ./records { Order, Problem, Records, Sample, is_sound }
-import ./remedy { Shortfall, Status, decide, is_fair }
+import ./records { Order, Problem, Records, Sample, has_problem, is_sound }
+import ./remedy { Shortfall, Status, decide, does_no_harm, is_fair }
 import ./top_up { Load, TopUpRun, booked_reads, is_runnable, reads_of }
 
 // Orders and their samples are listed as they were in the records.
@@ -16,6 +16,15 @@ pub Settlement is Json
 
 // Fails with a Problem if the records contradict themselves, or their sums are too large.
 pub fn settle(records: Records) -> Settlement {
+  claim if is_sound(records) and (every id: Text { not is_too_large(records, id) }) { succeeds }
+  claim if fails problem {
+    if problem is :too_large(id) {
+      is_too_large(records, id)
+    } else {
+      has_problem(records, problem)
+    }
+  }
+
   claim if succeeds {
     is_sound(records)
       and result.orders.size == records.orders.size
@@ -36,6 +45,10 @@ pub fn settle(records: Records) -> Settlement {
     }
   }
 
+  prove every order in records.orders {
+    if most_at_stake(order) > Int.max_value() { is_too_large(records, order.id) }
+  }
+
   records.validate()
   histories = Histories(records.runs)
   orders = records.orders.map(order => settle_order(order, records, histories))
@@ -46,6 +59,9 @@ fn settle_order(order: Order, records: Records, histories: Histories) -> Settled
   proved require every id: Text { describes(histories.of(id), records.runs, id) }
 
   claim if succeeds { is_settled(result, order, records) }
+  claim if fails problem {
+    problem is :too_large(id) and id == order.id and most_at_stake(order) > Int.max_value()
+  }
 
   decisions = order.samples.map(sample => {
     recipe = records.recipes.get(sample.recipe) else panic("the records were validated")
@@ -54,6 +70,22 @@ fn settle_order(order: Order, records: Records, histories: Histories) -> Settled
   })
 
   lines = decisions.map(decision => line_for(decision.sample, decision.status))
+  prove every i in 0..lines.size {
+    lines[i].paid.units + lines[i].charge.units <= at_stake(order.samples[i])
+      and lines[i].refund.units <= at_stake(order.samples[i])
+  } by {
+    does_no_harm(
+      decisions[i].status,
+      records.contract,
+      records.recipes[order.samples[i].recipe],
+      order.samples[i],
+      decisions[i].history,
+    )
+  }
+
+  spec stakes = order.samples.map(sample => at_stake(sample))
+  proof sums_compare(lines.map(line => line.paid.units + line.charge.units), stakes)
+  proof sums_compare(lines.map(line => line.refund.units), stakes)
   invoice = add_up(lines) else fail Problem.too_large(order.id)
   SettledOrder { id: order.id, customer: order.customer, decisions, invoice }
 }
@@ -71,6 +103,19 @@ fn Decision.repeat(self) -> Load? {
   :short(shortfall) = @status else return none
   if not shortfall.remedy.is_repeat() { return none }
   Load { sample: @sample.id, recipe: @sample.recipe, tag: @sample.tag, reads: shortfall.missing }
+}
+
+// This is the id of a sample whose reads don't fit in 64 bits, or of an order whose cents may not.
+pub spec fn is_too_large(records: Records, id: Text) -> Bool {
+  accepted_reads(records.runs, id) > Int.max_value()
+    or any order in records.orders { order.id == id and most_at_stake(order) > Int.max_value() }
+}
+
+spec fn most_at_stake(order: Order) -> Int { order.samples.sum(sample => at_stake(sample)) }
+
+// All that the customer has paid for a sample, and has agreed to pay, in cents.
+spec fn at_stake(sample: Sample) -> Int {
+  sample.prepaid.units + sample.extra_paid.units + (sample.max_extra_charge else 0).units
 }
 
 pub spec fn is_settled(settled: SettledOrder, order: Order, records: Records) -> Bool {
@@ -122,4 +167,10 @@ pub proof fn keeps_the_promises(decision: Decision, sample: Sample, records: Rec
   claim if decision.status is :short(Shortfall { remedy: :paid_repeat(_) | :price_stands(_), .. }) {
     is_at_customer_risk(records.contract, sample) and not lost_a_run(records.runs, sample.id)
   }
+}
+
+proof fn sums_compare(smaller: [Int], larger: [Int]) {
+  require smaller.size == larger.size, every i in 0..smaller.size { smaller[i] <= larger[i] }
+
+  claim smaller.sum() <= larger.sum()
 }

@@ -103,3 +103,11 @@ test "a paid repeat whose run failed is done again for free, or its charge comes
   expect settle(records).remedies() == [refund(95, :too_little_material)]
   expect settle(records).orders[0].invoice.revised_total == 150
 }
+
+test "the largest sums that fit are settled" {
+  most = Int.max_value()
+  dear = Sample { ..sample("a"), prepaid: records.Amount.units(most - 20_000) }
+  runs = [run("R1", 1, :accepted, [("a", most - 1)]), run("R2", 2, :accepted, [("a", 1)])]
+  order = settle(one_order([dear, sample("b")], runs)).orders[0]
+  expect (order.decisions[0].history.delivered, order.invoice.revised_total.units) == (most, most)
+}
