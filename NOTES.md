@@ -10,8 +10,8 @@ SPEC.md doesn't give the contract's terms. Each question has the answer that the
 3. **How long does a failed run excuse an own-risk sample?** Until that sample is on an accepted run that
    has a later date. Till then the center bears all of its shortfall, and not only that run's part.
 4. **May extra work be charged without asking?** No. The customer agrees to a limit for each sample.
-5. **Do tags that are merely alike clash?** No. Case and surrounding spaces are ignored, but tags that
-   differ by one base, or of which one begins the other, may share a run.
+5. **Do tags that are merely alike clash?** No. Case, surrounding spaces and invisible characters are
+   ignored, but tags that differ by one base, or of which one begins the other, may share a run.
 6. **Does a refund return earlier charges for extra work?** Yes, all of them, since that work didn't make
    the sample whole.
 

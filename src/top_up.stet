@@ -1,6 +1,6 @@
 // Groups the samples that are to be repeated into top-up runs.
-import unicode
 import ./records { PositiveReads, Reads, Recipe }
+import ./tags { tag_key }
 
 // Reads to be sequenced for one sample.
 pub data Load { sample: Text, recipe: Text, tag: Text, reads: PositiveReads }
@@ -112,9 +112,6 @@ fn pack(loads: [Load], recipes: Map<Text, Recipe>) -> List<OpenRun> {
 
   runs
 }
-
-// A sequencer can't tell "acgt " from "ACGT", so neither may we.
-fn tag_key(tag: Str) -> Text { unicode.name_key(tag) }
 
 // A run that's being filled.
 type OpenRun {

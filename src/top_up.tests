@@ -20,7 +20,7 @@ test "samples share a run until it's full, with the largest placed first" {
 }
 
 test "samples with the same tag are kept apart, however it's typed" {
-  twin = load("b", each("ACGT", "acgt", " ACGT\u{a0}"), 1)
+  twin = load("b", each("ACGT", "acgt", " ACGT\u{a0}", "ACGT\u{200e}", "\u{feff}ACGT"), 1)
   expect planned([load("a", "ACGT", 1), twin, load("c", "ACGA", 1)])
     == ["short: a1 c1", "short: b1"]
 }

@@ -1,0 +1,13 @@
+test "case and surrounding spaces don't make another tag" {
+  expect tag_key(each("acgt", "AcGt", " ACGT\t", "\u{a0}ACGT\u{3000}")) == tag_key("ACGT")
+  expect tag_key(each("É1", "e\u{301}1")) == tag_key("é1")
+}
+
+test "nor does an invisible character, wherever it is" {
+  mark = each("\u{200b}", "\u{feff}", "\u{200e}", "\u{ad}", "\u{2060}")
+  expect tag_key(each("{mark}ACGT", "AC{mark}GT", "ACGT{mark}", "ACGT {mark} ")) == tag_key("ACGT")
+}
+
+test "tags that are merely alike are different" {
+  expect tag_key(each("ACGA", "ACG", "ACGTT", "TGCA", "AC GT", "ÁCGT")) != tag_key("ACGT")
+}
