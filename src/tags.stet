@@ -2,14 +2,38 @@
 import unicode
 
 // A sequencer can't tell "acgt " from "ACGT", so neither may we.
-pub fn tag_key(tag: Str) -> Text { unicode.name_key(without_invisibles(tag)) }
+pub fn tag_key(tag: Str) -> Text { unicode.name_key(plain_spelling(tag)) }
+
+// name_key trims and lowers too, and in every alphabet, but it has no claim that says so.
+fn plain_spelling(tag: Str) -> Text {
+  claim result == spelling(tag)
+
+  without_invisibles(tag).trim().lower_ascii()
+}
 
 // Pasted text can hold a byte order mark or a zero-width space, which nobody would see.
 fn without_invisibles(tag: Str) -> Text {
+  claim result == visible_part(tag)
+
   var visible = ""
   for character in tag.chars {
     if not unicode.is_default_ignorable(character) { visible.push_char(character) }
   }
 
+  prove utf8_chars(visible)
+    == utf8_chars(tag).filter(code => not unicode.is_default_ignorable_spec(code))
+  proof unicode.utf8_round_trips_text(visible)
   visible
+}
+
+// A tag's bytes, leaving out invisible characters, ASCII spaces at its ends, and the case of A to
+// Z.
+pub spec fn spelling(tag: Str) -> [u8] { visible_part(tag).trim().map(byte => byte.lower_ascii()) }
+
+spec fn visible_part(tag: Str) -> [u8] {
+  unicode.utf8_of_chars(utf8_chars(tag).filter(code => not unicode.is_default_ignorable_spec(code)))
+}
+
+pub proof fn one_spelling_has_one_key(a: Str, b: Str) {
+  claim if spelling(a) == spelling(b) { tag_key(a) == tag_key(b) }
 }

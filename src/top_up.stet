@@ -1,6 +1,6 @@
 // Groups the samples that are to be repeated into top-up runs.
 import ./records { PositiveReads, Reads, Recipe }
-import ./tags { tag_key }
+import ./tags { one_spelling_has_one_key, spelling, tag_key }
 
 // Reads to be sequenced for one sample.
 pub data Load { sample: Text, recipe: Text, tag: Text, reads: PositiveReads }
@@ -122,11 +122,13 @@ type OpenRun {
   tag_keys: Set<Text>,
 }
   claim @room == @capacity - @loads.sum(load => load.reads)
-  claim every load in @loads { load.recipe == @recipe and @tag_keys.has(tag_key(load.tag)) }
+  claim every load in @loads {
+    load.recipe == @recipe and tag_key(load.tag) returns _ and @tag_keys.has(tag_key(load.tag))
+  }
   claim @loads.size > 0 and has_distinct_tags(@loads)
 
 fn OpenRun.new(take load: Load, take key: Text, capacity: PositiveReads) -> OpenRun {
-  proved require key == tag_key(load.tag) and load.reads <= capacity
+  proved require tag_key(load.tag) returns _ and key == tag_key(load.tag) and load.reads <= capacity
 
   OpenRun {
     recipe: load.recipe,
@@ -142,10 +144,14 @@ fn OpenRun.can_take(self, load: Load, key: Str) -> Bool {
 }
 
 fn OpenRun.add(edit self, take load: Load, take key: Text) {
-  proved require key == tag_key(load.tag) and @can_take(load, key)
+  proved require tag_key(load.tag) returns _ and key == tag_key(load.tag) and @can_take(load, key)
 
   claim @loads == old @loads + [old load]
   claim @recipe == old @recipe and @capacity == old @capacity
+
+  prove every placed in @loads { spelling(placed.tag) != spelling(load.tag) } by {
+    one_spelling_has_one_key(placed.tag, load.tag)
+  }
 
   @room -= load.reads
   _ = @tag_keys.add(key)
@@ -167,7 +173,9 @@ spec fn fits_a_run(load: Load, recipes: Map<Text, Recipe>) -> Bool {
 pub spec fn has_distinct_tags(loads: [Load]) -> Bool {
   every i in 0..loads.size {
     every j in 0..i {
-      loads[i].tag != loads[j].tag and tag_key(loads[i].tag) != tag_key(loads[j].tag)
+      loads[i].tag != loads[j].tag
+        and spelling(loads[i].tag) != spelling(loads[j].tag)
+        and tag_key(loads[i].tag) != tag_key(loads[j].tag)
     }
   }
 }
