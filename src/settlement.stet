@@ -1,11 +1,16 @@
 // The library's entry point, which settles all the orders in a center's records.
+part proofs/settlement
+
 import json { Json }
 import ./history { Histories, History, accepted_reads, describes, lost_a_run }
 import ./invoice { Invoice, add_up, adds_up, is_line_for, line_for }
 import ./liability { is_at_customer_risk }
-import ./records { Order, Problem, Records, Sample, has_problem, is_sound }
+import ./records { Order, Problem, Recipe, Records, Sample, has_problem, is_sound, times_listed }
 import ./remedy { Shortfall, Status, decide, does_no_harm, is_fair }
-import ./top_up { Load, TopUpRun, booked_reads, is_runnable, reads_of }
+import ./top_up {
+  Load, TopUpRun, booked_loads, booked_reads, fewest_loads, is_plan_for, is_runnable, loads_of,
+  reads_of,
+}
 
 // Orders and their samples are listed as they were in the records.
 pub data Settlement { orders: List<SettledOrder>, top_up_runs: List<TopUpRun> }
@@ -45,6 +50,12 @@ pub fn settle(records: Records) -> Settlement {
     }
   }
 
+  claim if succeeds {
+    every order in result.orders {
+      every decision in order.decisions { is_booked(decision, result.top_up_runs, records) }
+    }
+  }
+
   prove every order in records.orders {
     if most_at_stake(order) > Int.max_value() { is_too_large(records, order.id) }
   }
@@ -52,7 +63,10 @@ pub fn settle(records: Records) -> Settlement {
   records.validate()
   histories = Histories(records.runs)
   orders = records.orders.map(order => settle_order(order, records, histories))
-  Settlement { orders, top_up_runs: top_up.plan(repeats_for(orders), records.recipes) }
+  repeats = repeats_for(orders)
+  top_up_runs = top_up.plan(repeats, records.recipes)
+  proof each_is_booked(orders, repeats, top_up_runs, records)
+  Settlement { orders, top_up_runs }
 }
 
 fn settle_order(order: Order, records: Records, histories: Histories) -> SettledOrder {
@@ -92,11 +106,25 @@ fn settle_order(order: Order, records: Records, histories: Histories) -> Settled
 
 fn repeats_for(orders: [SettledOrder]) -> List<Load> {
   claim every load in result { is_for_a_sample(load, orders) }
+  claim every id: Text { loads_of(result, id) <= times_decided(orders, id) }
   claim every id: Text {
     reads_of(result, id) == orders.sum(order => owed_reads(order.decisions, id))
   }
 
-  orders.flat_map(order => order.decisions.filter_map(decision => decision.repeat()))
+  orders.flat_map(order => repeats_among(order.decisions))
+}
+
+fn repeats_among(decisions: [Decision]) -> List<Load> {
+  claim every load in result {
+    any decision in decisions { is_load_of(load, decision.sample) }
+  }
+
+  claim every id: Text { reads_of(result, id) == owed_reads(decisions, id) }
+  claim every id: Text {
+    loads_of(result, id) <= decisions.count(decision => decision.sample.id == id)
+  }
+
+  decisions.filter_map(decision => decision.repeat())
 }
 
 fn Decision.repeat(self) -> Load? {
@@ -137,22 +165,58 @@ pub spec fn is_decided(decision: Decision, sample: Sample, records: Records) -> 
     and is_fair(decision.status, records.contract, recipe, sample, decision.history)
 }
 
-spec fn owed_reads(decisions: [Decision], id: Text) -> Int {
-  decisions.sum(decision => match decision.status {
-    :short(Shortfall { missing, remedy: :free_repeat | :paid_repeat(_), .. })
-      if decision.sample.id == id => missing
+// A repeat has all its missing reads, under its own recipe and tag, in loads that its material and
+// its runs left will cover. Any other sample has no load.
+pub spec fn is_booked(decision: Decision, runs: [TopUpRun], records: Records) -> Bool {
+  sample = decision.sample
+  recipe = records.recipes.get(sample.recipe) else return false
+  reads = reads_to_repeat(decision)
+  loads = booked_loads(runs, sample.id)
+  is_possible = not recipe.is_retired
+    and loads * recipe.material_per_load.units <= sample.material_left.units
+    and decision.history.run_count + loads <= records.contract.max_runs_per_sample
+
+  booked_reads(runs, sample.id) == reads
+    and loads == reads.ceil_div(recipe.reads_per_run)
+    and (loads == 0 or is_possible)
+    and every run in runs {
+      every load in run.loads {
+        if load.sample == sample.id { is_load_of(load, sample) }
+      }
+    }
+}
+
+spec fn reads_to_repeat(decision: Decision) -> Int {
+  match decision.status {
+    :short(Shortfall { missing, remedy: :free_repeat | :paid_repeat(_), .. }) => missing
     else => 0
-  })
+  }
+}
+
+spec fn owed_reads(decisions: [Decision], id: Text) -> Int {
+  decisions.sum(decision => if decision.sample.id == id { reads_to_repeat(decision) } else { 0 })
+}
+
+spec fn is_load_of(load: Load, sample: Sample) -> Bool {
+  load.sample == sample.id and load.recipe == sample.recipe and load.tag == sample.tag
 }
 
 spec fn is_for_a_sample(load: Load, orders: [SettledOrder]) -> Bool {
   any order in orders {
-    any decision in order.decisions {
-      load.sample == decision.sample.id
-        and load.recipe == decision.sample.recipe
-        and load.tag == decision.sample.tag
-    }
+    any decision in order.decisions { is_load_of(load, decision.sample) }
   }
+}
+
+spec fn times_decided(orders: [SettledOrder], id: Text) -> Int {
+  orders.sum(order => order.decisions.count(decision => decision.sample.id == id))
+}
+
+spec fn are_repeats_for(repeats: [Load], orders: [SettledOrder]) -> Bool {
+  (every load in repeats { is_for_a_sample(load, orders) })
+    and (every id: Text { loads_of(repeats, id) <= times_decided(orders, id) })
+    and every id: Text {
+      reads_of(repeats, id) == orders.sum(order => owed_reads(order.decisions, id))
+    }
 }
 
 // The specification's own rules, for each decision that `settle` makes.
@@ -167,10 +231,4 @@ pub proof fn keeps_the_promises(decision: Decision, sample: Sample, records: Rec
   claim if decision.status is :short(Shortfall { remedy: :paid_repeat(_) | :price_stands(_), .. }) {
     is_at_customer_risk(records.contract, sample) and not lost_a_run(records.runs, sample.id)
   }
-}
-
-proof fn sums_compare(smaller: [Int], larger: [Int]) {
-  require smaller.size == larger.size, every i in 0..smaller.size { smaller[i] <= larger[i] }
-
-  claim smaller.sum() <= larger.sum()
 }

@@ -52,9 +52,14 @@ fn split_all(repeats: [Load], recipes: Map<Text, Recipe>) -> List<Load> {
 
   claim every load in result { fits_a_run(load, recipes) and is_part_of_any(load, repeats) }
   claim every id: Text { reads_of(result, id) == reads_of(repeats, id) }
+  claim every id: Text { loads_of(result, id) == fewest_loads(repeats, recipes, id) }
 
   var loads = List<Load>()
-  for repeat in repeats {
+  for done, repeat in repeats {
+    invariant every id: Text {
+      loads_of(loads, id) == fewest_loads(repeats[..done], recipes, id)
+    }
+
     loads.append(split(repeat, recipes[repeat.recipe].reads_per_run))
   }
 
@@ -64,6 +69,10 @@ fn split_all(repeats: [Load], recipes: Map<Text, Recipe>) -> List<Load> {
 fn split(repeat: Load, capacity: PositiveReads) -> List<Load> {
   claim result.size == repeat.reads.ceil_div(capacity)
   claim every id: Text { reads_of(result, id) == reads_of([repeat], id) }
+  claim every id: Text {
+    loads_of(result, id) == if id == repeat.sample { result.size } else { 0 }
+  }
+
   claim every load in result {
     load.reads <= capacity and load == Load { ..repeat, reads: load.reads }
   }
@@ -92,10 +101,18 @@ fn pack(loads: [Load], recipes: Map<Text, Recipe>) -> List<OpenRun> {
     result.sum(run => reads_of(run.loads, id)) == reads_of(loads, id)
   }
 
+  claim every id: Text {
+    result.sum(run => loads_of(run.loads, id)) == loads_of(loads, id)
+  }
+
   var runs = List<OpenRun>()
   for done, load in loads {
     invariant every id: Text {
       runs.sum(run => reads_of(run.loads, id)) == reads_of(loads[..done], id)
+    }
+
+    invariant every id: Text {
+      runs.sum(run => loads_of(run.loads, id)) == loads_of(loads[..done], id)
     }
 
     invariant every run in runs {
@@ -163,7 +180,8 @@ pub spec fn is_plan_for(runs: [TopUpRun], repeats: [Load], recipes: Map<Text, Re
     and (every run in runs {
       every load in run.loads { is_part_of_any(load, repeats) }
     })
-    and every id: Text { booked_reads(runs, id) == reads_of(repeats, id) }
+    and (every id: Text { booked_reads(runs, id) == reads_of(repeats, id) })
+    and every id: Text { booked_loads(runs, id) == fewest_loads(repeats, recipes, id) }
 }
 
 spec fn fits_a_run(load: Load, recipes: Map<Text, Recipe>) -> Bool {
@@ -194,6 +212,20 @@ pub spec fn reads_of(loads: [Load], id: Text) -> Int {
 
 pub spec fn booked_reads(runs: [TopUpRun], id: Text) -> Int {
   runs.sum(run => reads_of(run.loads, id))
+}
+
+pub spec fn loads_of(loads: [Load], id: Text) -> Int { loads.count(load => load.sample == id) }
+
+pub spec fn booked_loads(runs: [TopUpRun], id: Text) -> Int {
+  runs.sum(run => loads_of(run.loads, id))
+}
+
+pub spec fn fewest_loads(repeats: [Load], recipes: Map<Text, Recipe>, id: Text) -> Int {
+  repeats.sum(repeat => if repeat.sample == id and recipes.get(repeat.recipe) is some(recipe) {
+    repeat.reads.ceil_div(recipe.reads_per_run)
+  } else {
+    0
+  })
 }
 
 pub spec fn is_part_of_any(load: Load, repeats: [Load]) -> Bool {

@@ -1,0 +1,106 @@
+// The lemmas behind settlement.stet's claims.
+part of settlement
+
+proof fn sums_compare(smaller: [Int], larger: [Int]) {
+  require smaller.size == larger.size, every i in 0..smaller.size { smaller[i] <= larger[i] }
+
+  claim smaller.sum() <= larger.sum()
+}
+
+// The plan's claims are about totals for each id. Since an id names one sample, they're that
+// sample's.
+proof fn each_is_booked(
+  orders: [SettledOrder],
+  repeats: [Load],
+  runs: [TopUpRun],
+  records: Records,
+) {
+  require is_sound(records), orders.size == records.orders.size
+  require every i, order in records.orders { is_settled(orders[i], order, records) }
+  require are_repeats_for(repeats, orders), is_plan_for(runs, repeats, records.recipes)
+
+  claim every order in orders {
+    every decision in order.decisions { is_booked(decision, runs, records) }
+  }
+
+  prove every i in 0..orders.size {
+    every j in 0..orders[i].decisions.size { is_booked(orders[i].decisions[j], runs, records) }
+  } by {
+    decision = orders[i].decisions[j]
+    id: Text = decision.sample.id
+    prove is_decided(decision, records.orders[i].samples[j], records)
+    decided_as_listed(orders, records, id)
+    prove times_decided(orders, id) <= 1
+    is_only_decision(orders, i, j)
+    one_is_booked(decision, repeats, runs, records)
+  }
+}
+
+proof fn one_is_booked(decision: Decision, repeats: [Load], runs: [TopUpRun], records: Records) {
+  require is_decided(decision, decision.sample, records),
+    is_plan_for(runs, repeats, records.recipes)
+  require loads_of(repeats, decision.sample.id) <= 1
+  require reads_of(repeats, decision.sample.id) == reads_to_repeat(decision)
+  require every repeat in repeats {
+    if repeat.sample == decision.sample.id { is_load_of(repeat, decision.sample) }
+  }
+
+  claim is_booked(decision, runs, records)
+
+  loads_for_one_repeat(repeats, records.recipes, decision.sample)
+}
+
+proof fn loads_for_one_repeat(repeats: [Load], recipes: Map<Text, Recipe>, sample: Sample) {
+  require recipes.has(sample.recipe), loads_of(repeats, sample.id) <= 1
+  require every repeat in repeats {
+    if repeat.sample == sample.id { repeat.recipe == sample.recipe }
+  }
+
+  claim fewest_loads(repeats, recipes, sample.id)
+    == reads_of(repeats, sample.id).ceil_div(recipes[sample.recipe].reads_per_run)
+}
+
+proof fn decided_as_listed(orders: [SettledOrder], records: Records, id: Text) {
+  require orders.size == records.orders.size
+  require every i, order in records.orders { is_settled(orders[i], order, records) }
+
+  claim times_decided(orders, id) == times_listed(records.orders, id)
+
+  prove every i in 0..orders.size {
+    orders[i].decisions.count(decision => decision.sample.id == id)
+      == records.orders[i].samples.count(sample => sample.id == id)
+  } by {
+    prove orders[i].decisions.map(decision => decision.sample) == records.orders[i].samples
+  }
+}
+
+proof fn is_only_decision(orders: [SettledOrder], i: Int, j: Int) {
+  require 0 <= i < orders.size, 0 <= j < orders[i].decisions.size
+
+  spec only = orders[i].decisions[j]
+
+  require times_decided(orders, only.sample.id) <= 1
+
+  claim orders.sum(order => owed_reads(order.decisions, only.sample.id)) == reads_to_repeat(only)
+  claim every order in orders {
+    every decision in order.decisions {
+      if decision.sample.id == only.sample.id { decision == only }
+    }
+  }
+
+  id: Text = only.sample.id
+  decisions = orders[i].decisions
+  sum_without(orders, i, order => order.decisions.count(decision => decision.sample.id == id))
+  sum_without(orders, i, order => owed_reads(order.decisions, id))
+  prove decisions.count(decision => decision.sample.id == id) == 1
+  prove times_decided(orders.without(i), id) == 0
+  prove every order in orders.without(i) {
+    every decision in order.decisions { decision.sample.id != id }
+  }
+
+  prove every order in orders.without(i) { owed_reads(order.decisions, id) == 0 }
+  prove decisions.without(j).count(decision => decision.sample.id == id) == 0
+  prove every decision in decisions.without(j) { decision.sample.id != id }
+  prove owed_reads(decisions.without(j), id) == 0
+  prove owed_reads(decisions, id) == reads_to_repeat(only)
+}
