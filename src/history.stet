@@ -47,6 +47,8 @@ pub fn Histories.new(runs: [Run]) -> Histories {
 pub fn Histories.of(self, sample: Str) -> History { @by_sample.get(sample) else History {} }
 
 fn Histories.add(edit self, run: Run) {
+  proved require every id: Text { @of(id).run_count < 1 << 56 }
+
   claim if succeeds {
     every id: Text { is_after(@of(id), (old self).of(id), run, id) }
   }

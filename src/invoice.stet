@@ -5,13 +5,16 @@ import ./remedy { Status }
 // One sample's line. `paid` is what the center holds for it before this invoice.
 pub data Line { sample: Text, paid: Price, refund: Price, charge: Price }
 
+// The difference of two Prices, so it can always be negated.
+pub type Balance = Amount where it.units > Int.min_value()
+
 pub data Invoice {
   lines: List<Line>,
   paid: Amount,
   refunds: Amount,
   charges: Amount,
   revised_total: Amount,
-  balance: Amount,  // The customer owes this. If it's negative, the center does.
+  balance: Balance,  // The customer owes this. If it's negative, the center does.
 }
 
 pub fn line_for(sample: Sample, status: Status) -> Line {
@@ -41,7 +44,7 @@ pub fn add_up(take lines: List<Line>) -> Invoice? {
   Invoice { lines, paid, refunds, charges, revised_total: try paid.checked_add(balance), balance }
 }
 
-fn total(lines: [Line], column: pure fn(Line) -> Price) -> Amount? {
+fn total(lines: [Line], column: pure fn(Line) -> Price) -> Price? {
   Amount.units(try Int.of(lines.sum(line => i128(column(line).units))))
 }
 

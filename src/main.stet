@@ -19,6 +19,8 @@ const exit_bad_records: u8 = 1
 const exit_io_error: u8 = 2
 
 fn main() -> u8 {
+  claim never panics
+
   options = cli.read<Options>("shortfall") catch e { return cli.report(e) }
   input = io.reader_or_stdin(options.file?.path()).read_all() catch e {
     return complain(exit_io_error, "{e}")

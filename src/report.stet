@@ -8,6 +8,9 @@ import ./settlement { Decision, SettledOrder, Settlement }
 import ./top_up { TopUpRun }
 
 pub fn render(settled: Settlement) -> Text {
+  claim never panics
+  claim terminates
+
   var sections = settled.orders.flat_map(order => [order_section(order), invoice_section(order)])
   for at, run in settled.top_up_runs { sections.push(run_section(at + 1, run)) }
   if settled.top_up_runs.is_empty() { sections.push("No top-up runs are needed.\n") }

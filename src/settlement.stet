@@ -21,6 +21,8 @@ pub Settlement is Json
 
 // Fails with a Problem if the records contradict themselves, or their sums are too large.
 pub fn settle(records: Records) -> Settlement {
+  claim never panics
+  claim terminates
   claim if is_sound(records) and (every id: Text { not is_too_large(records, id) }) { succeeds }
   claim if fails problem {
     if problem is :too_large(id) {
@@ -64,6 +66,11 @@ pub fn settle(records: Records) -> Settlement {
   histories = Histories(records.runs)
   orders = records.orders.map(order => settle_order(order, records, histories))
   repeats = repeats_for(orders)
+  prove every order in orders {
+    every decision in order.decisions { records.recipes.has(decision.sample.recipe) }
+  }
+
+  prove every repeat in repeats { records.recipes.has(repeat.recipe) }
   top_up_runs = top_up.plan(repeats, records.recipes)
   proof each_is_booked(orders, repeats, top_up_runs, records)
   Settlement { orders, top_up_runs }
@@ -71,6 +78,7 @@ pub fn settle(records: Records) -> Settlement {
 
 fn settle_order(order: Order, records: Records, histories: Histories) -> SettledOrder {
   proved require every id: Text { describes(histories.of(id), records.runs, id) }
+  proved require every sample in order.samples { records.recipes.has(sample.recipe) }
 
   claim if succeeds { is_settled(result, order, records) }
   claim if fails problem {
