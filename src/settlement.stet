@@ -2,8 +2,10 @@
 part proofs/settlement
 
 import json { Json }
-import ./history { Histories, History, accepted_reads, describes, lost_a_run }
-import ./invoice { Invoice, add_up, adds_up, is_line_for, line_for }
+import ./history {
+  Histories, History, accepted_reads, describes, lost_a_run, open_failure_is_a_lost_run, was_on,
+}
+import ./invoice { Invoice, Line, add_up, adds_up, is_line_for, line_for }
 import ./liability { is_at_customer_risk }
 import ./records { Order, Problem, Recipe, Records, Sample, has_problem, is_sound, times_listed }
 import ./remedy { Shortfall, Status, decide, does_no_harm, is_fair }
@@ -58,6 +60,14 @@ pub fn settle(records: Records) -> Settlement {
     }
   }
 
+  claim if succeeds {
+    every i, order in records.orders {
+      every j, sample in order.samples {
+        is_unharmed(sample, result.orders[i].invoice.lines[j], result.top_up_runs, records)
+      }
+    }
+  }
+
   prove every order in records.orders {
     if most_at_stake(order) > Int.max_value() { is_too_large(records, order.id) }
   }
@@ -73,6 +83,7 @@ pub fn settle(records: Records) -> Settlement {
   prove every repeat in repeats { records.recipes.has(repeat.recipe) }
   top_up_runs = top_up.plan(repeats, records.recipes)
   proof each_is_booked(orders, repeats, top_up_runs, records)
+  proof none_is_harmed(orders, top_up_runs, records)
   Settlement { orders, top_up_runs }
 }
 
@@ -225,6 +236,33 @@ spec fn are_repeats_for(repeats: [Load], orders: [SettledOrder]) -> Bool {
     and every id: Text {
       reads_of(repeats, id) == orders.sum(order => owed_reads(order.decisions, id))
     }
+}
+
+// What must never happen to either side. It's judged only by the records, the invoice and the
+// top-up runs, since those are what people act on, and not by the decision that led to them.
+pub spec fn is_unharmed(sample: Sample, line: Line, runs: [TopUpRun], records: Records) -> Bool {
+  missing = sample.promised_reads - accepted_reads(records.runs, sample.id)
+  is_short = missing > 0
+    and sample.refunded is none
+    and (any run in records.runs { run.yields.has(sample.id) })
+    and not (any run in records.runs { was_on(run, sample.id, :pending) })
+  booked = booked_reads(runs, sample.id)
+  if not is_short { return booked == 0 and line.refund == 0 and line.charge == 0 }
+
+  if is_at_customer_risk(records.contract, sample) and not lost_a_run(records.runs, sample.id) {
+    is_left = booked == 0 and line.charge == 0
+    is_bought = booked == missing
+      and line.charge > 0
+      and sample.max_extra_charge is some(limit)
+      and sample.extra_paid.units + line.charge.units <= limit.units
+    return line.refund == 0 and (is_left or is_bought)
+  }
+
+  is_repeated = booked == missing and line.refund == 0
+  is_refunded = booked == 0
+    and line.refund <= line.paid
+    and line.refund.units * sample.promised_reads >= sample.prepaid.units * missing
+  line.charge == 0 and (is_repeated or is_refunded)
 }
 
 // The specification's own rules, for each decision that `settle` makes.

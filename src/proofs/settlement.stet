@@ -104,3 +104,54 @@ proof fn is_only_decision(orders: [SettledOrder], i: Int, j: Int) {
   prove owed_reads(decisions.without(j), id) == 0
   prove owed_reads(decisions, id) == reads_to_repeat(only)
 }
+
+proof fn none_is_harmed(orders: [SettledOrder], runs: [TopUpRun], records: Records) {
+  require orders.size == records.orders.size
+  require every i, order in records.orders { is_settled(orders[i], order, records) }
+  require every order in orders {
+    every decision in order.decisions { is_booked(decision, runs, records) }
+  }
+
+  claim every i, order in records.orders {
+    every j, sample in order.samples {
+      is_unharmed(sample, orders[i].invoice.lines[j], runs, records)
+    }
+  }
+
+  prove every i in 0..orders.size {
+    every j in 0..records.orders[i].samples.size {
+      is_unharmed(records.orders[i].samples[j], orders[i].invoice.lines[j], runs, records)
+    }
+  } by {
+    one_is_unharmed(
+      orders[i].decisions[j],
+      records.orders[i].samples[j],
+      orders[i].invoice.lines[j],
+      runs,
+      records,
+    )
+  }
+}
+
+proof fn one_is_unharmed(
+  decision: Decision,
+  sample: Sample,
+  line: Line,
+  runs: [TopUpRun],
+  records: Records,
+) {
+  require is_decided(decision, sample, records), is_line_for(line, sample, decision.status)
+  require is_booked(decision, runs, records)
+
+  claim is_unharmed(sample, line, runs, records)
+
+  open_failure_is_a_lost_run(decision.history, records.runs, sample.id)
+  does_no_harm(
+    decision.status,
+    records.contract,
+    records.recipes[sample.recipe],
+    sample,
+    decision.history,
+  )
+  prove (decision.history.run_count > 0) == any run in records.runs { run.yields.has(sample.id) }
+}
