@@ -166,6 +166,7 @@ fn OpenRun.add(edit self, take load: Load, take key: Text) {
   claim @loads == old @loads + [old load]
   claim @recipe == old @recipe and @capacity == old @capacity
 
+  // The key is new to this run, so the spelling is too.
   prove every placed in @loads { spelling(placed.tag) != spelling(load.tag) } by {
     one_spelling_has_one_key(placed.tag, load.tag)
   }

@@ -28,8 +28,9 @@ proof fn each_is_booked(
   } by {
     decision = orders[i].decisions[j]
     id: Text = decision.sample.id
-    prove is_decided(decision, records.orders[i].samples[j], records)
     decided_as_listed(orders, records, id)
+
+    // This is where it matters that no two samples have one id.
     prove times_decided(orders, id) <= 1
     is_only_decision(orders, i, j)
     one_is_booked(decision, repeats, runs, records)
@@ -69,8 +70,6 @@ proof fn decided_as_listed(orders: [SettledOrder], records: Records, id: Text) {
   prove every i in 0..orders.size {
     orders[i].decisions.count(decision => decision.sample.id == id)
       == records.orders[i].samples.count(sample => sample.id == id)
-  } by {
-    prove orders[i].decisions.map(decision => decision.sample) == records.orders[i].samples
   }
 }
 
@@ -90,18 +89,11 @@ proof fn is_only_decision(orders: [SettledOrder], i: Int, j: Int) {
 
   id: Text = only.sample.id
   decisions = orders[i].decisions
-  sum_without(orders, i, order => order.decisions.count(decision => decision.sample.id == id))
-  sum_without(orders, i, order => owed_reads(order.decisions, id))
   prove decisions.count(decision => decision.sample.id == id) == 1
-  prove times_decided(orders.without(i), id) == 0
   prove every order in orders.without(i) {
     every decision in order.decisions { decision.sample.id != id }
   }
 
-  prove every order in orders.without(i) { owed_reads(order.decisions, id) == 0 }
-  prove decisions.without(j).count(decision => decision.sample.id == id) == 0
-  prove every decision in decisions.without(j) { decision.sample.id != id }
-  prove owed_reads(decisions.without(j), id) == 0
   prove owed_reads(decisions, id) == reads_to_repeat(only)
 }
 
