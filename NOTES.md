@@ -31,6 +31,8 @@ SPEC.md doesn't give the contract's terms. Each question has the answer that the
 - Reads above one sample's promise don't make up for another's shortfall, and aren't charged for.
 - Failed and pending runs count toward `max_runs_per_sample`.
 - A reading that equals the contract's minimum passes the incoming check.
+- If several grounds decide who bears a shortfall, the one given is the first of: a failed run, a waiver
+  and a failed check.
 - If several things prevent a repeat, the reason given is the first of: a retired recipe, the run limit,
   too little material, and then a small shortfall or the customer's agreement.
 - Ids are compared exactly. A sample's id is unique across all orders.

@@ -61,19 +61,41 @@ its top-up runs to `runs` (as `pending` until they're done), add each charge to 
 
 ## What's proved, and what's tested
 These are proved of every settlement that `settle` returns:
-- A sample's delivered reads are the sum over its accepted runs, and no two runs have the same id.
+- No two orders, samples or runs have the same id, and every recipe and sample that's named exists.
+- A sample's delivered reads are the sum over its accepted runs, each counted once.
 - A sample at the customer's risk gets no free repeat or refund unless a whole run that it was on failed.
-- Every sample's bearer, remedy and amount are as described above.
+- A shortfall that the center bears is booked in full or refunded, never both, and is never charged for.
+- Every sample's status, bearer, remedy and amount are as described above. The reason that's given is
+  true, and is the first that applies, in the order in NOTES.md.
 - A refund is never more than was paid, and a refunded sample gets nothing more. A charge is above zero,
-  is never for the center's shortfall, and keeps the sample's charges within the agreed limit.
-- No top-up run has the same tag twice, mixes recipes or is overfull. Each repeat is booked for exactly
-  its missing reads, and nothing else is booked.
+  comes with a booked repeat, and keeps the sample's charges within the agreed limit.
+- Each repeat is booked for exactly its missing reads, under its own tag and recipe, in the fewest loads
+  that hold them. Its material and its runs left cover those loads. Nothing else is booked.
+- No top-up run mixes recipes, is overfull or has the same tag twice. That includes tags that differ in
+  the case of A to Z, in ASCII spaces at either end, or in invisible characters.
 - Each invoice has a line for each sample, with the refund or charge that was decided, and adds up.
 
-These are only tested: that sound records are accepted and other bad ones refused, the reason that's
-given for a decision, that a repeat is booked in just the number of loads that its material was checked
-for, which spellings count as one tag, and the command's input and output. Generated records are also
-compared with a plain model. Sums that don't fit in 64 bits are refused at run time.
+These are proved too:
+- Records with no repeated or unknown id are always settled, if their sums fit in 64 bits. The sums are
+  each sample's accepted reads, and each order's `prepaid`, `extra_paid` and `max_extra_charge` together,
+  in cents. An order above that may be settled or refused.
+- When `settle` refuses records, the problem that it names is really there.
+- `settle` and writing the report always finish. Neither they nor the command can panic. That assumes
+  that memory doesn't run out, and that the system's input and output don't panic.
+
+**Checked at run time,** as records are read or built: each field's own limits, such as a blank name, a
+negative number or a refund above what was paid. The proofs start from records that have passed those.
+They take the records as true, so they can't tell that one run was entered under two ids, or that the last
+settlement wasn't entered.
+
+**Only tested:**
+- That tags are also the same if they differ in other spaces at their ends, in the case of other letters or
+  in how an accent was typed, and that tags which are merely alike may share a run.
+- That the grouping takes few runs, and doesn't depend on the order of the lists.
+- That nothing more is owed once a settlement has been carried out in full.
+- Reading and writing JSON, the words and numbers in the report, the messages and the exit codes.
+
+Generated records are also compared with a plain model of the contract, reasons included.
 
 The grouping takes few runs, but not always the fewest. Its time grows with the repeats times the
 top-up runs: 100,000 samples that need 1,100 runs take under a second, and about a minute if they all
