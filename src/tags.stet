@@ -26,8 +26,7 @@ fn without_invisibles(tag: Str) -> Text {
   visible
 }
 
-// A tag's bytes, leaving out invisible characters, ASCII spaces at its ends, and the case of A to
-// Z.
+// A tag's bytes, with A to Z lowered, and no invisible characters or ASCII spaces at its ends.
 pub spec fn spelling(tag: Str) -> [u8] { visible_part(tag).trim().map(byte => byte.lower_ascii()) }
 
 spec fn visible_part(tag: Str) -> [u8] {
