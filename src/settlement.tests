@@ -78,6 +78,15 @@ test "a sample that was refunded gets nothing more" {
   expect (invoice.revised_total, invoice.balance) == (150, 0)
 }
 
+test "a sample that has had 0.00 refunded is still made good" {
+  untouched = Sample { ..sample("a"), refunded: 0 }
+  var records = one_order([untouched], [run("R1", 1, :failed, [("a", 0)])])
+  expect settle(records).remedies() == [:free_repeat]
+
+  records.orders[0].samples[0].material_left = 0
+  expect settle(records).remedies() == [refund(200, :too_little_material)]
+}
+
 // An own-risk sample was 5 million reads short, and its repeat, which cost 45.00, yielded none.
 fn after_paid_repeat(outcome: records.Outcome) -> Records {
   paid = Sample { ..sample("a"), is_own_risk: true, max_extra_charge: 90, extra_paid: 45 }
