@@ -243,7 +243,7 @@ spec fn are_repeats_for(repeats: [Load], orders: [SettledOrder]) -> Bool {
 pub spec fn is_unharmed(sample: Sample, line: Line, runs: [TopUpRun], records: Records) -> Bool {
   missing = sample.promised_reads - accepted_reads(records.runs, sample.id)
   is_short = missing > 0
-    and sample.refunded is none
+    and (sample.refunded else 0) == 0
     and (any run in records.runs { run.yields.has(sample.id) })
     and not (any run in records.runs { was_on(run, sample.id, :pending) })
   booked = booked_reads(runs, sample.id)
