@@ -29,6 +29,7 @@ SPEC.md doesn't give the contract's terms. Each question has the answer that the
 - Samples from different orders and customers may share a top-up run, and a run needn't be full.
 - A repeat is booked for exactly the missing reads, with no margin.
 - Reads above one sample's promise don't make up for another's shortfall, and aren't charged for.
+- Any `refunded` above 0 closes a sample. One of 0 is the same as none.
 - Failed and pending runs count toward `max_runs_per_sample`.
 - A reading that equals the contract's minimum passes the incoming check.
 - If several grounds decide who bears a shortfall, the one given is the first of: a failed run, a waiver

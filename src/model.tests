@@ -23,7 +23,7 @@ data DrawnSample {
   is_own_risk: Bool,
   limit: Several?,
   extra_paid: Few,
-  refunded: Few,  // The sample was refunded only if this is 3, so that most samples are still open.
+  refunded: Few,      // 3 is a refund, and 2 is one of 0.00, so that most samples are still open.
   yields: [Few?; 3],  // There's one for each run, which is none if the sample wasn't on it.
 }
 
@@ -91,7 +91,7 @@ fn DrawnSample.sample(self, id: Str) -> Sample {
     is_own_risk: @is_own_risk,
     max_extra_charge: @limit.map(cents => Amount.units(2 * cents)),
     extra_paid: Amount.units(@extra_paid),
-    refunded: if @refunded == 3 { Amount.units(@price * 50) } else { none },
+    refunded: if @refunded >= 2 { Amount.units((@refunded - 2) * @price * 50) } else { none },
   }
 }
 
@@ -112,7 +112,7 @@ fn model(records: Records, sample: Sample) -> Expected {
   missing = sample.promised_reads - delivered
   if runs.is_empty() { return Expected { delivered, status: :not_run } }
   if missing <= 0 { return Expected { delivered, status: :met } }
-  if sample.refunded is not none { return Expected { delivered, status: :already_refunded } }
+  if (sample.refunded else 0) > 0 { return Expected { delivered, status: :already_refunded } }
   if runs.any(run => run.outcome == :pending) { return Expected { delivered, status: :running } }
 
   recipe = records.recipes[sample.recipe]

@@ -34,7 +34,7 @@ pub fn decide(contract: Contract, recipe: Recipe, sample: Sample, history: Histo
 
   if history.run_count == 0 { return :not_run }
   missing = PositiveReads.of(sample.promised_reads - history.delivered) else return :met
-  if sample.refunded is not none { return :already_refunded }
+  if sample.is_refunded() { return :already_refunded }
   if history.is_on_pending_run { return :running }
 
   ground = ground_for(contract, sample, history)
@@ -123,7 +123,7 @@ pub spec fn is_fair(
   missing = sample.promised_reads - history.delivered
   if history.run_count == 0 { return status is :not_run }
   if missing <= 0 { return status is :met }
-  if sample.refunded is not none { return status is :already_refunded }
+  if (sample.refunded else 0) > 0 { return status is :already_refunded }
   if history.is_on_pending_run { return status is :running }
   :short(shortfall) = status else return false
 
@@ -178,7 +178,7 @@ pub proof fn does_no_harm(
   require is_fair(status, contract, recipe, sample, history)
 
   claim if status is :short(Shortfall { remedy: :refund(Refund { amount, .. }), .. }) {
-    sample.refunded is none
+    (sample.refunded else 0) == 0
       and amount.units <= sample.prepaid.units + sample.extra_paid.units
       and (amount > 0 or sample.prepaid == 0)
   }
@@ -189,5 +189,7 @@ pub proof fn does_no_harm(
       and amount.units + sample.extra_paid.units <= limit.units
   }
 
-  claim if status is :short(shortfall) and shortfall.remedy.is_repeat() { sample.refunded is none }
+  claim if status is :short(shortfall) and shortfall.remedy.is_repeat() {
+    (sample.refunded else 0) == 0
+  }
 }
