@@ -113,6 +113,31 @@ test "a paid repeat whose run failed is done again for free, or its charge comes
   expect settle(records).orders[0].invoice.revised_total == 150
 }
 
+test "a load that a failed run lost isn't charged for again because another load ran later" {
+  // The customer paid 650.00 for 150 million reads, which took a load on each of two runs.
+  paid = Sample {
+    ..sample("a"),
+    promised_reads: 200_000_000,
+    is_own_risk: true,
+    max_extra_charge: 5000,
+    extra_paid: 650,
+  }
+
+  runs = [
+    run("R1", 1, :accepted, [("a", 50_000_000)]),
+    run("T1", each(2, 3, 4), :failed, [("a", 0)]),
+    run("T2", 3, :accepted, [("a", 50_000_000)]),
+  ]
+
+  var records = one_order([paid], runs)
+  records.contract.max_runs_per_sample = 9
+  expect settle(records).remedies() == [:free_repeat]
+
+  // That free repeat is all that the failure earns.
+  records.runs.push(run("T3", 5, :accepted, [("a", 0)]))
+  expect settle(records).remedies() == [paid_repeat(425)]
+}
+
 test "the largest sums that fit are settled" {
   most = Int.max_value()
   dear = Sample { ..sample("a"), prepaid: records.Amount.units(most - 20_000) }
