@@ -257,3 +257,43 @@ test "the order of the lists doesn't change who shares a run" (world: World) {
   for edit order in records.orders { order.samples.reverse() }
   expect settle(records).top_up_runs == before
 }
+
+// What became of a top-up run. One that's accepted may give only a part of what was booked.
+data Fate { day: Few, has_failed: Bool, missing_quarters: Few }
+
+test "whoever loses a booked load to a failed run doesn't bear the shortfall" (
+  world: World,
+  fates: [Fate; 5],
+) {
+  var records = world.records()
+
+  // These make for many repeats, of own-risk samples and over several runs.
+  records.contract.max_runs_per_sample = 20
+  for edit order in records.orders {
+    for edit sample in order.samples {
+      sample.promised_reads *= 2
+      sample.material_left += 1
+      sample.max_extra_charge = 10
+    }
+  }
+
+  first = settle(records)
+  carry_out(edit records, first)
+  var losers = Set<Text>()
+  for i, edit run in records.runs[world.runs.size..] {
+    fate = fates[i % fates.size]
+    run.date = march(20 + fate.day)
+    run.outcome = if fate.has_failed { :failed } else { :accepted }
+    run.yields = Map.of(run.yields.entry_list(), booked => {
+      (booked.key, Reads(booked.value * (4 - fate.missing_quarters) / 4))
+    })
+
+    if fate.has_failed { losers.extend(run.yields.keys()) }
+  }
+
+  for order in settle(records).orders {
+    for decision in order.decisions.filter(decision => losers.has(decision.sample.id)) {
+      expect decision.status is :short(Shortfall { remedy: :free_repeat | :refund(_), .. })
+    }
+  }
+}
