@@ -7,8 +7,9 @@ SPEC.md doesn't give the contract's terms. Each question has the answer that the
    waiver. A waiver counts even if the sample passed. With no check and no waiver, the center has the risk.
 2. **Is an own-risk sample refunded if it can't be repeated?** Only if the center bears its shortfall,
    because a whole run failed. Otherwise the price stands.
-3. **How long does a failed run excuse an own-risk sample?** Until that sample is on an accepted run that
-   has a later date. Till then the center bears all of its shortfall, and not only that run's part.
+3. **How long does a failed run excuse an own-risk sample?** Until the sample's accepted runs with a later
+   date are enough to hold all that it was missing, which is usually one run. Till then the center bears
+   all of its shortfall, and not only that run's part.
 4. **May extra work be charged without asking?** No. The customer agrees to a limit for each sample.
 5. **Do tags that are merely alike clash?** No. Case, surrounding spaces and invisible characters are
    ignored, but tags that differ by one base, or of which one begins the other, may share a run.

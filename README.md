@@ -41,8 +41,9 @@ sample's place on one run. Money has up to two decimal places, and readings and 
 ## How a shortfall is settled
 A sample is short if it has been run, has no run pending, and its accepted runs add up to less than its
 promise. The customer bears that if they signed a waiver (`is_own_risk`) or the sample failed its
-incoming check, unless a whole run failed and the sample has had no accepted run since. Otherwise the
-center does.
+incoming check, unless a whole run failed and the sample hasn't been repeated since. It counts as repeated
+once it's been on enough accepted runs, of later dates, to hold all that it was missing. Otherwise the
+center bears it.
 
 A sample can be repeated if its recipe isn't retired, and it has enough material and enough runs left
 for the loads that would cover all its missing reads.

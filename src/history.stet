@@ -1,6 +1,6 @@
 // Adds up what the runs so far have done for each sample.
 import time
-import ./records { Outcome, Problem, Reads, Run }
+import ./records { Outcome, Problem, Reads, Recipe, Run, Sample }
 
 pub data History {
   delivered: Reads = 0,
@@ -8,14 +8,17 @@ pub data History {
   is_on_pending_run: Bool = false,
   last_accepted: time.Date? = none,
   last_failed: time.Date? = none,
+
+  // These count the accepted runs that have a later date than `last_failed`.
+  runs_since_failure: Size = 0,
+  reads_since_failure: Reads = 0,
 }
 
-// True if a whole run failed, and the sample hasn't been on an accepted run since. A run that
-// has the same date isn't taken for the failed one's repeat.
-pub fn History.has_open_failure(self) -> Bool {
-  failed = @last_failed else return false
-  accepted = @last_accepted else return true
-  accepted <= failed
+// True if a whole run failed, and the sample hasn't had the loads of a full repeat since. One later
+// run isn't always enough, because it may only be another load of the repeat that failed.
+pub fn History.has_open_failure(self, sample: Sample, recipe: Recipe) -> Bool {
+  missing_then = i128(sample.promised_reads) - @delivered + @reads_since_failure
+  @last_failed is not none and i128(@runs_since_failure) * recipe.reads_per_run < missing_then
 }
 
 pub type Histories { by_sample: Map<Text, History> }
@@ -30,9 +33,12 @@ pub fn Histories.new(runs: [Run]) -> Histories {
     problem is :too_large(id) and accepted_reads(runs, id) > Int.max_value()
   }
 
-  var histories = Histories { by_sample: Map() }
+  // The failures come first, since a run can only be counted once it's known which side of the
+  // last one it's on.
+  var histories = Histories.of_failures(runs)
   for at, run in runs {
-    invariant every id: Text { describes(histories.of(id), runs[..at], id) }
+    invariant every id: Text { is_latest(histories.of(id).last_failed, runs, id, :failed) }
+    invariant every id: Text { counts(histories.of(id), runs[..at], id) }
 
     prove every id: Text {
       accepted_reads(runs, id) >= accepted_reads(runs[..at], id) + accepted_reads([run], id)
@@ -44,10 +50,35 @@ pub fn Histories.new(runs: [Run]) -> Histories {
   histories
 }
 
+fn Histories.of_failures(runs: [Run]) -> Histories {
+  claim every id: Text { has_only_failure(result.of(id), runs, id) }
+
+  var histories = Histories { by_sample: Map() }
+  for at, run in runs {
+    invariant every id: Text { has_only_failure(histories.of(id), runs[..at], id) }
+
+    if run.outcome != :failed { continue }
+    for sample, _ in run.yields {
+      invariant every id: Text {
+        done = if run.yields.has(id) and not _rest.has(id) { at + 1 } else { at }
+        has_only_failure(histories.of(id), runs[..done], id)
+      }
+
+      last_failed = later(histories.of(sample).last_failed, run.date)
+      histories.by_sample[sample] = History { last_failed }
+    }
+  }
+
+  histories
+}
+
 pub fn Histories.of(self, sample: Str) -> History { @by_sample.get(sample) else History {} }
 
 fn Histories.add(edit self, run: Run) {
-  proved require every id: Text { @of(id).run_count < 1 << 56 }
+  proved require every id: Text {
+    @of(id).runs_since_failure <= @of(id).run_count < 1 << 56
+      and @of(id).reads_since_failure <= @of(id).delivered
+  }
 
   claim if succeeds {
     every id: Text { is_after(@of(id), (old self).of(id), run, id) }
@@ -75,13 +106,19 @@ fn Histories.add(edit self, run: Run) {
 fn History.after(self, run: Run, reads: Reads) -> History? {
   run_count = @run_count + 1
   match run.outcome {
-    :accepted => History {
-      ..self,
-      delivered: try @delivered.checked_add(reads),
-      run_count,
-      last_accepted: later(@last_accepted, run.date),
+    :accepted => {
+      // A run that has the same date isn't taken for the failed one's repeat.
+      is_since = @last_failed is some(failed) and run.date > failed
+      History {
+        ..self,
+        delivered: try @delivered.checked_add(reads),
+        run_count,
+        last_accepted: later(@last_accepted, run.date),
+        runs_since_failure: @runs_since_failure + Int(is_since),
+        reads_since_failure: @reads_since_failure + if is_since { reads } else { 0 },
+      }
     }
-    :failed => History { ..self, run_count, last_failed: later(@last_failed, run.date) }
+    :failed => History { ..self, run_count }
     :pending => History { ..self, run_count, is_on_pending_run: true }
   }
 }
@@ -106,12 +143,28 @@ pub spec fn was_on(run: Run, id: Text, outcome: Outcome) -> Bool {
   run.outcome == outcome and run.yields.has(id)
 }
 
-// A whole run failed with the sample on it, and no accepted run has had the sample since.
-pub spec fn lost_a_run(runs: [Run], id: Text) -> Bool {
+spec fn is_accepted_after(run: Run, id: Text, date: time.Date?) -> Bool {
+  was_on(run, id, :accepted) and date is some(earlier) and run.date > earlier
+}
+
+spec fn runs_after(runs: [Run], id: Text, date: time.Date?) -> Int {
+  runs.count(run => is_accepted_after(run, id, date))
+}
+
+spec fn reads_after(runs: [Run], id: Text, date: time.Date?) -> Int {
+  runs.sum(run => if is_accepted_after(run, id, date) { run.yields.get(id) else 0 } else { 0 })
+}
+
+// A whole run failed with the sample on it. Its accepted runs since the last one that did are too
+// few to hold all that it was missing on that day.
+pub spec fn lost_a_run(runs: [Run], sample: Sample, recipe: Recipe) -> Bool {
+  id: Text = sample.id
   any lost in runs {
-    was_on(lost, id, :failed) and every run in runs {
-      if was_on(run, id, :accepted) { run.date <= lost.date }
-    }
+    delivered_then = accepted_reads(runs, id) - reads_after(runs, id, lost.date)
+    was_on(lost, id, :failed)
+      and is_latest(lost.date, runs, id, :failed)
+      and delivered_then + runs_after(runs, id, lost.date) * recipe.reads_per_run
+        < sample.promised_reads
   }
 }
 
@@ -125,16 +178,31 @@ spec fn is_latest(latest: time.Date?, runs: [Run], id: Text, outcome: Outcome) -
   }
 }
 
-pub spec fn describes(history: History, runs: [Run], id: Text) -> Bool {
+spec fn has_only_failure(history: History, runs: [Run], id: Text) -> Bool {
+  history == History { last_failed: history.last_failed }
+    and is_latest(history.last_failed, runs, id, :failed)
+}
+
+spec fn counts(history: History, runs: [Run], id: Text) -> Bool {
   history.delivered == accepted_reads(runs, id)
     and history.run_count == runs.count(run => run.yields.has(id))
     and history.is_on_pending_run == (any run in runs { was_on(run, id, :pending) })
     and is_latest(history.last_accepted, runs, id, :accepted)
-    and is_latest(history.last_failed, runs, id, :failed)
+    and history.runs_since_failure == runs_after(runs, id, history.last_failed)
+    and history.reads_since_failure == reads_after(runs, id, history.last_failed)
 }
 
-pub proof fn open_failure_is_a_lost_run(history: History, runs: [Run], id: Text) {
-  require describes(history, runs, id)
+pub spec fn describes(history: History, runs: [Run], id: Text) -> Bool {
+  counts(history, runs, id) and is_latest(history.last_failed, runs, id, :failed)
+}
 
-  claim history.has_open_failure() == lost_a_run(runs, id)
+pub proof fn open_failure_is_a_lost_run(
+  history: History,
+  runs: [Run],
+  sample: Sample,
+  recipe: Recipe,
+) {
+  require describes(history, runs, sample.id)
+
+  claim history.has_open_failure(sample, recipe) == lost_a_run(runs, sample, recipe)
 }

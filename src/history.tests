@@ -1,4 +1,4 @@
-import ./fixtures { run }
+import ./fixtures { recipe, run, sample }
 
 test "reads add up over accepted runs, and a failed run's don't count" {
   histories = Histories.new([
@@ -13,9 +13,9 @@ test "reads add up over accepted runs, and a failed run's don't count" {
 }
 
 // Each entry is the day and the outcome of a run that the sample was on.
-fn is_open(entries: [(Int, Outcome)]) -> Bool {
+fn is_open(entries: [(Int, Outcome)], promised_reads: Int = 20_000_000) -> Bool {
   runs = entries.map(((day, outcome)) => run("R", day, outcome, [("a", 1)]))
-  Histories.new(runs).of("a").has_open_failure()
+  Histories.new(runs).of("a").has_open_failure(Sample { ..sample("a"), promised_reads }, recipe())
 }
 
 test "a failure is open until an accepted run on a later day, however the runs are listed" {
@@ -26,11 +26,21 @@ test "a failure is open until an accepted run on a later day, however the runs a
   expect not is_open([(3, :accepted), (2, :failed), (1, :accepted)])
 }
 
+test "a failure that left more than a run's reads missing takes as many runs to close" {
+  full = recipe().reads_per_run
+  expect not is_open([(1, :failed), (2, :accepted)], full)
+  expect is_open([(1, :failed), (2, :accepted)], full + 1)
+  expect not is_open([(1, :failed), (2, :accepted), (2, :accepted)], full + 1)
+
+  // The read that came before the failure wasn't missing.
+  expect not is_open([(1, :accepted), (2, :failed), (3, :accepted)], full + 1)
+}
+
 test "another sample's runs neither open a failure nor close one" {
   histories =
     Histories.new([run("R1", 1, :failed, [("a", 0)]), run("R2", 2, :accepted, [("b", 1)])])
-  expect histories.of("a").has_open_failure()
-  expect not histories.of("b").has_open_failure()
+  expect histories.of("a").has_open_failure(sample("a"), recipe())
+  expect not histories.of("b").has_open_failure(sample("b"), recipe())
 }
 
 test "reads that add up to too many are refused" {

@@ -1,5 +1,4 @@
 // Decides who bears a sample's shortfall.
-import ./history { History }
 import ./records { Contract, IncomingCheck, Sample }
 
 pub type Party = center | customer
@@ -12,12 +11,12 @@ pub table Ground | bearer: Party {
   failed_check   | :customer
 }
 
-pub fn ground_for(contract: Contract, sample: Sample, history: History) -> Ground {
+pub fn ground_for(contract: Contract, sample: Sample, has_open_failure: Bool) -> Ground {
   claim (result.bearer == :customer)
-    == (is_at_customer_risk(contract, sample) and not history.has_open_failure())
-  claim is_ground(result, contract, sample, history)
+    == (is_at_customer_risk(contract, sample) and not has_open_failure)
+  claim is_ground(result, contract, sample, has_open_failure)
 
-  if history.has_open_failure() { return :run_failed }
+  if has_open_failure { return :run_failed }
   if sample.is_own_risk { return :waiver }
 
   // Checking is the center's job, so a sample that it never checked stays at its risk.
@@ -49,14 +48,13 @@ pub spec fn is_ground(
   ground: Ground,
   contract: Contract,
   sample: Sample,
-  history: History,
+  has_open_failure: Bool,
 ) -> Bool {
-  is_excused = history.has_open_failure()
   match ground {
-    :run_failed => is_excused
-    :waiver => not is_excused and sample.is_own_risk
+    :run_failed => has_open_failure
+    :waiver => not has_open_failure and sample.is_own_risk
     :failed_check =>
-      not is_excused and not sample.is_own_risk and failed_its_check(contract, sample)
-    :center_risk => not is_excused and not is_at_customer_risk(contract, sample)
+      not has_open_failure and not sample.is_own_risk and failed_its_check(contract, sample)
+    :center_risk => not has_open_failure and not is_at_customer_risk(contract, sample)
   }
 }

@@ -1,8 +1,7 @@
-import ./fixtures { contract, march, sample }
+import ./fixtures { contract, sample }
 
 fn ground(is_own_risk: Bool, incoming_check: IncomingCheck?, has_failed: Bool = false) -> Ground {
-  history = if has_failed { History { last_failed: march(1) } } else { History {} }
-  ground_for(contract(), Sample { ..sample("a"), is_own_risk, incoming_check }, history)
+  ground_for(contract(), Sample { ..sample("a"), is_own_risk, incoming_check }, has_failed)
 }
 
 const just_passing = IncomingCheck { concentration: 2, integrity: 7 }

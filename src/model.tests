@@ -127,7 +127,7 @@ fn model(records: Records, sample: Sample) -> Expected {
     obstacles.push(:too_little_material)
   }
 
-  ground = model_ground(sample, runs)
+  ground = model_ground(sample, recipe, runs)
   if ground is :waiver | :failed_check {
     charge = 2 * loads + missing / million
     if sample.max_extra_charge is some(limit) {
@@ -160,9 +160,14 @@ fn model(records: Records, sample: Sample) -> Expected {
 }
 
 // The runs are those that the sample was on.
-fn model_ground(sample: Sample, runs: [Run]) -> Ground {
-  for lost in runs.filter(run => run.outcome == :failed) {
-    if not runs.any(run => run.outcome == :accepted and run.date > lost.date) { return :run_failed }
+fn model_ground(sample: Sample, recipe: Recipe, runs: [Run]) -> Ground {
+  if runs.filter(run => run.outcome == :failed).max_by(run => run.date) is some(lost) {
+    // The sample would still be short if it had had each later run all to itself.
+    at_best = runs.filter(run => run.outcome == :accepted).sum(run => {
+      if run.date > lost.date { recipe.reads_per_run } else { run.yields[sample.id] }
+    })
+
+    if at_best < sample.promised_reads { return :run_failed }
   }
 
   is_poor = sample.incoming_check is some(found)
@@ -261,7 +266,7 @@ test "the order of the lists doesn't change who shares a run" (world: World) {
 // What became of a top-up run. One that's accepted may give only a part of what was booked.
 data Fate { day: Few, has_failed: Bool, missing_quarters: Few }
 
-test "whoever loses a booked load to a failed run doesn't bear the shortfall" (
+test "the center bears a repeat that lost a load, and a repeat that lost none ends its failure" (
   world: World,
   fates: [Fate; 5],
 ) {
@@ -291,9 +296,12 @@ test "whoever loses a booked load to a failed run doesn't bear the shortfall" (
     if fate.has_failed { losers.extend(run.yields.keys()) }
   }
 
-  for order in settle(records).orders {
-    for decision in order.decisions.filter(decision => losers.has(decision.sample.id)) {
+  repeated = Set.of(first.top_up_runs.flat_map(run => run.loads.map(load => load.sample)))
+  for decision in settle(records).orders.flat_map(order => order.decisions) {
+    if losers.has(decision.sample.id) {
       expect decision.status is :short(Shortfall { remedy: :free_repeat | :refund(_), .. })
+    } else if repeated.has(decision.sample.id) {
+      expect decision.status is not :short(Shortfall { ground: :run_failed, .. })
     }
   }
 }

@@ -37,7 +37,7 @@ pub fn decide(contract: Contract, recipe: Recipe, sample: Sample, history: Histo
   if sample.is_refunded() { return :already_refunded }
   if history.is_on_pending_run { return :running }
 
-  ground = ground_for(contract, sample, history)
+  ground = ground_for(contract, sample, history.has_open_failure(sample, recipe))
   obstacle = obstacle_to_repeat(contract, recipe, sample, history, missing)
   remedy = match ground.bearer {
     :center => center_remedy(contract, sample, missing, obstacle)
@@ -127,7 +127,8 @@ pub spec fn is_fair(
   if history.is_on_pending_run { return status is :running }
   :short(shortfall) = status else return false
 
-  customer_bears = is_at_customer_risk(contract, sample) and not history.has_open_failure()
+  is_excused = history.has_open_failure(sample, recipe)
+  customer_bears = is_at_customer_risk(contract, sample) and not is_excused
   loads = missing.ceil_div(recipe.reads_per_run)
   has_runs_left = history.run_count + loads <= contract.max_runs_per_sample
   has_material = loads * recipe.material_per_load.units <= sample.material_left.units
@@ -154,7 +155,7 @@ pub spec fn is_fair(
   }
 
   shortfall.missing == missing
-    and is_ground(shortfall.ground, contract, sample, history)
+    and is_ground(shortfall.ground, contract, sample, is_excused)
     and is_explained
     and (shortfall.ground.bearer == :customer) == customer_bears
     and match shortfall.remedy {

@@ -238,6 +238,12 @@ spec fn are_repeats_for(repeats: [Load], orders: [SettledOrder]) -> Bool {
     }
 }
 
+spec fn customer_bears(sample: Sample, records: Records) -> Bool {
+  is_at_customer_risk(records.contract, sample)
+    and not (records.recipes.get(sample.recipe) is some(recipe)
+      and lost_a_run(records.runs, sample, recipe))
+}
+
 // What must never happen to either side. It's judged only by the records, the invoice and the
 // top-up runs, since those are what people act on, and not by the decision that led to them.
 pub spec fn is_unharmed(sample: Sample, line: Line, runs: [TopUpRun], records: Records) -> Bool {
@@ -249,7 +255,7 @@ pub spec fn is_unharmed(sample: Sample, line: Line, runs: [TopUpRun], records: R
   booked = booked_reads(runs, sample.id)
   if not is_short { return booked == 0 and line.refund == 0 and line.charge == 0 }
 
-  if is_at_customer_risk(records.contract, sample) and not lost_a_run(records.runs, sample.id) {
+  if customer_bears(sample, records) {
     is_left = booked == 0 and line.charge == 0
     is_bought = booked == missing
       and line.charge > 0
@@ -271,10 +277,10 @@ pub proof fn keeps_the_promises(decision: Decision, sample: Sample, records: Rec
 
   claim decision.history.delivered == accepted_reads(records.runs, sample.id)
   claim if decision.status is :short(Shortfall { remedy: :free_repeat | :refund(_), .. }) {
-    not is_at_customer_risk(records.contract, sample) or lost_a_run(records.runs, sample.id)
+    not customer_bears(sample, records)
   }
 
   claim if decision.status is :short(Shortfall { remedy: :paid_repeat(_) | :price_stands(_), .. }) {
-    is_at_customer_risk(records.contract, sample) and not lost_a_run(records.runs, sample.id)
+    customer_bears(sample, records)
   }
 }

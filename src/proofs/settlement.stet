@@ -137,7 +137,7 @@ proof fn one_is_unharmed(
 
   claim is_unharmed(sample, line, runs, records)
 
-  open_failure_is_a_lost_run(decision.history, records.runs, sample.id)
+  open_failure_is_a_lost_run(decision.history, records.runs, sample, records.recipes[sample.recipe])
   does_no_harm(
     decision.status,
     records.contract,
