@@ -36,3 +36,11 @@ test "in JSON, a run can't give a sample two yields, or a negative one" {
   damaged = text.replace(`{"a":5}`, each(`{"a":5,"a":5}`, `{"a":-1}`))
   expect json.decode_strict<Records>(damaged) fails json.Error { .. }
 }
+
+test "a tag with nothing to see in it is refused as blank" {
+  text = json.encode(one_order([sample("a")], []))
+  unseen = each("\u{200e}", "\u{ad}", " \u{3164} ", `\u0000`)
+  expect json.decode_strict<Records>(
+    text.replace(`"tag":"a"`, "\"tag\":\"{unseen}\"")
+  ) fails json.Error { .. }
+}

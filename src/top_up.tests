@@ -25,6 +25,11 @@ test "samples with the same tag are kept apart, however it's typed" {
     == ["short: a1 c1", "short: b1"]
 }
 
+test "a control character doesn't make another tag" {
+  twin = load("b", each("ACGT\u{0}", "\u{2}ACGT\u{3}", "ACGT\u{7f}", "AC\r\nGT"), 1)
+  expect planned([load("a", "ACGT", 1), twin]) == ["short: a1", "short: b1"]
+}
+
 test "samples with different recipes are kept apart" {
   expect planned([load("a", "A", 1), Load { ..load("b", "C", 1), recipe: "long" }])
     == ["long: b1", "short: a1"]
