@@ -1,3 +1,4 @@
+import unicode
 import ./fixtures { one_order, run, sample }
 
 test "sound records are accepted" {
@@ -43,4 +44,14 @@ test "a tag with nothing to see in it is refused as blank" {
   expect json.decode_strict<Records>(
     text.replace(`"tag":"a"`, "\"tag\":\"{unseen}\"")
   ) fails json.Error { .. }
+}
+
+test "a name needs a character that can be seen, and any such character will do" {
+  for code in 0..=0x10ffff {
+    character = Char.of(u32(code)) else continue
+    is_unseen = unicode.is_default_ignorable(character)
+      or unicode.category(character) is :control | :space_separator | :line_separator
+        | :paragraph_separator
+    expect (code, Name.of("{character} ") is none) == (code, is_unseen)
+  }
 }

@@ -30,7 +30,12 @@ fn without_invisibles(tag: Str) -> Text {
 pub spec fn spelling(tag: Str) -> [u8] { visible_part(tag).trim().map(byte => byte.lower_ascii()) }
 
 spec fn visible_part(tag: Str) -> [u8] {
-  unicode.utf8_of_chars(utf8_chars(tag).filter(code => not unicode.is_default_ignorable_spec(code)))
+  unicode.utf8_of_chars(utf8_chars(tag).filter(code => not is_invisible_code(code)))
+}
+
+// It's a control character, or one that Unicode says isn't shown.
+spec fn is_invisible_code(code: Int) -> Bool {
+  code < 0x20 or 0x7f <= code <= 0x9f or unicode.is_default_ignorable_spec(code)
 }
 
 pub proof fn one_spelling_has_one_key(a: Str, b: Str) {
