@@ -37,6 +37,8 @@ SPEC.md doesn't give the contract's terms. Each question has the answer that the
   and a failed check.
 - If several things prevent a repeat, the reason given is the first of: a retired recipe, the run limit,
   too little material, and then a small shortfall or the customer's agreement.
+- Invisible characters are the control characters, and those that Unicode calls default-ignorable. A name or
+  tag that has only those and spaces is blank.
 - Ids are compared exactly. A sample's id is unique across all orders.
 - One bad record stops the whole settlement: a repeated or unknown id, an unknown field, a blank name or
   tag, a negative number, a promise of no reads, a refund above what was paid, or a recipe whose extra work

@@ -11,17 +11,21 @@ fn plain_spelling(tag: Str) -> Text {
   without_invisibles(tag).trim().lower_ascii()
 }
 
-// Pasted text can hold a byte order mark or a zero-width space, which nobody would see.
+// Pasted or scanned text can hold a byte order mark, a zero-width space or a control character,
+// which nobody would see.
+pub fn is_invisible(character: Char) -> Bool {
+  character is '\u{0}'..='\u{1f}' | '\u{7f}'..='\u{9f}' or unicode.is_default_ignorable(character)
+}
+
 fn without_invisibles(tag: Str) -> Text {
   claim result == visible_part(tag)
 
   var visible = ""
   for character in tag.chars {
-    if not unicode.is_default_ignorable(character) { visible.push_char(character) }
+    if not is_invisible(character) { visible.push_char(character) }
   }
 
-  prove utf8_chars(visible)
-    == utf8_chars(tag).filter(code => not unicode.is_default_ignorable_spec(code))
+  prove utf8_chars(visible) == utf8_chars(tag).filter(code => not is_invisible_code(code))
   proof unicode.utf8_round_trips_text(visible)
   visible
 }
