@@ -10,12 +10,14 @@ invoice. A small command drives it.
     tmp/main --json < examples/spring.json  # prints the settlement as JSON
 
 It exits with 1 for bad records, and with 2 for a bad option, or input or output that fails. It saves
-nothing. From a module in src/, build or decode a `Records`, and call `settle`:
+nothing.
+
+To use the library in another project, run `stet add DIR lab/shortfall` there, with this folder as DIR.
+[shortfall.stet](shortfall.stet) lists what it offers. Build or decode a `Records`, and call `settle`:
 
 ```stet
 import json
-import ./records { Records }
-import ./settlement { settle }
+import lab/shortfall { Records, settle }
 
 pub fn print_balances(input: Str) {
   for order in settle(json.decode_strict<Records>(input)).orders {

@@ -105,7 +105,7 @@ pub Problem is Shown {
 }
 
 // Fails unless every id names exactly one thing.
-pub fn Records.validate(self) {
+pub fn Records.validate(self) fails Problem {
   claim succeeds == is_sound(self)
   claim if fails problem { has_problem(self, problem) }
 

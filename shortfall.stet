@@ -1,0 +1,63 @@
+// Settles prepaid sequencing orders that delivered too little usable data. This is all that other
+// projects can import.
+pub module
+
+import ./src/history
+import ./src/invoice
+import ./src/liability
+import ./src/records
+import ./src/remedy
+import ./src/report
+import ./src/settlement
+import ./src/top_up
+
+// What goes in.
+pub type Records = records.Records
+pub type Contract = records.Contract
+pub type Recipe = records.Recipe
+pub type Order = records.Order
+pub type Sample = records.Sample
+pub type IncomingCheck = records.IncomingCheck
+pub type Run = records.Run
+pub type Outcome = records.Outcome
+
+// The types of their fields.
+pub type Name = records.Name
+pub type Reads = records.Reads
+pub type PositiveReads = records.PositiveReads
+pub type Percent = records.Percent
+pub type Amount = records.Amount
+pub type Price = records.Price
+pub type Reading = records.Reading
+pub type Measure = records.Measure
+
+// What comes out.
+pub type Problem = records.Problem
+pub type Settlement = settlement.Settlement
+pub type SettledOrder = settlement.SettledOrder
+pub type Decision = settlement.Decision
+pub type History = history.History
+pub type Status = remedy.Status
+pub type Shortfall = remedy.Shortfall
+pub type Ground = liability.Ground
+pub type Party = liability.Party
+pub type Remedy = remedy.Remedy
+pub type Charge = remedy.Charge
+pub type Refund = remedy.Refund
+pub type NoRepeat = remedy.NoRepeat
+pub type Obstacle = remedy.Obstacle
+pub type Invoice = invoice.Invoice
+pub type Line = invoice.Line
+pub type Balance = invoice.Balance
+pub type TopUpRun = top_up.TopUpRun
+pub type Load = top_up.Load
+
+// Fails if the records contradict themselves, or their sums are too large.
+pub fn settle(records: Records) -> Settlement fails Problem {
+  claim same as settlement.settle
+
+  settlement.settle(records)
+}
+
+// Writes a settlement as plain text, for people.
+pub fn render(settled: Settlement) -> Text { report.render(settled) }
