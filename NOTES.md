@@ -10,11 +10,23 @@ SPEC.md doesn't give the contract's terms. Each question has the answer that the
 3. **How long does a failed run excuse an own-risk sample?** Until the sample's accepted runs with a later
    date are enough to hold all that it was missing, which is usually one run. Till then the center bears
    all of its shortfall, and not only that run's part.
+   The records don't say what a run was booked for, so a later run may be mistaken for the repeat. If a
+   small order is spread over two runs and the first fails, the customer bears it, but not if the second
+   does. Likewise for a repeat of three loads or more, if one before the failure gave more than
+   `reads_per_run`. Recording the day that each run was booked would settle both.
 4. **May extra work be charged without asking?** No. The customer agrees to a limit for each sample.
 5. **Do tags that are merely alike clash?** No. Case, surrounding spaces and invisible characters are
-   ignored, but tags that differ by one base, or of which one begins the other, may share a run.
+   ignored, but tags that differ by one base, or of which one begins the other, may share a run. So may
+   two ways to write one tag, such as `AC-GT`, `AC+GT` and `AC GT`. The alternative is to accept only
+   one format.
 6. **Does a refund return earlier charges for extra work?** Yes, all of them, since that work didn't make
-   the sample whole.
+   the sample whole. That's so even if it gave nearly all the reads. The alternative is to return a share.
+7. **Are runs `R1` and `r1 ` the same?** No, ids are compared exactly. So a run that's entered again under
+   a slightly different id counts twice, and can hide a shortfall. The alternative is to refuse such ids.
+8. **Does a refund that was too small close a sample?** Yes, any `refunded` above 0 does, even a cent. The
+   alternative is to pay the rest of what's owed.
+9. **How many top-up runs may one settlement need?** Up to about a thousand. Many thousands take from
+   seconds to minutes (see README.md), and would need a grouping that keeps an index of the runs.
 
 ## What must always hold
 1. Reads from every accepted run count once toward my sample's promise, and no others count.
@@ -30,7 +42,7 @@ SPEC.md doesn't give the contract's terms. Each question has the answer that the
 - Samples from different orders and customers may share a top-up run, and a run needn't be full.
 - A repeat is booked for exactly the missing reads, with no margin.
 - Reads above one sample's promise don't make up for another's shortfall, and aren't charged for.
-- Any `refunded` above 0 closes a sample. One of 0 is the same as none.
+- A `refunded` of 0 is the same as none.
 - Failed and pending runs count toward `max_runs_per_sample`.
 - A reading that equals the contract's minimum passes the incoming check.
 - If several grounds decide who bears a shortfall, the one given is the first of: a failed run, a waiver

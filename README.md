@@ -82,7 +82,8 @@ These are proved too:
 - Records with no repeated or unknown id are always settled, if their sums fit in 64 bits. The sums are
   each sample's accepted reads, and each order's `prepaid`, `extra_paid` and `max_extra_charge` together,
   in cents. An order above that may be settled or refused.
-- When `settle` refuses records, the problem that it names is really there.
+- When `settle` refuses records, the repeated or unknown id that it names is really there, or the sum that
+  it names is one of those, and is above 64 bits.
 - `settle` and writing the report always finish. Neither they nor the command can panic. That assumes
   that memory doesn't run out, and that the system's input and output don't panic.
 
@@ -96,10 +97,12 @@ settlement wasn't entered.
   in how an accent was typed, and that tags which are merely alike may share a run.
 - That the grouping takes few runs, and doesn't depend on the order of the lists.
 - That nothing more is owed once a settlement has been carried out in full.
+- That the center bears a repeat which lost a load to a failed run, if no load gave more than was booked.
 - Reading and writing JSON, the words and numbers in the report, the messages and the exit codes.
 
 Generated records are also compared with a plain model of the contract, reasons included.
 
-The grouping takes few runs, but not always the fewest. Its time grows with the repeats times the
-top-up runs: 100,000 samples that need 1,100 runs take under a second, and about a minute if they all
-have one tag, and need 90,000.
+The grouping takes few runs, but not always the fewest: about one small random case in twenty takes more.
+Its time grows with the repeats times the top-up runs. 100,000 repeats take about a second with 96 tags
+(1,250 runs), 40 seconds with 12 tags (8,300 runs) and two minutes with one. 10,000 repeats with one tag
+take a second.
