@@ -168,6 +168,7 @@ fn OpenRun.add(edit self, take load: Load, take key: Text) {
 
   // The key is new to this run, so the spelling is too.
   prove every placed in @loads { spelling(placed.tag) != spelling(load.tag) } by {
+    // Two tags with one spelling would have had one key.
     one_spelling_has_one_key(placed.tag, load.tag)
   }
 

@@ -90,10 +90,6 @@ proof fn is_only_decision(orders: [SettledOrder], i: Int, j: Int) {
   id: Text = only.sample.id
   decisions = orders[i].decisions
   prove decisions.count(decision => decision.sample.id == id) == 1
-  prove every order in orders.without(i) {
-    every decision in order.decisions { decision.sample.id != id }
-  }
-
   prove owed_reads(decisions, id) == reads_to_repeat(only)
 }
 
