@@ -53,6 +53,6 @@ SPEC.md doesn't give the contract's terms. Each question has the answer that the
   tag that has only those and spaces is blank.
 - Ids are compared exactly. A sample's id is unique across all orders.
 - One bad record stops the whole settlement: a repeated or unknown id, an unknown field, a blank name or
-  tag, a negative number, a promise of no reads, a refund above what was paid, or a recipe whose extra work
-  costs nothing.
+  tag, a negative number, a promise of no reads, a refund above what was paid, a recipe whose extra work
+  costs nothing, or a run of any outcome whose `booked` is later than its `date`.
 - The grouping doesn't depend on the order in which orders, samples or runs are listed.

@@ -35,7 +35,7 @@ pub fn print_balances(input: Str) {
 | each of `recipes`, by name | `reads_per_run`, `material_per_load`, `fee_per_load`, `price_per_million_reads`, [`is_retired`] |
 | each of `orders` | `id`, `customer`, `samples` |
 | each of `samples` | `id`, `recipe`, `tag`, `promised_reads`, `prepaid`, `material_left`, [`incoming_check`, with `concentration` and `integrity`], [`is_own_risk`], [`max_extra_charge`], [`extra_paid`], [`refunded`] |
-| each of `runs` | `id`, `date`, `outcome` (`accepted`, `failed` or `pending`), `yields` (usable reads by sample id, with 0 for a sample that gave none) |
+| each of `runs` | `id`, [`booked`], `date`, `outcome` (`accepted`, `failed` or `pending`), `yields` (usable reads by sample id, with 0 for a sample that gave none) |
 
 A *recipe* is a way to sequence, and samples are compatible if they have the same one. A *load* is one
 sample's place on one run. Money has up to two decimal places, and readings and material up to three.

@@ -23,9 +23,11 @@
     ]}
   ],
   "runs": [
-    {"id": "R1", "date": "2026-03-02", "outcome": "accepted", "yields": {
+    {"id": "R1", "booked": "2026-02-27", "date": "2026-03-02", "outcome": "accepted", "yields": {
       "barley-1": 12000000, "barley-2": 14000000, "barley-3": 15000000, "fern": 18000000, "moss": 9000000}},
-    {"id": "R2", "date": "2026-03-04", "outcome": "failed", "yields": {"orchid": 2000000}},
-    {"id": "R3", "date": "2026-03-09", "outcome": "accepted", "yields": {"barley-1": 9000000}}
+    {"id": "R2", "booked": "2026-02-27", "date": "2026-03-04", "outcome": "failed", "yields": {
+      "orchid": 2000000}},
+    {"id": "R3", "booked": "2026-03-05", "date": "2026-03-09", "outcome": "accepted", "yields": {
+      "barley-1": 9000000}}
   ]
 }

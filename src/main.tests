@@ -66,6 +66,20 @@ test "bad records are refused, with the place and the reason" with scenarios {
   })
 }
 
+test "a run may be booked on its date, but no later, whatever its outcome" with scenarios {
+  outcome = each("accepted", "failed", "pending")
+  with_tool(() => {
+    before = `"booked": "2026-02-27", "date": "2026-03-04", "outcome": "failed"`
+    rest = "\"date\": \"2026-03-04\", \"outcome\": \"{outcome}\""
+    same_day = spring().replace(before, `"booked": "2026-03-04", ` + rest)
+    expect run_command("", input: same_day).exit_code == 0
+
+    message = refusal(before, `"booked": "2026-03-05", ` + rest)
+    expect message.contains("runs[1]")
+    expect message.contains("a run can't be booked later than its date")
+  })
+}
+
 test "each field refuses a value that's outside its range" with scenarios {
   with_tool(() => {
     for (field, good, bad) in [
@@ -85,6 +99,7 @@ test "each field refuses a value that's outside its range" with scenarios {
       ("concentration", "8.5", "-0.001"),
       ("integrity", "9.1", "-0.001"),
       ("max_extra_charge", "100", "-0.01"),
+      ("booked", `"2026-02-27"`, `"2026-02-30"`),
       ("date", `"2026-03-02"`, `"2026-02-30"`),
       ("outcome", `"failed"`, `"lost"`),
     ] {

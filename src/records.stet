@@ -79,8 +79,13 @@ pub data IncomingCheck { concentration: Measure, integrity: Measure }
 // A pending run is booked or under way, or hasn't been reviewed yet.
 pub type Outcome = accepted | failed | pending
 
-// `yields` has the usable reads of each sample that was on the run, by the sample's id.
-pub data Run { id: Name, date: time.Date, outcome: Outcome, yields: Map<Text, Reads> }
+pub data Run {
+  id: Name,
+  booked: time.Date? = none,  // The day that its samples were placed on it.
+  date: time.Date,
+  outcome: Outcome,
+  yields: Map<Text, Reads>,  // The usable reads of each sample that was on it, by the sample's id.
+} where (booked else date) <= date, "a run can't be booked later than its date"
 
 // A reason why records can't be settled.
 pub type Problem =
