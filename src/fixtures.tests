@@ -37,6 +37,8 @@ pub fn run(id: Str, day: Int, outcome: Outcome, yields: [(Text, Reads)]) -> Run 
   Run { id, date: march(day), outcome, yields: Map.of_pairs(yields) }
 }
 
+pub fn booked_on(day: Int, take placed: Run) -> Run { Run { ..placed, booked: march(day) } }
+
 pub fn one_order(samples: [Sample], runs: [Run]) -> Records {
   Records {
     contract: contract(),

@@ -1,4 +1,5 @@
-import ./fixtures { one_order, paid_repeat, price_stands, refund, run, sample }
+import ./fixtures { booked_on, one_order, paid_repeat, price_stands, refund, run, sample }
+import ./records { Run }
 import ./remedy { Remedy }
 
 fn Settlement.remedies(self) -> List<Remedy?> {
@@ -136,6 +137,65 @@ test "a load that a failed run lost isn't charged for again because another load
   // That free repeat is all that the failure earns.
   records.runs.push(run("T3", 5, :accepted, [("a", 0)]))
   expect settle(records).remedies() == [paid_repeat(425)]
+}
+
+// A sample may have six runs here. A run holds 400 million reads, at 1.00 a million.
+fn on_large_runs(samples: [Sample], runs: [Run]) -> Records {
+  var records = one_order(samples, runs)
+  records.contract.max_runs_per_sample = 6
+  records.recipes["short"] = Recipe {
+    ..fixtures.recipe(),
+    reads_per_run: 400_000_000,
+    price_per_million_reads: 1,
+  }
+
+  records
+}
+
+fn fern(promised_reads: records.PositiveReads) -> Sample {
+  Sample { ..sample("fern"), promised_reads, is_own_risk: true, max_extra_charge: 2000 }
+}
+
+// Fern lost a run on the 2nd, and got half of its promise from one on the 4th.
+fn status_of_half(booked_day: Int?) -> Status {
+  half = run("R2", 4, :accepted, [("fern", 20_000_000)])
+  runs = [
+    run("R1", 2, :failed, [("fern", 0)]),
+    if booked_day is some(day) { booked_on(day, half) } else { half },
+  ]
+
+  settle(on_large_runs([fern(40_000_000)], runs)).orders[0].decisions[0].status
+}
+
+test "a run that was already booked when another failed isn't its repeat" {
+  expect status_of_half(each(1, 2))
+    == :short(Shortfall { missing: 20_000_000, ground: :run_failed, remedy: :free_repeat })
+}
+
+test "a run that was booked after the failure is its repeat, and so is one that doesn't say" {
+  charged: Status =
+    :short(Shortfall { missing: 20_000_000, ground: :waiver, remedy: paid_repeat(45) })
+  expect status_of_half(each(3, 4)) == charged
+  expect status_of_half(none) == charged
+}
+
+test "a lost load isn't charged for again because the load before it gave more than was booked" {
+  paid = Sample { ..fern(1_050_000_000), extra_paid: 925 }
+  first = run("R0", 2, :accepted, [("fern", 200_000_000)])
+  loads = [
+    run("T1", 6, :accepted, [("fern", 460_000_000)]),
+    run("T2", 7, :failed, [("fern", 0)]),
+    run("T3", 8, :accepted, [("fern", 50_000_000)]),
+  ]
+
+  // Without the day that it was booked, T3 passes for the repeat of T2.
+  expect settle(on_large_runs([paid], [first] + loads)).remedies() == [paid_repeat(365)]
+
+  settlement = settle(on_large_runs([paid], [first] + loads.map(load => booked_on(5, load))))
+  expect settlement.remedies() == [:free_repeat]
+  expect settlement.top_up_runs.flat_map(top_up_run => top_up_run.loads.map(load => load.reads))
+    == [340_000_000]
+  expect settlement.orders[0].invoice.charges == 0
 }
 
 test "the largest sums that fit are settled" {
