@@ -168,6 +168,15 @@ pub spec fn lost_a_run(runs: [Run], sample: Sample, recipe: Recipe) -> Bool {
   }
 }
 
+// The sample lost a load to a failed run, and has been on no accepted run booked after that day.
+pub spec fn awaits_a_repeat(runs: [Run], id: Text) -> Bool {
+  any lost in runs {
+    was_on(lost, id, :failed) and every run in runs {
+      if was_on(run, id, :accepted) { (run.booked else run.date) <= lost.date }
+    }
+  }
+}
+
 spec fn is_latest(latest: time.Date?, runs: [Run], id: Text, outcome: Outcome) -> Bool {
   if latest is some(date) {
     (any run in runs { was_on(run, id, outcome) and run.date == date }) and every run in runs {

@@ -305,3 +305,25 @@ test "the center bears a repeat that lost a load, and a repeat that lost none en
     }
   }
 }
+
+test "a load that's lost among runs that were booked together is the center's, whatever they gave" (
+  world: World,
+) {
+  var records = world.records()
+  for edit run in records.runs { run.booked = march(1) }
+
+  // These make for many own-risk samples, whose promise one run could hold.
+  for edit order in records.orders {
+    for edit sample in order.samples {
+      sample.recipe = "short"
+      sample.is_own_risk = true
+    }
+  }
+
+  for decision in settle(records).orders.flat_map(order => order.decisions) {
+    :short(shortfall) = decision.status else continue
+    has_lost =
+      records.runs.any(run => run.outcome == :failed and run.yields.has(decision.sample.id))
+    expect (shortfall.remedy is :free_repeat | :refund(_)) == has_lost
+  }
+}

@@ -3,7 +3,8 @@ part proofs/settlement
 
 import json { Json }
 import ./history {
-  Histories, History, accepted_reads, describes, lost_a_run, open_failure_is_a_lost_run, was_on,
+  Histories, History, accepted_reads, awaits_a_repeat, describes, lost_a_run,
+  open_failure_is_a_lost_run, was_on,
 }
 import ./invoice { Invoice, Line, add_up, adds_up, is_line_for, line_for }
 import ./liability { is_at_customer_risk }
@@ -256,6 +257,9 @@ pub spec fn is_unharmed(sample: Sample, line: Line, runs: [TopUpRun], records: R
   if not is_short { return booked == 0 and line.refund == 0 and line.charge == 0 }
 
   if customer_bears(sample, records) {
+    // Whatever the rule for ending a failure is, it can't end before anything has been done.
+    if awaits_a_repeat(records.runs, sample.id) { return false }
+
     is_left = booked == 0 and line.charge == 0
     is_bought = booked == missing
       and line.charge > 0
