@@ -7,13 +7,6 @@ SPEC.md doesn't give the contract's terms. Each question has the answer that the
    waiver. A waiver counts even if the sample passed. With no check and no waiver, the center has the risk.
 2. **Is an own-risk sample refunded if it can't be repeated?** Only if the center bears its shortfall,
    because a whole run failed. Otherwise the price stands.
-3. **How long does a failed run excuse an own-risk sample?** Until the sample's accepted runs with a later
-   date are enough to hold all that it was missing, which is usually one run. Till then the center bears
-   all of its shortfall, and not only that run's part.
-   The records don't say what a run was booked for, so a later run may be mistaken for the repeat. If a
-   small order is spread over two runs and the first fails, the customer bears it, but not if the second
-   does. Likewise for a repeat of three loads or more, if one before the failure gave more than
-   `reads_per_run`. Recording the day that each run was booked would settle both.
 4. **May extra work be charged without asking?** No. The customer agrees to a limit for each sample.
 5. **Do tags that are merely alike clash?** No. Case, surrounding spaces and invisible characters are
    ignored, but tags that differ by one base, or of which one begins the other, may share a run. So may
@@ -37,8 +30,12 @@ SPEC.md doesn't give the contract's terms. Each question has the answer that the
 6. A repeat that I'm promised can be done: its missing reads are all booked, on runs of its own recipe that
    aren't overfull, and there's material for it.
 7. My invoice adds up, and has exactly the refunds and charges that were decided.
+8. If my sample is short, lost a load to a failed run, and has been on no accepted run booked after that
+   day, the center bears the shortfall.
 
 ## Other rules
+- Until a sample that lost a run has been repeated, the center bears all of its shortfall, and not only that
+  run's part.
 - Samples from different orders and customers may share a top-up run, and a run needn't be full.
 - A repeat is booked for exactly the missing reads, with no margin.
 - Reads above one sample's promise don't make up for another's shortfall, and aren't charged for.

@@ -40,12 +40,21 @@ pub fn print_balances(input: Str) {
 A *recipe* is a way to sequence, and samples are compatible if they have the same one. A *load* is one
 sample's place on one run. Money has up to two decimal places, and readings and material up to three.
 
+**Enter `booked` with every run, top-ups included.** It's the day that the run's samples were placed on it,
+and can't be later than its `date`. A run without it is taken as booked on its `date`. So if a sample is on
+two runs at once and the first fails, the second passes for the repeat, and a customer who has the risk can
+be charged for the reads that the center lost, or be left without them.
+
 ## How a shortfall is settled
 A sample is short if it has been run, has no run pending, and its accepted runs add up to less than its
 promise. The customer bears that if they signed a waiver (`is_own_risk`) or the sample failed its
-incoming check, unless a whole run failed and the sample hasn't been repeated since. It counts as repeated
-once it's been on enough accepted runs, of later dates, to hold all that it was missing. Otherwise the
-center bears it.
+incoming check, unless a whole run failed and the sample hasn't been repeated since. Otherwise the center
+bears it.
+
+An accepted run is a repeat only if it was booked later than the `date` of the sample's last failed run.
+The same day isn't later. The reads of every other accepted run count as delivered before that failure,
+whenever it ran. The sample has been repeated once its repeats are enough to hold all that was then missing.
+In the JSON history, `runs_since_failure` and `reads_since_failure` count those repeats.
 
 A sample can be repeated if its recipe isn't retired, and it has enough material and enough runs left
 for the loads that would cover all its missing reads.
@@ -59,14 +68,16 @@ A refund is the missing reads' share of `prepaid`, plus any `extra_paid`. A char
 load, plus the price of the missing reads. Both are rounded up to a cent.
 
 **To settle again later,** first enter all of the last settlement, or it will be made a second time. Add
-its top-up runs to `runs` (as `pending` until they're done), add each charge to the sample's
-`extra_paid`, put each refund in `refunded`, and update `material_left`.
+its top-up runs to `runs` (with `booked`, and as `pending` until they're done), add each charge to the
+sample's `extra_paid`, put each refund in `refunded`, and update `material_left`.
 
 ## What's proved, and what's tested
 These are proved of every settlement that `settle` returns:
 - No two orders, samples or runs have the same id, and every recipe and sample that's named exists.
 - A sample's delivered reads are the sum over its accepted runs, each counted once.
 - A sample at the customer's risk gets no free repeat or refund unless a whole run that it was on failed.
+- If a short sample lost a load to a failed run, and has been on no accepted run booked after that day, the
+  center bears its shortfall, unless it has been refunded already.
 - A shortfall that the center bears is booked in full or refunded, never both, and is never charged for.
 - Every sample's status, bearer, remedy and amount are as described above. The reason that's given is
   true, and is the first that applies, in the order in NOTES.md.
@@ -88,16 +99,17 @@ These are proved too:
   that memory doesn't run out, and that the system's input and output don't panic.
 
 **Checked at run time,** as records are read or built: each field's own limits, such as a blank name, a
-negative number or a refund above what was paid. The proofs start from records that have passed those.
-They take the records as true, so they can't tell that one run was entered under two ids, or that the last
-settlement wasn't entered.
+negative number, a refund above what was paid or a run booked after its date. The proofs start from records
+that have passed those. They take the records as true, so they can't tell that one run was entered under two
+ids, that a `booked` was left out, or that the last settlement wasn't entered.
 
 **Only tested:**
 - That tags are also the same if they differ in other spaces at their ends, in the case of other letters or
   in how an accent was typed, and that tags which are merely alike may share a run.
 - That the grouping takes few runs, and doesn't depend on the order of the lists.
 - That nothing more is owed once a settlement has been carried out in full.
-- That the center bears a repeat which lost a load to a failed run, if no load gave more than was booked.
+- That, even with no `booked`, the center bears a repeat which lost a load to a failed run, if no load gave
+  more than was asked of it.
 - Reading and writing JSON, the words and numbers in the report, the messages and the exit codes.
 
 Generated records are also compared with a plain model of the contract, reasons included.

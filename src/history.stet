@@ -9,13 +9,13 @@ pub data History {
   last_accepted: time.Date? = none,
   last_failed: time.Date? = none,
 
-  // These count the accepted runs that have a later date than `last_failed`.
+  // These count the accepted runs that were booked later than `last_failed`.
   runs_since_failure: Size = 0,
   reads_since_failure: Reads = 0,
 }
 
 // True if a whole run failed, and the sample hasn't had the loads of a full repeat since. One later
-// run isn't always enough, because it may only be another load of the repeat that failed.
+// run isn't always enough, because a repeat may take several.
 pub fn History.has_open_failure(self, sample: Sample, recipe: Recipe) -> Bool {
   missing_then = i128(sample.promised_reads) - @delivered + @reads_since_failure
   @last_failed is not none and i128(@runs_since_failure) * recipe.reads_per_run < missing_then
@@ -107,8 +107,8 @@ fn History.after(self, run: Run, reads: Reads) -> History? {
   run_count = @run_count + 1
   match run.outcome {
     :accepted => {
-      // A run that has the same date isn't taken for the failed one's repeat.
-      is_since = @last_failed is some(failed) and run.date > failed
+      // A run that was booked by the day of the failure isn't its repeat, whenever it ran.
+      is_since = @last_failed is some(failed) and (run.booked else run.date) > failed
       History {
         ..self,
         delivered: try @delivered.checked_add(reads),
@@ -143,20 +143,22 @@ pub spec fn was_on(run: Run, id: Text, outcome: Outcome) -> Bool {
   run.outcome == outcome and run.yields.has(id)
 }
 
-spec fn is_accepted_after(run: Run, id: Text, date: time.Date?) -> Bool {
-  was_on(run, id, :accepted) and date is some(earlier) and run.date > earlier
+spec fn booking_day(run: Run) -> time.Date { run.booked else run.date }
+
+spec fn is_repeat_after(run: Run, id: Text, date: time.Date?) -> Bool {
+  was_on(run, id, :accepted) and date is some(earlier) and booking_day(run) > earlier
 }
 
 spec fn runs_after(runs: [Run], id: Text, date: time.Date?) -> Int {
-  runs.count(run => is_accepted_after(run, id, date))
+  runs.count(run => is_repeat_after(run, id, date))
 }
 
 spec fn reads_after(runs: [Run], id: Text, date: time.Date?) -> Int {
-  runs.sum(run => if is_accepted_after(run, id, date) { run.yields.get(id) else 0 } else { 0 })
+  runs.sum(run => if is_repeat_after(run, id, date) { run.yields.get(id) else 0 } else { 0 })
 }
 
-// A whole run failed with the sample on it. Its accepted runs since the last one that did are too
-// few to hold all that it was missing on that day.
+// A whole run failed with the sample on it. The accepted runs that were booked after the last one
+// that did are too few to hold all that its other runs left missing.
 pub spec fn lost_a_run(runs: [Run], sample: Sample, recipe: Recipe) -> Bool {
   id: Text = sample.id
   any lost in runs {
@@ -172,7 +174,7 @@ pub spec fn lost_a_run(runs: [Run], sample: Sample, recipe: Recipe) -> Bool {
 pub spec fn awaits_a_repeat(runs: [Run], id: Text) -> Bool {
   any lost in runs {
     was_on(lost, id, :failed) and every run in runs {
-      if was_on(run, id, :accepted) { (run.booked else run.date) <= lost.date }
+      if was_on(run, id, :accepted) { booking_day(run) <= lost.date }
     }
   }
 }

@@ -1,4 +1,4 @@
-import ./fixtures { recipe, run, sample }
+import ./fixtures { booked_on, march, recipe, run, sample }
 
 test "reads add up over accepted runs, and a failed run's don't count" {
   histories = Histories.new([
@@ -34,6 +34,26 @@ test "a failure that left more than a run's reads missing takes as many runs to 
 
   // The read that came before the failure wasn't missing.
   expect not is_open([(1, :accepted), (2, :failed), (3, :accepted)], full + 1)
+}
+
+test "only runs that were booked after the last failure's date count as since it" {
+  history = Histories.new([
+    booked_on(1, run("R1", 2, :failed, [("a", 0)])),
+    booked_on(3, run("R2", 5, :failed, [("a", 0)])),
+    booked_on(4, run("R3", 9, :accepted, [("a", 1)])),
+    booked_on(5, run("R4", 6, :accepted, [("a", 20)])),
+    booked_on(6, run("R5", 7, :accepted, [("a", 300)])),
+    run("R6", 8, :accepted, [("a", 4000)]),
+  ]).of("a")
+
+  expect history == History {
+    delivered: 4321,
+    run_count: 6,
+    last_accepted: march(9),
+    last_failed: march(5),
+    runs_since_failure: 2,
+    reads_since_failure: 4300,
+  }
 }
 
 test "another sample's runs neither open a failure nor close one" {

@@ -27,9 +27,11 @@ data DrawnSample {
   yields: [Few?; 3],  // There's one for each run, which is none if the sample wasn't on it.
 }
 
+data DrawnRun { day: Few, booked_day: Few?, outcome: Outcome }
+
 data World {
   samples: List<DrawnSample>,
-  runs: [(Few, Outcome); 3],
+  runs: [DrawnRun; 3],
   spare_runs: Few,
   refund_quarters: Few,
   is_long_retired: Bool,
@@ -46,8 +48,9 @@ fn World.records(self) -> Records {
 
   var runs = List.filled_by(3, i => Run {
     id: "R{i}",
-    date: march(@runs[i].0 + 1),
-    outcome: @runs[i].1,
+    booked: @runs[i].booked_day.map(day => march(min(day, @runs[i].day) + 1)),
+    date: march(@runs[i].day + 1),
+    outcome: @runs[i].outcome,
     yields: Map(),
   })
 
@@ -162,9 +165,10 @@ fn model(records: Records, sample: Sample) -> Expected {
 // The runs are those that the sample was on.
 fn model_ground(sample: Sample, recipe: Recipe, runs: [Run]) -> Ground {
   if runs.filter(run => run.outcome == :failed).max_by(run => run.date) is some(lost) {
-    // The sample would still be short if it had had each later run all to itself.
+    // The sample would still be short if it had had each run that was booked later all to itself.
     at_best = runs.filter(run => run.outcome == :accepted).sum(run => {
-      if run.date > lost.date { recipe.reads_per_run } else { run.yields[sample.id] }
+      booked = run.booked else run.date
+      if booked > lost.date { recipe.reads_per_run } else { run.yields[sample.id] }
     })
 
     if at_best < sample.promised_reads { return :run_failed }
@@ -269,6 +273,7 @@ data Fate { day: Few, has_failed: Bool, missing_quarters: Few }
 test "the center bears a repeat that lost a load, and a repeat that lost none ends its failure" (
   world: World,
   fates: [Fate; 5],
+  is_booking_entered: Bool,
 ) {
   var records = world.records()
 
@@ -288,6 +293,7 @@ test "the center bears a repeat that lost a load, and a repeat that lost none en
   for i, edit run in records.runs[world.runs.size..] {
     fate = fates[i % fates.size]
     run.date = march(20 + fate.day)
+    if is_booking_entered { run.booked = march(20) }
     run.outcome = if fate.has_failed { :failed } else { :accepted }
     run.yields = Map.of(run.yields.entry_list(), booked => {
       (booked.key, Reads(booked.value * (4 - fate.missing_quarters) / 4))
