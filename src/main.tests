@@ -80,6 +80,17 @@ test "a run may be booked on its date, but no later, whatever its outcome" with 
   })
 }
 
+test "a tag that's only a joiner is blank, but an id isn't" with scenarios {
+  with_tool(() => {
+    for tag in [`"-"`, `" + "`] {
+      message = refusal(`"ATCACG"`, tag)
+      expect message.contains("orders[0].samples[0].tag") and message.contains("can't be blank")
+    }
+
+    expect run_command("", input: spring().replace(`"moss"`, `"-"`)).exit_code == 0
+  })
+}
+
 test "each field refuses a value that's outside its range" with scenarios {
   with_tool(() => {
     for (field, good, bad) in [

@@ -198,6 +198,24 @@ test "a lost load isn't charged for again because the load before it gave more t
   expect settlement.orders[0].invoice.charges == 0
 }
 
+// Settles a sample for each tag, all of them half short, and returns the tags on each top-up run.
+fn tags_by_run(tags: [Text]) -> List<List<Text>> {
+  samples = List.filled_by(tags.size, i => Sample { ..sample("s{i}"), tag: tags[i] })
+  first = run("R1", 1, :accepted, samples.map(short => (short.id, 10_000_000)))
+  settle(on_large_runs(samples, [first])).top_up_runs
+    .map(top_up_run => top_up_run.loads.map(load => load.tag))
+}
+
+test "a dual tag is one tag however it's joined, and is shown as it was written" {
+  expect tags_by_run(["ACGT+TTGG", "ACGT-TTGG", "acgt ttgg", "ACGTTTGG"])
+    == [["ACGT+TTGG"], ["ACGT-TTGG"], ["acgt ttgg"], ["ACGTTTGG"]]
+}
+
+test "dual tags that differ by a base, or in the order of their halves, share a run" {
+  expect tags_by_run(["ACGT+TTGG", "ACGT+TTGA", "TTGG+ACGT"])
+    == [["ACGT+TTGG", "ACGT+TTGA", "TTGG+ACGT"]]
+}
+
 test "the largest sums that fit are settled" {
   most = Int.max_value()
   dear = Sample { ..sample("a"), prepaid: records.Amount.units(most - 20_000) }
