@@ -23,6 +23,7 @@ pub type Outcome = records.Outcome
 
 // The types of their fields.
 pub type Name = records.Name
+pub type Tag = records.Tag
 pub type Reads = records.Reads
 pub type PositiveReads = records.PositiveReads
 pub type Percent = records.Percent

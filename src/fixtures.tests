@@ -1,5 +1,6 @@
 // Ordinary records, for tests to vary.
 import time
+import unicode
 import ./records {
   Contract, IncomingCheck, Order, Outcome, Price, Reads, Recipe, Records, Run, Sample,
 }
@@ -51,3 +52,10 @@ pub fn one_order(samples: [Sample], runs: [Run]) -> Records {
 pub fn paid_repeat(amount: Price) -> Remedy { :paid_repeat(Charge { amount }) }
 pub fn refund(amount: Price, reason: Obstacle) -> Remedy { :refund(Refund { amount, reason }) }
 pub fn price_stands(reason: Obstacle) -> Remedy { :price_stands(NoRepeat { reason }) }
+
+// It's a space or an invisible character, going by Unicode's categories.
+pub fn is_unseen(character: Char) -> Bool {
+  unicode.is_default_ignorable(character)
+    or unicode.category(character) is :control | :space_separator | :line_separator
+      | :paragraph_separator
+}

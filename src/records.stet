@@ -16,6 +16,7 @@ pub type Reading = Decimal(3)
 pub type Measure = Reading where it >= 0
 
 pub type Name = Text where can_be_seen(it), "can't be blank"
+pub type Tag = Text where can_be_seen(it), "can't be blank"
 
 fn can_be_seen(text: Str) -> Bool {
   text.chars.any(character => not character.is_space() and not is_invisible(character))
@@ -55,7 +56,7 @@ pub data Order { id: Name, customer: Name, samples: List<Sample> }
 pub data Sample {
   id: Name,
   recipe: Text,
-  tag: Name,
+  tag: Tag,
   promised_reads: PositiveReads,
   prepaid: Price,
   material_left: Measure,

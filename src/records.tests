@@ -1,5 +1,4 @@
-import unicode
-import ./fixtures { one_order, run, sample }
+import ./fixtures { is_unseen, one_order, run, sample }
 
 test "sound records are accepted" {
   one_order([], []).validate()
@@ -49,9 +48,14 @@ test "a tag with nothing to see in it is refused as blank" {
 test "a name needs a character that can be seen, and any such character will do" {
   for code in 0..=0x10ffff {
     character = Char.of(u32(code)) else continue
-    is_unseen = unicode.is_default_ignorable(character)
-      or unicode.category(character) is :control | :space_separator | :line_separator
-        | :paragraph_separator
-    expect (code, Name.of("{character} ") is none) == (code, is_unseen)
+    expect (code, Name.of("{character} ") is none) == (code, is_unseen(character))
+  }
+}
+
+test "a tag needs a character that can be seen and isn't a joiner, and any such character will do" {
+  for code in 0..=0x10ffff {
+    character = Char.of(u32(code)) else continue
+    is_blank = is_unseen(character) or character is '+' | '-'
+    expect (code, Tag.of("+{character} -") is none) == (code, is_blank)
   }
 }

@@ -30,8 +30,17 @@ fn without_invisibles(tag: Str) -> Text {
   visible
 }
 
-// A tag's bytes, with A to Z lowered, and no invisible characters or ASCII spaces at its ends.
-pub spec fn spelling(tag: Str) -> [u8] { visible_part(tag).trim().map(byte => byte.lower_ascii()) }
+// A tag's bytes, with A to Z lowered, and no invisible characters, spaces, pluses or hyphens.
+pub spec fn spelling(tag: Str) -> [u8] {
+  kept = utf8_chars(tag).filter(code => not is_invisible_code(code) and not is_joiner_code(code))
+  unicode.utf8_of_chars(kept).map(byte => byte.lower_ascii())
+}
+
+// It's a plus, a hyphen, or a space of any width.
+spec fn is_joiner_code(code: Int) -> Bool {
+  code is 0x2b | 0x2d | 0x20 | 0xa0 | 0x1680 | 0x2000..=0x200a | 0x2028 | 0x2029 | 0x202f | 0x205f
+    | 0x3000
+}
 
 spec fn visible_part(tag: Str) -> [u8] {
   unicode.utf8_of_chars(utf8_chars(tag).filter(code => not is_invisible_code(code)))

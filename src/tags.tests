@@ -1,3 +1,5 @@
+import ./fixtures { is_unseen }
+
 test "case and surrounding spaces don't make another tag" {
   expect tag_key(each("acgt", "AcGt", " ACGT\t", "\u{a0}ACGT\u{3000}")) == tag_key("ACGT")
   expect tag_key(each("É1", "e\u{301}1")) == tag_key("é1")
@@ -10,4 +12,13 @@ test "nor does an invisible character, wherever it is" {
 
 test "tags that are merely alike are different" {
   expect tag_key(each("ACGA", "ACG", "ACGTT", "TGCA", "AC GT", "ÁCGT")) != tag_key("ACGT")
+}
+
+test "a joiner or an unseen character doesn't make another tag, and any other character does" {
+  plain = tag_key("AT")
+  for code in 0..=0x10ffff {
+    character = Char.of(u32(code)) else continue
+    is_ignored = is_unseen(character) or character is '+' | '-'
+    expect (code, tag_key("A{character}T{character}") == plain) == (code, is_ignored)
+  }
 }
