@@ -8,10 +8,6 @@ SPEC.md doesn't give the contract's terms. Each question has the answer that the
 2. **Is an own-risk sample refunded if it can't be repeated?** Only if the center bears its shortfall,
    because a whole run failed. Otherwise the price stands.
 4. **May extra work be charged without asking?** No. The customer agrees to a limit for each sample.
-5. **Do tags that are merely alike clash?** No. Case, surrounding spaces and invisible characters are
-   ignored, but tags that differ by one base, or of which one begins the other, may share a run. So may
-   two ways to write one tag, such as `AC-GT`, `AC+GT` and `AC GT`. The alternative is to accept only
-   one format.
 6. **Does a refund return earlier charges for extra work?** Yes, all of them, since that work didn't make
    the sample whole. That's so even if it gave nearly all the reads. The alternative is to return a share.
 7. **Are runs `R1` and `r1 ` the same?** No, ids are compared exactly. So a run that's entered again under
@@ -24,7 +20,8 @@ SPEC.md doesn't give the contract's terms. Each question has the answer that the
 ## What must always hold
 1. Reads from every accepted run count once toward my sample's promise, and no others count.
 2. A sample sent at my own risk never earns a free repeat unless a whole run that it was on failed.
-3. Samples with the same tag never share a top-up run.
+3. Samples with the same tag never share a top-up run, however its halves are joined: by `+`, `-`, a space or
+   nothing.
 4. A shortfall that the center bears is always made good, by a repeat or a refund, and never by both.
 5. I'm never charged for the center's shortfall or above what I agreed, and never refunded more than I paid.
 6. A repeat that I'm promised can be done: its missing reads are all booked, on runs of its own recipe that
@@ -46,8 +43,8 @@ SPEC.md doesn't give the contract's terms. Each question has the answer that the
   and a failed check.
 - If several things prevent a repeat, the reason given is the first of: a retired recipe, the run limit,
   too little material, and then a small shortfall or the customer's agreement.
-- Invisible characters are the control characters, and those that Unicode calls default-ignorable. A name or
-  tag that has only those and spaces is blank.
+- Invisible characters are the control characters, and those that Unicode calls default-ignorable. A space is
+  any that Unicode calls white space. An id or a customer's name that has only those and spaces is blank.
 - Ids are compared exactly. A sample's id is unique across all orders.
 - One bad record stops the whole settlement: a repeated or unknown id, an unknown field, a blank name or
   tag, a negative number, a promise of no reads, a refund above what was paid, a recipe whose extra work

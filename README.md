@@ -67,6 +67,13 @@ for the loads that would cover all its missing reads.
 A refund is the missing reads' share of `prepaid`, plus any `extra_paid`. A charge is the fee for each
 load, plus the price of the missing reads. Both are rounded up to a cent.
 
+**Samples with the same tag never share a top-up run.** When tags are compared, case is ignored, and so are
+`+`, `-`, spaces and invisible characters, wherever they are. So `ACGT+TTGG`, `ACGT-TTGG`, `acgt ttgg` and
+`ACGTTTGG` are one tag, though each is shown as it was written. A tag with nothing else in it is refused as
+blank. Tags that differ in any other way may still share a run, even if a sequencer would confuse them: by
+one base, by one beginning the other, by the order of their halves, or by another joiner, such as `_`, `/`
+or an en dash.
+
 **To settle again later,** first enter all of the last settlement, or it will be made a second time. Add
 its top-up runs to `runs` (with `booked`, and as `pending` until they're done), add each charge to the
 sample's `extra_paid`, put each refund in `refunded`, and update `material_left`.
@@ -86,7 +93,7 @@ These are proved of every settlement that `settle` returns:
 - Each repeat is booked for exactly its missing reads, under its own tag and recipe, in the fewest loads
   that hold them. Its material and its runs left cover those loads. Nothing else is booked.
 - No top-up run mixes recipes, is overfull or has the same tag twice. That includes tags that differ in
-  the case of A to Z, in ASCII spaces at either end, or in invisible characters.
+  the case of A to Z, or in `+`, `-`, spaces or invisible characters anywhere.
 - Each invoice has a line for each sample, with the refund or charge that was decided, and adds up.
 
 These are proved too:
@@ -104,8 +111,8 @@ that have passed those. They take the records as true, so they can't tell that o
 ids, that a `booked` was left out, or that the last settlement wasn't entered.
 
 **Only tested:**
-- That tags are also the same if they differ in other spaces at their ends, in the case of other letters or
-  in how an accent was typed, and that tags which are merely alike may share a run.
+- That tags are also the same if they differ in the case of other letters or in how an accent was typed, and
+  that tags which are merely alike may share a run.
 - That the grouping takes few runs, and doesn't depend on the order of the lists.
 - That nothing more is owed once a settlement has been carried out in full.
 - That, even with no `booked`, the center bears a repeat which lost a load to a failed run, if no load gave

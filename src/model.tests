@@ -11,11 +11,12 @@ import ./top_up { Load }
 
 type Few = Int where 0 <= it <= 3
 type Several = Int where 0 <= it <= 12
+type TagNumber = Int where 0 <= it <= 5
 
 data DrawnSample {
   is_long: Bool,
   is_in_second_order: Bool,
-  tag: Few,
+  tag: TagNumber,
   promised: Several,
   price: Several,
   material: Several,
@@ -38,7 +39,7 @@ data World {
 }
 
 const million = 1_000_000
-const tags: List<Text> = ["AC", "ac ", "GG", "TT"]
+const tags: List<Text> = ["AC", "ac ", "GG", "TT", "A+C", "g -G"]
 
 fn World.records(self) -> Records {
   var orders: List<Order> = [
@@ -223,7 +224,10 @@ test "no top-up run has a tag twice, and no two runs could be merged" (world: Wo
 }
 
 fn can_share(loads: [Load], capacity: Int) -> Bool {
-  distinct_tags = Set.of(loads.map(load => load.tag.trim().upper_ascii()))
+  distinct_tags = Set.of(loads.map(load => {
+    load.tag.replace("+", "").replace("-", "").replace(" ", "").upper_ascii()
+  }))
+
   distinct_tags.size == loads.size and loads.sum(load => load.reads) <= capacity
 }
 

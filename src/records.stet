@@ -1,7 +1,7 @@
 // What the center knows: its contract and recipes, the prepaid orders, and the runs so far.
 import json { Json }
 import time
-import ./tags { is_invisible }
+import ./tags { is_invisible, tells_tags_apart }
 
 pub type Reads = Int where it >= 0
 pub type PositiveReads = Int where it >= 1
@@ -16,7 +16,7 @@ pub type Reading = Decimal(3)
 pub type Measure = Reading where it >= 0
 
 pub type Name = Text where can_be_seen(it), "can't be blank"
-pub type Tag = Text where can_be_seen(it), "can't be blank"
+pub type Tag = Text where it.chars.any(tells_tags_apart), "can't be blank"
 
 fn can_be_seen(text: Str) -> Bool {
   text.chars.any(character => not character.is_space() and not is_invisible(character))

@@ -1,33 +1,33 @@
 // Says which spellings are the same identifying tag.
 import unicode
 
-// A sequencer can't tell "acgt " from "ACGT", so neither may we.
+// A sequencer can't tell "ac-gt " from "ACGT", so neither may we.
 pub fn tag_key(tag: Str) -> Text { unicode.name_key(plain_spelling(tag)) }
 
-// name_key trims and lowers too, and in every alphabet, but it has no claim that says so.
+// name_key lowers too, and in every alphabet, but it has no claim that says so.
 fn plain_spelling(tag: Str) -> Text {
   claim result == spelling(tag)
 
-  without_invisibles(tag).trim().lower_ascii()
+  var kept = ""
+  for character in tag.chars {
+    if tells_tags_apart(character) { kept.push_char(character) }
+  }
+
+  prove utf8_chars(kept)
+    == utf8_chars(tag).filter(code => not is_invisible_code(code) and not is_joiner_code(code))
+  proof unicode.utf8_round_trips_text(kept)
+  kept.lower_ascii()
+}
+
+// Customers join the halves of a dual tag with a plus, a hyphen, a space or nothing.
+pub fn tells_tags_apart(character: Char) -> Bool {
+  character is not '+' | '-' and not character.is_space() and not is_invisible(character)
 }
 
 // Pasted or scanned text can hold a byte order mark, a zero-width space or a control character,
 // which nobody would see.
 pub fn is_invisible(character: Char) -> Bool {
   character is '\u{0}'..='\u{1f}' | '\u{7f}'..='\u{9f}' or unicode.is_default_ignorable(character)
-}
-
-fn without_invisibles(tag: Str) -> Text {
-  claim result == visible_part(tag)
-
-  var visible = ""
-  for character in tag.chars {
-    if not is_invisible(character) { visible.push_char(character) }
-  }
-
-  prove utf8_chars(visible) == utf8_chars(tag).filter(code => not is_invisible_code(code))
-  proof unicode.utf8_round_trips_text(visible)
-  visible
 }
 
 // A tag's bytes, with A to Z lowered, and no invisible characters, spaces, pluses or hyphens.
@@ -40,10 +40,6 @@ pub spec fn spelling(tag: Str) -> [u8] {
 spec fn is_joiner_code(code: Int) -> Bool {
   code is 0x2b | 0x2d | 0x20 | 0xa0 | 0x1680 | 0x2000..=0x200a | 0x2028 | 0x2029 | 0x202f | 0x205f
     | 0x3000
-}
-
-spec fn visible_part(tag: Str) -> [u8] {
-  unicode.utf8_of_chars(utf8_chars(tag).filter(code => not is_invisible_code(code)))
 }
 
 // It's a control character, or one that Unicode says isn't shown.

@@ -10,8 +10,12 @@ test "nor does an invisible character, wherever it is" {
   expect tag_key(each("{mark}ACGT", "AC{mark}GT", "ACGT{mark}", "ACGT {mark} ")) == tag_key("ACGT")
 }
 
+test "nor does the way that its halves are joined" {
+  expect tag_key(each("AC GT", "AC+GT", "ac-gt", "AC + GT", "-A-C\u{a0}G+T+")) == tag_key("ACGT")
+}
+
 test "tags that are merely alike are different" {
-  expect tag_key(each("ACGA", "ACG", "ACGTT", "TGCA", "AC GT", "ÁCGT")) != tag_key("ACGT")
+  expect tag_key(each("ACGA", "ACG", "ACGTT", "TGCA", "AC_GT", "ÁCGT")) != tag_key("ACGT")
 }
 
 test "a joiner or an unseen character doesn't make another tag, and any other character does" {
