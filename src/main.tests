@@ -1,5 +1,6 @@
 // These tests run the real main on a simulated machine.
 import server/scenarios { CommandResult, run_command }
+import ./fixtures { one_order, run, sample }
 import ./settlement { Settlement }
 
 const spring_bytes: [u8] = embed "../examples/spring.json"
@@ -88,6 +89,33 @@ test "a tag that's only a joiner is blank, but an id isn't" with scenarios {
     }
 
     expect run_command("", input: spring().replace(`"moss"`, `"-"`)).exit_code == 0
+  })
+}
+
+// Oak is promised 20 million reads, and each of two runs gave it 12 million.
+fn settle_oak(first_id: Str, second_id: Str) -> CommandResult {
+  runs = [
+    run(first_id, 1, :accepted, [("oak", 12_000_000)]),
+    run(second_id, 1, :accepted, [("oak", 12_000_000)]),
+  ]
+
+  run_command("", input: json.encode(one_order([sample("oak")], runs)))
+}
+
+test "a run that's typed again a little differently is refused, with both ids" with scenarios {
+  retyped = each("r1 ", "R1\u{200b}")
+  with_tool(() => {
+    stderr = "shortfall: run \"R1\" is listed again as \"{retyped}\", "
+      + "which differs only in case, spaces at its ends or invisible characters\n"
+    expect settle_oak("R1", retyped) == CommandResult { exit_code: 1, stderr }
+  })
+}
+
+test "a hyphen tells runs apart, so both count" with scenarios {
+  with_tool(() => {
+    output = settle_oak("R1-1", "R11")
+    expect output.exit_code == 0
+    expect output.stdout.contains("oak     20,000,000  24,000,000            promise met")
   })
 }
 
