@@ -1,7 +1,9 @@
 // What the center knows: its contract and recipes, the prepaid orders, and the runs so far.
 import json { Json }
 import time
-import ./tags { is_invisible, tells_tags_apart }
+import ./invisible { is_invisible }
+import ./run_ids { id_spelling }
+import ./tags { tells_tags_apart }
 
 pub type Reads = Int where it >= 0
 pub type PositiveReads = Int where it >= 1
@@ -198,9 +200,11 @@ spec fn has_sound_orders(records: Records) -> Bool {
 }
 
 spec fn has_sound_runs(records: Records) -> Bool {
-  records.runs.all_distinct(run => run.id) and every run in records.runs {
-    every id, _ in run.yields { has_sample(records.orders, id) }
-  }
+  records.runs.all_distinct(run => run.id)
+    and records.runs.all_distinct(run => id_spelling(run.id))
+    and every run in records.runs {
+      every id, _ in run.yields { has_sample(records.orders, id) }
+    }
 }
 
 // How many samples have this id, in all the orders together.

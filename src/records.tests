@@ -1,3 +1,4 @@
+import unicode
 import ./fixtures { is_unseen, one_order, run, sample }
 
 test "sound records are accepted" {
@@ -9,6 +10,27 @@ test "a run that's listed twice is refused, so that it can't count twice" {
   twice = run("R1", 1, :accepted, [("a", 5)])
   runs = [twice, run("R2", 1, :failed, []), twice]
   expect one_order([sample("a")], runs).validate() fails :repeated_run("R1")
+}
+
+// A way to type one of these ids. Each is a different run's.
+data TypedRun { id: IdNumber, is_lower: Bool, before: Stray, after: Stray, outcome: Outcome }
+
+type IdNumber = Int where 0 <= it <= 6
+type Stray = Int where 0 <= it <= 5
+
+const ids: List<Text> = ["R11", "R1-1", "R1+1", "R1 1", "R11-", "É1", "E1"]
+const strays: List<Text> = ["", " ", "\t", "\u{a0}", "\u{200b}", " \u{feff} "]
+
+fn TypedRun.text(self) -> Text {
+  id = if @is_lower { unicode.lower(ids[@id]) } else { ids[@id] }
+  strays[@before] + id + strays[@after]
+}
+
+test "runs are refused just when one is listed again, however it's typed" (typed: [TypedRun; 3]) {
+  runs = List.filled_by(3, i => run(typed[i].text(), i + 1, typed[i].outcome, []))
+  var is_refused = false
+  one_order([], runs).validate() catch _ { is_refused = true }
+  expect is_refused == (Set.of(typed.map(entry => entry.id)).size < 3)
 }
 
 test "an order or a sample can't be listed twice" {

@@ -1,5 +1,6 @@
 // Says which spellings are the same identifying tag.
 import unicode
+import ./invisible { is_invisible, is_invisible_code }
 
 // A sequencer can't tell "ac-gt " from "ACGT", so neither may we.
 pub fn tag_key(tag: Str) -> Text { unicode.name_key(plain_spelling(tag)) }
@@ -24,12 +25,6 @@ pub fn tells_tags_apart(character: Char) -> Bool {
   character is not '+' | '-' and not character.is_space() and not is_invisible(character)
 }
 
-// Pasted or scanned text can hold a byte order mark, a zero-width space or a control character,
-// which nobody would see.
-pub fn is_invisible(character: Char) -> Bool {
-  character is '\u{0}'..='\u{1f}' | '\u{7f}'..='\u{9f}' or unicode.is_default_ignorable(character)
-}
-
 // A tag's bytes, with A to Z lowered, and no invisible characters, spaces, pluses or hyphens.
 pub spec fn spelling(tag: Str) -> [u8] {
   kept = utf8_chars(tag).filter(code => not is_invisible_code(code) and not is_joiner_code(code))
@@ -40,11 +35,6 @@ pub spec fn spelling(tag: Str) -> [u8] {
 spec fn is_joiner_code(code: Int) -> Bool {
   code is 0x2b | 0x2d | 0x20 | 0xa0 | 0x1680 | 0x2000..=0x200a | 0x2028 | 0x2029 | 0x202f | 0x205f
     | 0x3000
-}
-
-// It's a control character, or one that Unicode says isn't shown.
-spec fn is_invisible_code(code: Int) -> Bool {
-  code < 0x20 or 0x7f <= code <= 0x9f or unicode.is_default_ignorable_spec(code)
 }
 
 pub proof fn one_spelling_has_one_key(a: Str, b: Str) {
