@@ -10,8 +10,6 @@ SPEC.md doesn't give the contract's terms. Each question has the answer that the
 4. **May extra work be charged without asking?** No. The customer agrees to a limit for each sample.
 6. **Does a refund return earlier charges for extra work?** Yes, all of them, since that work didn't make
    the sample whole. That's so even if it gave nearly all the reads. The alternative is to return a share.
-7. **Are runs `R1` and `r1 ` the same?** No, ids are compared exactly. So a run that's entered again under
-   a slightly different id counts twice, and can hide a shortfall. The alternative is to refuse such ids.
 8. **Does a refund that was too small close a sample?** Yes, any `refunded` above 0 does, even a cent. The
    alternative is to pay the rest of what's owed.
 9. **How many top-up runs may one settlement need?** Up to about a thousand. Many thousands take from
@@ -29,6 +27,7 @@ SPEC.md doesn't give the contract's terms. Each question has the answer that the
 7. My invoice adds up, and has exactly the refunds and charges that were decided.
 8. If my sample is short, lost a load to a failed run, and has been on no accepted run booked after that
    day, the center bears the shortfall.
+9. A run's reads count once, even if its id is typed again in another case or with stray spaces at its ends.
 
 ## Other rules
 - Until a sample that lost a run has been repeated, the center bears all of its shortfall, and not only that
@@ -45,7 +44,9 @@ SPEC.md doesn't give the contract's terms. Each question has the answer that the
   too little material, and then a small shortfall or the customer's agreement.
 - Invisible characters are the control characters, and those that Unicode calls default-ignorable. A space is
   any that Unicode calls white space. An id or a customer's name that has only those and spaces is blank.
-- Ids are compared exactly. A sample's id is unique across all orders.
+- Two tags, or two run ids, are the same if they differ only in whether an accent was typed as one character
+  or two. A tab is a control character, so it's ignored even inside a run's id.
+- A sample's id is unique across all orders.
 - One bad record stops the whole settlement: a repeated or unknown id, an unknown field, a blank name or
   tag, a negative number, a promise of no reads, a refund above what was paid, a recipe whose extra work
   costs nothing, or a run of any outcome whose `booked` is later than its `date`.

@@ -45,6 +45,10 @@ and can't be later than its `date`. A run without it is taken as booked on its `
 two runs at once and the first fails, the second passes for the repeat, and a customer who has the risk can
 be charged for the reads that the center lost, or be left without them.
 
+A run may be listed only once. Records are refused if two run ids differ only in case, in spaces at their
+ends or in invisible characters, whatever the runs' dates and outcomes. `+`, `-` and inner spaces do tell
+run ids apart. The ids of orders, samples and recipes are compared exactly.
+
 ## How a shortfall is settled
 A sample is short if it has been run, has no run pending, and its accepted runs add up to less than its
 promise. The customer bears that if they signed a waiver (`is_own_risk`) or the sample failed its
@@ -80,7 +84,8 @@ sample's `extra_paid`, put each refund in `refunded`, and update `material_left`
 
 ## What's proved, and what's tested
 These are proved of every settlement that `settle` returns:
-- No two orders, samples or runs have the same id, and every recipe and sample that's named exists.
+- No two orders, samples or runs have the same id, and every recipe and sample that's named exists. Nor do
+  two run ids differ only in the case of A to Z, in ASCII spaces at either end, or in invisible characters.
 - A sample's delivered reads are the sum over its accepted runs, each counted once.
 - A sample at the customer's risk gets no free repeat or refund unless a whole run that it was on failed.
 - If a short sample lost a load to a failed run, and has been on no accepted run booked after that day, the
@@ -102,17 +107,20 @@ These are proved too:
   in cents. An order above that may be settled or refused.
 - When `settle` refuses records, the repeated or unknown id that it names is really there, or the sum that
   it names is one of those, and is above 64 bits.
+- In both of those, a run's id is repeated if the program's own comparison says so. That it never takes two
+  different ids for one is only tested.
 - `settle` and writing the report always finish. Neither they nor the command can panic. That assumes
   that memory doesn't run out, and that the system's input and output don't panic.
 
 **Checked at run time,** as records are read or built: each field's own limits, such as a blank name, a
 negative number, a refund above what was paid or a run booked after its date. The proofs start from records
 that have passed those. They take the records as true, so they can't tell that one run was entered under two
-ids, that a `booked` was left out, or that the last settlement wasn't entered.
+ids that differ in another way, that a `booked` was left out, or that the last settlement wasn't entered.
 
 **Only tested:**
 - That tags are also the same if they differ in the case of other letters or in how an accent was typed, and
   that tags which are merely alike may share a run.
+- That run ids are also the same if they differ in those two ways, or in other spaces at their ends.
 - That the grouping takes few runs, and doesn't depend on the order of the lists.
 - That nothing more is owed once a settlement has been carried out in full.
 - That, even with no `booked`, the center bears a repeat which lost a load to a failed run, if no load gave

@@ -2,7 +2,7 @@
 import json { Json }
 import time
 import ./invisible { is_invisible }
-import ./run_ids { id_spelling }
+import ./run_ids { id_spelling, one_spelling_has_one_key, run_key }
 import ./tags { tells_tags_apart }
 
 pub type Reads = Int where it >= 0
@@ -95,6 +95,7 @@ pub type Problem =
   | repeated_order(Text)
   | repeated_sample(Text)
   | repeated_run(Text)
+  | retyped_run(first: Text, again: Text)  // These are two spellings of one id.
   | unknown_recipe(sample: Text, recipe: Text)
   | unknown_sample(run: Text, sample: Text)
   | too_large(id: Text)  // A sample's or an order's sums don't fit in 64 bits.
@@ -105,6 +106,8 @@ pub Problem is Shown {
       :repeated_order(id) => "order {id} is listed twice"
       :repeated_sample(id) => "sample {id} is listed twice"
       :repeated_run(id) => "run {id} is listed twice"
+      :retyped_run(first, again) => "run \"{first}\" is listed again as \"{again}\", "
+        + "which differs only in case, spaces at its ends or invisible characters"
       :unknown_recipe(sample, recipe) => "sample {sample} has the unknown recipe {recipe}"
       :unknown_sample(run, sample) => "run {run} has a yield for the unknown sample {sample}"
       :too_large(id) => "the numbers for {id} are too large to add up"
@@ -168,16 +171,34 @@ fn Records.validate_runs(self, sample_ids: Set<Text>) {
   claim succeeds == has_sound_runs(self)
   claim if fails problem { has_problem(self, problem) }
 
-  var run_ids = Set<Text>()
+  var ids_by_key = Map<Text, Text>()
   for at, run in @runs {
-    invariant every id: Text {
-      @runs[..at].count(done => done.id == id) == Int(run_ids.has(id))
+    invariant every done in @runs[..at] {
+      run_key(done.id) returns _ and ids_by_key.has(run_key(done.id))
     }
 
-    invariant @runs[..at].all_distinct(done => done.id)
+    invariant every key, id in ids_by_key {
+      run_key(id) returns _ and run_key(id) == key and any done in @runs[..at] { done.id == id }
+    }
 
-    prove @runs.count(other => other.id == run.id) > @runs[..at].count(done => done.id == run.id)
-    if not run_ids.add(run.id) { fail Problem.repeated_run(run.id) }
+    invariant has_distinct_ids(@runs[..at])
+
+    key = run_key(run.id)
+    if ids_by_key.get(key) is some(first) {
+      prove @runs.count(other => other.id == run.id) > @runs[..at].count(done => done.id == run.id)
+      fail if first == run.id {
+        Problem.repeated_run(first)
+      } else {
+        Problem.retyped_run(first, run.id)
+      }
+    }
+
+    // The key is new, so the spelling is too.
+    prove every done in @runs[..at] { id_spelling(done.id) != id_spelling(run.id) } by {
+      one_spelling_has_one_key(done.id, run.id)
+    }
+
+    ids_by_key[key] = run.id
 
     // Skipping a misspelled id would lose its reads, and make a shortfall out of nothing.
     for sample, _ in run.yields {
@@ -200,11 +221,15 @@ spec fn has_sound_orders(records: Records) -> Bool {
 }
 
 spec fn has_sound_runs(records: Records) -> Bool {
-  records.runs.all_distinct(run => run.id)
-    and records.runs.all_distinct(run => id_spelling(run.id))
-    and every run in records.runs {
-      every id, _ in run.yields { has_sample(records.orders, id) }
-    }
+  has_distinct_ids(records.runs) and every run in records.runs {
+    every id, _ in run.yields { has_sample(records.orders, id) }
+  }
+}
+
+spec fn has_distinct_ids(runs: [Run]) -> Bool {
+  runs.all_distinct(run => run.id)
+    and runs.all_distinct(run => id_spelling(run.id))
+    and runs.all_distinct(run => run_key(run.id))
 }
 
 // How many samples have this id, in all the orders together.
@@ -220,6 +245,10 @@ pub spec fn has_problem(records: Records, problem: Problem) -> Bool {
     :repeated_order(id) => records.orders.count(order => order.id == id) > 1
     :repeated_sample(id) => times_listed(records.orders, id) > 1
     :repeated_run(id) => records.runs.count(run => run.id == id) > 1
+    :retyped_run(first, again) => first != again
+      and run_key(first) == run_key(again)
+      and (any run in records.runs { run.id == first })
+      and any run in records.runs { run.id == again }
     :unknown_recipe(id, recipe) => not records.recipes.has(recipe) and any order in records.orders {
       any sample in order.samples { sample.id == id and sample.recipe == recipe }
     }

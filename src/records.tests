@@ -12,6 +12,20 @@ test "a run that's listed twice is refused, so that it can't count twice" {
   expect one_order([sample("a")], runs).validate() fails :repeated_run("R1")
 }
 
+test "so is one that's typed again, and the problem has both ids as they were typed" {
+  runs = [run(" R1", 1, :failed, []), run("R2", 2, :accepted, []), run("r1", 3, :pending, [])]
+  expect one_order([], runs).validate() fails :retyped_run(" R1", "r1")
+}
+
+test "the ids of orders, samples and recipes are compared exactly" {
+  var records = one_order([sample("a"), sample("A"), sample("a ")], [])
+  records.orders.push(Order { id: "o1 ", customer: "Eden", samples: [] })
+  records.validate()
+
+  records.orders[0].samples[0].recipe = "Short"
+  expect records.validate() fails :unknown_recipe("a", "Short")
+}
+
 // A way to type one of these ids. Each is a different run's.
 data TypedRun { id: IdNumber, is_lower: Bool, before: Stray, after: Stray, outcome: Outcome }
 
