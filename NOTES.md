@@ -1,19 +1,7 @@
 # Notes
 
 ## Open questions for the owner
-SPEC.md doesn't give the contract's terms. Each question has the answer that the program uses.
-
-1. **Does failing the incoming check put a sample at the customer's risk?** Yes, with or without a
-   waiver. A waiver counts even if the sample passed. With no check and no waiver, the center has the risk.
-2. **Is an own-risk sample refunded if it can't be repeated?** Only if the center bears its shortfall,
-   because a whole run failed. Otherwise the price stands.
-4. **May extra work be charged without asking?** No. The customer agrees to a limit for each sample.
-6. **Does a refund return earlier charges for extra work?** Yes, all of them, since that work didn't make
-   the sample whole. That's so even if it gave nearly all the reads. The alternative is to return a share.
-8. **Does a refund that was too small close a sample?** Yes, any `refunded` above 0 does, even a cent. The
-   alternative is to pay the rest of what's owed.
-9. **How many top-up runs may one settlement need?** Up to about a thousand. Many thousands take from
-   seconds to minutes (see README.md), and would need a grouping that keeps an index of the runs.
+None.
 
 ## What must always hold
 1. Reads from every accepted run count once toward my sample's promise, and no others count.
@@ -30,12 +18,19 @@ SPEC.md doesn't give the contract's terms. Each question has the answer that the
 9. A run's reads count once, even if its id is typed again in another case or with stray spaces at its ends.
 
 ## Other rules
+- A sample that failed its incoming check is at the customer's risk, with or without a waiver, and a waiver
+  counts even if the sample passed. With no check and no waiver, the center has the risk.
+- An own-risk sample that can't be repeated is refunded only if the center bears its shortfall, because a
+  whole run failed.
+- Extra work is never charged without the customer's agreement, which is a limit for each sample.
+- A refund returns all earlier charges for extra work, even if that work gave nearly all the reads.
+- One settlement may need up to about a thousand top-up runs. More aren't refused, but may be slow.
 - Until a sample that lost a run has been repeated, the center bears all of its shortfall, and not only that
   run's part.
 - Samples from different orders and customers may share a top-up run, and a run needn't be full.
 - A repeat is booked for exactly the missing reads, with no margin.
 - Reads above one sample's promise don't make up for another's shortfall, and aren't charged for.
-- A `refunded` of 0 is the same as none.
+- Any `refunded` above 0 closes a sample, even a cent. A `refunded` of 0 is the same as none.
 - Failed and pending runs count toward `max_runs_per_sample`.
 - A reading that equals the contract's minimum passes the incoming check.
 - If several grounds decide who bears a shortfall, the one given is the first of: a failed run, a waiver

@@ -82,6 +82,9 @@ or an en dash.
 its top-up runs to `runs` (with `booked`, and as `pending` until they're done), add each charge to the
 sample's `extra_paid`, put each refund in `refunded`, and update `material_left`.
 
+**`refunded` is only for a settlement's refund.** Any amount above 0 there closes the sample, so a goodwill
+credit that's entered there would cost the customer any repeat or refund that they're still owed.
+
 ## What's proved, and what's tested
 These are proved of every settlement that `settle` returns:
 - No two orders, samples or runs have the same id, and every recipe and sample that's named exists. Nor do
