@@ -2,7 +2,7 @@
 import json { Json }
 import time
 import ./invisible { is_invisible }
-import ./run_ids { id_spelling, one_spelling_has_one_key, run_key }
+import ./run_ids { id_spelling, run_key }
 import ./tags { tells_tags_apart }
 
 pub type Reads = Int where it >= 0
@@ -194,9 +194,7 @@ fn Records.validate_runs(self, sample_ids: Set<Text>) {
     }
 
     // The key is new, so the spelling is too.
-    prove every done in @runs[..at] { id_spelling(done.id) != id_spelling(run.id) } by {
-      one_spelling_has_one_key(done.id, run.id)
-    }
+    prove every done in @runs[..at] { id_spelling(done.id) != id_spelling(run.id) }
 
     ids_by_key[key] = run.id
 

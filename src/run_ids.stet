@@ -25,7 +25,3 @@ pub spec fn id_spelling(id: Str) -> [u8] { visible_part(id).trim().map(byte => b
 spec fn visible_part(id: Str) -> [u8] {
   unicode.utf8_of_chars(utf8_chars(id).filter(code => not is_invisible_code(code)))
 }
-
-pub proof fn one_spelling_has_one_key(a: Str, b: Str) {
-  claim if id_spelling(a) == id_spelling(b) { run_key(a) == run_key(b) }
-}
