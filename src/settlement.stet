@@ -73,6 +73,12 @@ pub fn settle(records: Records) -> Settlement {
     if most_at_stake(order) > Int.max_value() { is_too_large(records, order.id) }
   }
 
+  // Saying this the other way round too spares the prover a long search.
+  prove if every id: Text { not is_too_large(records, id) } {
+    (every id: Text { accepted_reads(records.runs, id) <= Int.max_value() })
+      and every order in records.orders { most_at_stake(order) <= Int.max_value() }
+  }
+
   records.validate()
   histories = Histories(records.runs)
   orders = records.orders.map(order => settle_order(order, records, histories))
