@@ -43,7 +43,8 @@ sample's place on one run. Money has up to two decimal places, and readings and 
 **Enter `booked` with every run, top-ups included.** It's the day that the run's samples were placed on it,
 and can't be later than its `date`. A run without it is taken as booked on its `date`. So if a sample is on
 two runs at once and the first fails, the second passes for the repeat, and a customer who has the risk can
-be charged for the reads that the center lost, or be left without them.
+be charged for the reads that the center lost, or be left without them. The same can happen when a repeat
+of several loads loses one.
 
 A run may be listed only once. Records are refused if two run ids differ only in case, in spaces at their
 ends or in invisible characters, whatever the runs' dates and outcomes. `+`, `-` and inner spaces do tell
@@ -123,7 +124,8 @@ ids that differ in another way, that a `booked` was left out, or that the last s
 **Only tested:**
 - That tags are also the same if they differ in the case of other letters or in how an accent was typed, and
   that tags which are merely alike may share a run.
-- That run ids are also the same if they differ in those two ways, or in other spaces at their ends.
+- That run ids are also the same if they differ in the case of other letters, in how an accent was typed or
+  in other spaces at their ends.
 - That the grouping takes few runs, and doesn't depend on the order of the lists.
 - That nothing more is owed once a settlement has been carried out in full.
 - That, even with no `booked`, the center bears a repeat which lost a load to a failed run, if no load gave
