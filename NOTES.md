@@ -16,6 +16,13 @@ None.
 8. If my sample is short, lost a load to a failed run, and has been on no accepted run booked after that
    day, the center bears the shortfall.
 9. A run's reads count once, even if its id is typed again in another case or with stray spaces at its ends.
+10. Once a settlement is booked, settling again repeats, refunds and charges nothing more, and each order's
+    revised total is the same.
+11. Entering results never changes a finished run, or which samples were on a run.
+12. Booking adds runs and changes `material_left`, `extra_paid` and `refunded`, and results change their own
+    pending runs. Neither loses or alters anything else in my records, and what they save can be settled.
+13. No file is ever overwritten or left half written. A step that's refused saves nothing and prints no
+    settlement.
 
 ## Other rules
 - A sample that failed its incoming check is at the customer's risk, with or without a waiver, and a waiver
@@ -46,3 +53,12 @@ None.
   tag, a negative number, a promise of no reads, a refund above what was paid, a recipe whose extra work
   costs nothing, or a run of any outcome whose `booked` is later than its `date`.
 - The grouping doesn't depend on the order in which orders, samples or runs are listed.
+- If several finished runs are later than a booking's date, the message names the latest.
+- A pending run never stands in the way of a booking's date.
+- A refund of 0.00 is booked as a `refunded` of 0.00, so the next settlement shows it again.
+- Results are refused if the records couldn't be settled with them, as when a sample's reads wouldn't fit in
+  64 bits. Of several bad results, the first is named.
+- An accepted result needs `yields` even if its run has no samples.
+- Saved records are laid out afresh. A field that has a default is written out, and a null is left out.
+- If a booking's settlement can't be printed, the saved records are removed again.
+- `--json` makes no difference to `--results`.
