@@ -2,6 +2,8 @@
 // projects can import.
 pub module
 
+import time
+import ./src/booking
 import ./src/history
 import ./src/invoice
 import ./src/liability
@@ -52,12 +54,19 @@ pub type Line = invoice.Line
 pub type Balance = invoice.Balance
 pub type TopUpRun = top_up.TopUpRun
 pub type Load = top_up.Load
+pub type Booking = booking.Booking
 
 // Fails if the records contradict themselves, or their sums are too large.
 pub fn settle(records: Records) -> Settlement fails Problem {
   claim same as settlement.settle
 
   settlement.settle(records)
+}
+
+// Settles the records, and returns them with the settlement entered and its top-up runs booked on
+// this date. Fails as `settle` does.
+pub fn book(records: Records, date: time.Date) -> Booking fails Problem {
+  booking.book(records, date)
 }
 
 // Writes a settlement as plain text, for people.

@@ -1,10 +1,18 @@
 // Ordinary records, for tests to vary.
+import json
 import time
 import unicode
 import ./records {
   Contract, IncomingCheck, Order, Outcome, Price, Reads, Recipe, Records, Run, Sample,
 }
 import ./remedy { Charge, NoRepeat, Obstacle, Refund, Remedy }
+
+const spring_json: [u8] = embed "../examples/spring.json"
+
+// The records in README.md's example.
+pub fn spring_records() -> Records {
+  json.decode_strict<Records>(spring_json) catch _ { panic("the example is sound") }
+}
 
 pub fn contract() -> Contract {
   Contract { min_concentration: 2, min_integrity: 7, max_runs_per_sample: 4 }

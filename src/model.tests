@@ -1,5 +1,6 @@
 // Compares whole settlements with a slow model of the contract, which shares no code with them. The
 // numbers are small, so that tags, dates and limits often tie.
+import ./booking { book }
 import ./fixtures { march, paid_repeat, price_stands, refund }
 import ./liability { Ground }
 import ./records {
@@ -335,5 +336,43 @@ test "a load that's lost among runs that were booked together is the center's, w
     has_lost =
       records.runs.any(run => run.outcome == :failed and run.yields.has(decision.sample.id))
     expect (shortfall.remedy is :free_repeat | :refund(_)) == has_lost
+  }
+}
+
+test "a booking enters what the model says, and changes nothing else" (world: World) {
+  records = world.records()
+  var expected = copy records
+  for edit order in expected.orders {
+    for edit sample in order.samples {
+      owed = model(records, sample)
+      sample.material_left -= records.recipes[sample.recipe].material_per_load * owed.loads
+      sample.extra_paid += Amount.units(owed.charge)
+      if owed.status is :short(Shortfall { remedy: :refund(_), .. }) {
+        sample.refunded = Amount.units(owed.refund)
+      }
+    }
+  }
+
+  var settled = settle(records)
+  for at, edit run in settled.top_up_runs {
+    id = "T-2026-03-05-{at + 1}"
+    yields = Map.of(run.loads, load => (load.sample, Reads(0)))
+    expected.runs.push(Run { id, booked: march(5), date: march(5), outcome: :pending, yields })
+    run.id = id
+  }
+
+  booking = book(records, march(5))
+  expect booking.records == expected
+  expect booking.settlement == settled
+}
+
+test "once a settlement is booked, nothing more is owed" (world: World) {
+  first = book(world.records(), march(5))
+  second = book(first.records, march(5))
+  expect second.records == first.records
+  expect second.settlement.top_up_runs.is_empty()
+  for i, order in second.settlement.orders {
+    expect (order.invoice.refunds, order.invoice.charges) == (0, 0)
+    expect order.invoice.revised_total == first.settlement.orders[i].invoice.revised_total
   }
 }

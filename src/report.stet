@@ -82,7 +82,8 @@ fn balance_text(invoice: Invoice) -> Text {
 fn run_section(number: Int, run: TopUpRun) -> Text {
   var rows: List<List<Text>> = [["Sample", "Tag", "Reads"]]
   for load in run.loads { rows.push([load.sample, load.tag, load.reads.with_commas()]) }
-  section("Top-up run {number}, {run.recipe}", rows, [:left, :left, :right])
+  name = run.id else "{number}"
+  section("Top-up run {name}, {run.recipe}", rows, [:left, :left, :right])
 }
 
 // The title goes through format_table too, since that keeps a name from forging a line.

@@ -5,7 +5,8 @@ import ./tags { one_spelling_has_one_key, spelling, tag_key }
 // Reads to be sequenced for one sample.
 pub data Load { sample: Text, recipe: Text, tag: Text, reads: PositiveReads }
 
-pub data TopUpRun { recipe: Text, loads: List<Load> }
+// It has no id until its settlement has been entered in the records.
+pub data TopUpRun { id: Text? = none, recipe: Text, loads: List<Load> }
 
 // Books every repeat. One that's larger than a run is split into the fewest loads that hold it.
 pub fn plan(repeats: [Load], recipes: Map<Text, Recipe>) -> List<TopUpRun> {
