@@ -55,6 +55,7 @@ pub type Balance = invoice.Balance
 pub type TopUpRun = top_up.TopUpRun
 pub type Load = top_up.Load
 pub type Booking = booking.Booking
+pub type BadDate = booking.BadDate
 
 // Fails if the records contradict themselves, or their sums are too large.
 pub fn settle(records: Records) -> Settlement fails Problem {
@@ -64,8 +65,8 @@ pub fn settle(records: Records) -> Settlement fails Problem {
 }
 
 // Settles the records, and returns them with the settlement entered and its top-up runs booked on
-// this date. Fails as `settle` does.
-pub fn book(records: Records, date: time.Date) -> Booking fails Problem {
+// this date. Fails as `settle` does, or if the date is too early.
+pub fn book(records: Records, date: time.Date) -> Booking fails Problem | BadDate {
   booking.book(records, date)
 }
 

@@ -9,9 +9,28 @@ import ./top_up { TopUpRun }
 // A settlement whose top-up runs have their ids, and the records with it entered.
 pub data Booking { settlement: Settlement, records: Records }
 
-// Settles the records, and books the top-up runs on this date. Fails as `settle` does.
+// A reason why a settlement can't be booked on a date.
+pub type BadDate =
+  | before_run(run: Text, date: time.Date)  // This run was finished later, on this date.
+  // This run failed that day, and the sample is repeated.
+  | day_of_failure(run: Text, sample: Text)
+
+pub BadDate is Shown {
+  fn text(self) -> Text {
+    match self {
+      :before_run(run, date) => "can't book before {date}, the date of run {run}"
+      :day_of_failure(run, sample) => "can't book on the day that run {run} failed, "
+        + "since that wouldn't count as a repeat of sample {sample}"
+    }
+  }
+}
+
+// Settles the records, and books the top-up runs on this date. Fails with a Problem as `settle`
+// does, or with a BadDate.
 pub fn book(records: Records, date: time.Date) -> Booking {
   var settled = settle(records)
+  check_date(date, records.runs, settled.top_up_runs)
+
   var booked = copy records
   for i, edit order in booked.orders {
     for j, edit sample in order.samples {
@@ -27,6 +46,22 @@ pub fn book(records: Records, date: time.Date) -> Booking {
   }
 
   Booking { settlement: settled, records: booked }
+}
+
+fn check_date(date: time.Date, runs: [Run], top_up_runs: [TopUpRun]) {
+  // The latest run is the one to name, since its date is the first that may be allowed.
+  finished = runs.filter(run => run.outcome != :pending)
+  if finished.max_by(run => run.date) is some(latest) and date < latest.date {
+    fail BadDate.before_run(latest.id, latest.date)
+  }
+
+  repeated = Set.of(top_up_runs.flat_map(run => run.loads.map(load => load.sample)))
+  for run in runs {
+    if run.outcome != :failed or run.date != date { continue }
+    for sample, _ in run.yields {
+      if repeated.has(sample) { fail BadDate.day_of_failure(run.id, sample) }
+    }
+  }
 }
 
 fn sample_after(sample: Sample, status: Status, recipe: Recipe) -> Sample {

@@ -82,3 +82,26 @@ test "a refund of 0.00 closes nothing" {
 test "records that can't be settled can't be booked" {
   expect book(one_order([sample("a"), sample("a")], []), march(1)) fails :repeated_sample("a")
 }
+
+test "a date that's earlier than a finished run's is refused, and the latest is named" {
+  expect book(spring_records(), march(each(1, 4, 8))) fails :before_run("R3", _)
+  expect book(spring_records(), march(9)) succeeds
+
+  runs = [run("R1", 7, each(:accepted, :failed), []), run("R2", 6, :accepted, [])]
+  expect book(one_order([], runs), march(5)) fails :before_run("R1", date) and date == march(7)
+}
+
+test "a pending run may be later than the booking" {
+  expect book(one_order([sample("a")], [pending("R1", 20, ["a"])]), march(1)) succeeds
+}
+
+test "the day of a failed run is refused only if one of its samples is being repeated" {
+  samples = [Sample { ..sample("spent"), material_left: 0 }, sample("short")]
+  runs = [run("R1", 5, :failed, [("spent", 0)]), run("R2", 5, :accepted, [("short", 0)])]
+  var records = one_order(samples, runs)
+  expect book(records, march(5)).run_ids() == ["T-2026-03-05-1"]
+
+  records.runs[0].yields["short"] = 0
+  expect book(records, march(5)) fails :day_of_failure("R1", "short")
+  expect book(records, march(6)).run_ids() == ["T-2026-03-06-1"]
+}

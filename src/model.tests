@@ -1,6 +1,6 @@
 // Compares whole settlements with a slow model of the contract, which shares no code with them. The
 // numbers are small, so that tags, dates and limits often tie.
-import ./booking { book }
+import ./booking { BadDate, book }
 import ./fixtures { march, paid_repeat, price_stands, refund }
 import ./liability { Ground }
 import ./records {
@@ -375,4 +375,29 @@ test "once a settlement is booked, nothing more is owed" (world: World) {
     expect (order.invoice.refunds, order.invoice.charges) == (0, 0)
     expect order.invoice.revised_total == first.settlement.orders[i].invoice.revised_total
   }
+}
+
+test "a date is refused just when the model says, for the run that's named" (
+  world: World,
+  day: Few,
+) {
+  records = world.records()
+  date = march(day + 1)
+  repeated = records.orders
+    .flat_map(order => order.samples)
+    .filter(sample => model(records, sample).loads > 0)
+  in_the_way = records.runs.filter(run => match run.outcome {
+    :pending => false
+    :accepted => run.date > date
+    :failed =>
+      run.date > date or (run.date == date and repeated.any(sample => run.yields.has(sample.id)))
+  })
+
+  _ = book(records, date) catch BadDate(bad) {
+    expect bad is :before_run(id, _) | :day_of_failure(id, _)
+      and in_the_way.any(run => run.id == id)
+    return
+  }
+
+  expect in_the_way.is_empty()
 }
