@@ -3,40 +3,79 @@ import cli
 import io
 import json
 import system
+import time
+import ./booking { book }
 import ./records { Records }
 import ./report
-import ./settlement { settle }
+import ./settlement { Settlement, settle }
 
 // Settles the prepaid sequencing orders in a JSON file, or on standard input.
 data Options {
   file: cli.File?,
-  as_json: Bool,  // print JSON instead of a report
+  as_json: Bool,        // print JSON instead of a report
+  book_on: time.Date?,  // enter the settlement in the records, with its runs booked on DATE
+  save: cli.File?,      // save the changed records to NEW, which must not exist yet
+} where (book_on is none) == (save is none), "--book and --save go together"
+
+Options is cli.Cli {
+  file as "FILE", as_json as "--json", book_on as "--book DATE", save as "--save NEW"
 }
 
-Options is cli.Cli { file as "FILE", as_json as "--json" }
-
-const exit_bad_records: u8 = 1
+const exit_refused: u8 = 1
 const exit_io_error: u8 = 2
 
 fn main() -> u8 {
   claim never panics
 
   options = cli.read<Options>("shortfall") catch e { return cli.report(e) }
-  input = io.reader_or_stdin(options.file?.path()).read_all() catch e {
-    return complain(exit_io_error, "{e}")
+  carry_out(options) catch e {
+    return complain(if e is io.Error(_) { exit_io_error } else { exit_refused }, "{e}")
+  }
+}
+
+// Returns the exit code. Fails if a file can't be read or saved, or what's in one is refused.
+fn carry_out(options: Options) -> u8 {
+  records = json.decode_strict<Records>(io.reader_or_stdin(options.file?.path()).read_all())
+  if options.book_on is some(date) and options.save is some(new) {
+    return book_and_print(records, date, new.path(), options.as_json)
   }
 
-  records = json.decode_strict<Records>(input) catch e { return complain(exit_bad_records, "{e}") }
-  settled = settle(records) catch problem { return complain(exit_bad_records, "{problem}") }
-  output = if options.as_json {
-    json.pretty(json.encode(settled)) + "\n"
-  } else {
-    report.render(settled)
-  }
-
-  io.write_stdout(output) catch e { return complain(exit_io_error, "output was lost: {e}") }
+  settled = settle(records)
+  print(settled, options.as_json) catch e { return complain(exit_io_error, "output was lost: {e}") }
 
   0
+}
+
+// It saves first, so that nobody acts on a settlement that isn't in the records. And records whose
+// settlement nobody has seen are removed, since they'd say that its refunds had been made.
+fn book_and_print(records: Records, date: time.Date, new: Path, as_json: Bool) -> u8 {
+  booking = book(records, date)
+  save(new, booking.records)
+  print(booking.settlement, as_json) catch lost {
+    io.remove(new) catch e {
+      return complain(exit_io_error, "output was lost: {lost}, but the records were saved: {e}")
+    }
+
+    return complain(exit_io_error, "output was lost, so nothing was saved: {lost}")
+  }
+
+  0
+}
+
+fn save(new: Path, records: Records) {
+  if io.exists(new) { fail io.error(new, :exists) }
+  contents = json.pretty(json.encode(records)) + "\n"
+  io.save_new(new, contents) catch e {
+    // A disk can fail after the file has its name. That was free, so a file like this one is ours.
+    left_behind = io.read(new) catch _ { fail e }
+    if e.reason != :exists and left_behind == contents.bytes { io.remove(new, durable: false) }
+    fail e
+  }
+}
+
+fn print(settled: Settlement, as_json: Bool) {
+  output = if as_json { json.pretty(json.encode(settled)) + "\n" } else { report.render(settled) }
+  io.write_stdout(output)
 }
 
 fn complain(exit_code: u8, message: Str) -> u8 {

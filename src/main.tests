@@ -1,7 +1,9 @@
 // These tests run the real main on a simulated machine.
-import server/scenarios { CommandResult, run_command }
-import ./fixtures { one_order, run, sample }
-import ./settlement { Settlement }
+import server/scenarios {
+  CommandResult, DiskFault, check_all_or_nothing, check_concurrent, read_file, run_command,
+  set_disk_fault, start_command, write_file,
+}
+import ./fixtures { march, one_order, run, sample, spring_records }
 
 const spring_bytes: [u8] = embed "../examples/spring.json"
 const spring_report: [u8] = embed "../examples/spring.txt"
@@ -169,4 +171,111 @@ test "a file that can't be read exits with 2" with scenarios {
     expect run_command("x")
       == CommandResult { exit_code: 2, stderr: "shortfall: \"x\": no such file or folder\n" }
   })
+}
+
+fn saved_records(path: Str) -> Records {
+  json.decode_strict<Records>(read_file(path) else panic("nothing was saved"))
+}
+
+// Runs a command that has to fail without printing or saving anything, and returns its message.
+fn failure(exit_code: Int, arguments: Str, input: Str = "") -> Text {
+  output = run_command(arguments, input: input)
+  expect (output.exit_code, output.stdout) == (exit_code, "")
+  expect read_file("new.json") is none and read_file("spring.json") == spring()
+  output.stderr
+}
+
+const book_spring = "spring.json --book 2026-03-10 --save new.json"
+
+test "booking prints the report with the runs' ids, and saves the records" with scenarios {
+  with_tool(() => {
+    stdout = spring_report.utf8_lossy().replace("Top-up run ", "Top-up run T-2026-03-10-")
+    expect run_command(book_spring) == CommandResult { stdout }
+    expect saved_records("new.json") == book(spring_records(), march(10)).records
+    expect read_file("spring.json") == spring()
+
+    again = run_command("new.json --book 2026-03-10 --save again.json")
+    expect again == run_command("new.json")
+    expect again.stdout.ends_with("Nothing is owed.\n\nNo top-up runs are needed.\n")
+    expect read_file("again.json") == read_file("new.json")
+  })
+}
+
+test "in the JSON, a top-up run has an id only if it was booked" with scenarios {
+  with_tool(() => {
+    booked = run_command("--json --book 2026-03-10 --save new.json", input: spring()).stdout
+    expect json.parse(booked).at("top_up_runs").item(1).at("id").text() == "T-2026-03-10-2"
+    expect booked.lines().filter(line => not line.contains(`"id": "T-`))
+      == run_command("spring.json --json").stdout.lines()
+  })
+}
+
+test "a refused date or refused records exit with 1, and nothing is saved" with scenarios {
+  with_tool(() => {
+    expect failure(1, "spring.json --book 2026-03-08 --save new.json")
+      == "shortfall: can't book before 2026-03-09, the date of run R3\n"
+    for (before, after) in [(`"R3"`, `"R1"`), (`"is_own_risk"`, `"own_risk"`)] {
+      expect failure(1, "--book 2026-03-10 --save new.json", spring().replace(before, after))
+        == refusal(before, after)
+    }
+
+    expect run_command("spring.json --book 2026-03-09 --save new.json").exit_code == 0
+  })
+}
+
+test "a booking with bad options or files exits with 2, and changes no file" with scenarios {
+  with_tool(() => {
+    write_file("taken.json", "mine")
+    for new in ["taken.json", "spring.json", "nowhere/new.json"] {
+      expect failure(2, "spring.json --book 2026-03-10 --save {new}").contains(new)
+    }
+
+    expect read_file("taken.json") == "mine" and read_file("nowhere/new.json") is none
+    expect failure(2, "x --book 2026-03-10 --save new.json").contains("no such file")
+    expect failure(2, "spring.json --book 2026-02-30 --save new.json").contains("--book")
+    expect failure(2, "spring.json --book 2026-03-10").contains("--save")
+    expect failure(2, "spring.json --save new.json").contains("--book")
+  })
+}
+
+test "a booking whose settlement can't be printed isn't kept" with scenarios {
+  with_tool(() => {
+    process = start_command(book_spring)
+    process.close_output()
+    expect process.wait_for_exit(1m) == 2
+    expect read_file("new.json") is none
+  })
+}
+
+test "whatever fails, a booking is saved whole or not at all" with scenarios {
+  with_tool(() => check_all_or_nothing(book_spring))
+}
+
+test "a booking that the disk fails at any point saves and prints nothing" with scenarios {
+  passing = each(0..4)
+  with_tool(() => {
+    set_disk_fault(:error_after(passing), optional: true)
+    output = run_command(book_spring)
+    set_disk_fault(:ok)
+    if output.exit_code == 0 {
+      expect saved_records("new.json") == book(spring_records(), march(10)).records
+    } else {
+      expect (output.exit_code, output.stdout, read_file("new.json")) == (2, "", none)
+    }
+  })
+}
+
+test "a failing disk doesn't cost an earlier booking its file" with scenarios {
+  fault = each(DiskFault.full, :error)
+  with_tool(() => {
+    expect run_command(book_spring).exit_code == 0
+    set_disk_fault(fault, optional: true)
+    expect run_command(book_spring).exit_code == 2
+    set_disk_fault(:ok)
+    expect saved_records("new.json") == book(spring_records(), march(10)).records
+  })
+}
+
+test "of two bookings that are saved to one name at once, only one is made" with scenarios {
+  with_tool(() => check_concurrent(book_spring, "spring.json --book 2026-03-11 --save new.json"))
 }

@@ -31,7 +31,7 @@ pub data Records {
   runs: List<Run>,
 }
 
-pub Records is Json
+pub Records is Json { is_saved = true }
 
 pub data Contract {
   min_concentration: Measure,
