@@ -10,6 +10,7 @@ import ./src/liability
 import ./src/records
 import ./src/remedy
 import ./src/report
+import ./src/results
 import ./src/settlement
 import ./src/top_up
 
@@ -22,6 +23,7 @@ pub type Sample = records.Sample
 pub type IncomingCheck = records.IncomingCheck
 pub type Run = records.Run
 pub type Outcome = records.Outcome
+pub type RunResult = results.RunResult
 
 // The types of their fields.
 pub type Name = records.Name
@@ -56,6 +58,7 @@ pub type TopUpRun = top_up.TopUpRun
 pub type Load = top_up.Load
 pub type Booking = booking.Booking
 pub type BadDate = booking.BadDate
+pub type BadResult = results.BadResult
 
 // Fails if the records contradict themselves, or their sums are too large.
 pub fn settle(records: Records) -> Settlement fails Problem {
@@ -68,6 +71,12 @@ pub fn settle(records: Records) -> Settlement fails Problem {
 // this date. Fails as `settle` does, or if the date is too early.
 pub fn book(records: Records, date: time.Date) -> Booking fails Problem | BadDate {
   booking.book(records, date)
+}
+
+// Returns the records with these pending runs finished. Fails if any result is bad, or if the
+// records can't be settled, either as they are or with the results.
+pub fn enter_results(records: Records, finished: [RunResult]) -> Records fails Problem | BadResult {
+  results.enter_results(records, finished)
 }
 
 // Writes a settlement as plain text, for people.

@@ -7,6 +7,7 @@ import ./records {
   Amount, Contract, IncomingCheck, Order, Outcome, Reading, Reads, Recipe, Records, Run, Sample,
 }
 import ./remedy { Obstacle, Remedy, Shortfall, Status }
+import ./results { BadResult, RunResult, enter_results }
 import ./settlement { Settlement, settle }
 import ./top_up { Load }
 
@@ -400,4 +401,65 @@ test "a date is refused just when the model says, for the run that's named" (
   }
 
   expect in_the_way.is_empty()
+}
+
+// R3 is never in the records. A slip leaves out the run's first sample, or adds one.
+data DrawnResult {
+  run: Few,
+  is_retyped: Bool,
+  day: Few,
+  outcome: Outcome,
+  reads: Few?,
+  slip: Several,
+}
+
+fn DrawnResult.result(self, runs: [Run]) -> RunResult {
+  var samples = runs.get(@run)?.yields.keys() else []
+  if @slip == 11 and not samples.is_empty() { samples.remove(0) }
+  if @slip == 12 { samples.push_unique("s0") }
+  RunResult {
+    id: if @is_retyped { " r{@run}" } else { "R{@run}" },
+    date: march(@day + 1),
+    outcome: @outcome,
+    yields: @reads.map(reads => Map.of(samples.reversed(), id => (id, Reads(reads * million)))),
+  }
+}
+
+// Returns none if the results are refused.
+fn model_results(records: Records, results: [RunResult]) -> Records? {
+  var entered = copy records, used = 0
+  for edit run in entered.runs {
+    own = results.filter(given => given.id.trim().upper_ascii() == run.id)
+    if own.is_empty() { continue }
+    [given] = own else return none
+    if run.outcome != :pending or given.outcome == :pending { return none }
+    if run.booked is some(booked) and given.date < booked { return none }
+    if given.yields is some(yields) {
+      if yields.keys().sorted() != run.yields.keys().sorted() { return none }
+      run.yields = yields
+    } else if given.outcome != :failed {
+      return none
+    }
+
+    earlier = if given.date < run.date { given.date } else { run.date }
+    run = Run { ..run, booked: run.booked else earlier, date: given.date, outcome: given.outcome }
+    used += 1
+  }
+
+  if used == results.size { entered } else { none }
+}
+
+test "results are entered or refused as the model says" (world: World, drawn: [DrawnResult; 3]) {
+  var records = world.records()
+  for edit run in records.runs[1..] { run.outcome = :pending }
+
+  // Most lists have a bad result, so each part of this one is tried.
+  all_results = drawn.map(given => given.result(records.runs))
+  for from in 0..3 {
+    for to in from + 1..=3 {
+      results = all_results[from..to]
+      entered: Records? = enter_results(records, results) catch BadResult(_) { none }
+      expect entered == model_results(records, results)
+    }
+  }
 }

@@ -79,9 +79,7 @@ pub fn settle(records: Records) -> Settlement {
       and every order in records.orders { most_at_stake(order) <= Int.max_value() }
   }
 
-  records.validate()
-  histories = Histories(records.runs)
-  orders = records.orders.map(order => settle_order(order, records, histories))
+  orders = settle_orders(records)
   repeats = repeats_for(orders)
   prove every order in orders {
     every decision in order.decisions { records.recipes.has(decision.sample.recipe) }
@@ -92,6 +90,13 @@ pub fn settle(records: Records) -> Settlement {
   proof each_is_booked(orders, repeats, top_up_runs, records)
   proof none_is_harmed(orders, top_up_runs, records)
   Settlement { orders, top_up_runs }
+}
+
+// All of `settle` that can fail. It leaves out the grouping, which is the part that can be slow.
+pub fn settle_orders(records: Records) -> List<SettledOrder> {
+  records.validate()
+  histories = Histories(records.runs)
+  records.orders.map(order => settle_order(order, records, histories))
 }
 
 fn settle_order(order: Order, records: Records, histories: Histories) -> SettledOrder {
