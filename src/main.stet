@@ -7,6 +7,7 @@ import time
 import ./booking { book }
 import ./records { Records }
 import ./report
+import ./results { RunResult, enter_results }
 import ./settlement { Settlement, settle }
 
 // Settles the prepaid sequencing orders in a JSON file, or on standard input.
@@ -14,11 +15,19 @@ data Options {
   file: cli.File?,
   as_json: Bool,        // print JSON instead of a report
   book_on: time.Date?,  // enter the settlement in the records, with its runs booked on DATE
+  results: cli.File?,   // enter the finished runs that are listed in RESULTS, and print nothing
   save: cli.File?,      // save the changed records to NEW, which must not exist yet
-} where (book_on is none) == (save is none), "--book and --save go together"
+}
+  where book_on is none or results is none, "--book and --results can't be used together",
+    (save is none) == (book_on is none and results is none),
+    "--save goes with --book or --results, which both need it"
 
 Options is cli.Cli {
-  file as "FILE", as_json as "--json", book_on as "--book DATE", save as "--save NEW"
+  file as "FILE",
+  as_json as "--json",
+  book_on as "--book DATE",
+  results as "--results RESULTS",
+  save as "--save NEW"
 }
 
 const exit_refused: u8 = 1
@@ -40,6 +49,10 @@ fn carry_out(options: Options) -> u8 {
     return book_and_print(records, date, new.path(), options.as_json)
   }
 
+  if options.results is some(file) and options.save is some(new) {
+    return enter_and_save(records, io.read(file.path()), new.path())
+  }
+
   settled = settle(records)
   print(settled, options.as_json) catch e { return complain(exit_io_error, "output was lost: {e}") }
 
@@ -59,6 +72,15 @@ fn book_and_print(records: Records, date: time.Date, new: Path, as_json: Bool) -
     return complain(exit_io_error, "output was lost, so nothing was saved: {lost}")
   }
 
+  0
+}
+
+fn enter_and_save(records: Records, results_json: [u8], new: Path) -> u8 {
+  results = json.decode_strict<List<RunResult>>(results_json) catch e {
+    return complain(exit_refused, "in the results: {e}")
+  }
+
+  save(new, enter_results(records, results))
   0
 }
 

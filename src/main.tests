@@ -3,7 +3,7 @@ import server/scenarios {
   CommandResult, DiskFault, check_all_or_nothing, check_concurrent, read_file, run_command,
   set_disk_fault, start_command, write_file,
 }
-import ./fixtures { march, one_order, run, sample, spring_records }
+import ./fixtures { booked_on, march, one_order, run, sample, spring_records }
 
 const spring_bytes: [u8] = embed "../examples/spring.json"
 const spring_report: [u8] = embed "../examples/spring.txt"
@@ -278,4 +278,119 @@ test "a failing disk doesn't cost an earlier booking its file" with scenarios {
 
 test "of two bookings that are saved to one name at once, only one is made" with scenarios {
   with_tool(() => check_concurrent(book_spring, "spring.json --book 2026-03-11 --save new.json"))
+}
+
+const barley_result = `{"id": "T-2026-03-10-2", "date": "2026-03-12", "outcome": "accepted", "yields": {"barley-2": 6000000}}`
+const lost_result = `{"id": "t-2026-03-10-1", "date": "2026-03-12", "outcome": "failed"}`
+const enter_spring = "booked.json --results results.json --save new.json"
+
+// Spring is booked, and its two top-up runs have results that aren't entered yet.
+fn with_results(scene: fn()) {
+  with_tool(() => {
+    expect run_command("spring.json --book 2026-03-10 --save booked.json").exit_code == 0
+    write_file("results.json", "[{lost_result}, {barley_result}]")
+    scene()
+  })
+}
+
+test "results are saved and nothing is printed, and the records can be booked again"
+    with scenarios {
+  with_results(() => {
+    expect run_command(enter_spring) == CommandResult {}
+    runs = saved_records("new.json").runs
+    expect runs[3..] == [
+      booked_on(10, run("T-2026-03-10-1", 12, :failed, [("orchid", 0), ("fern", 0)])),
+      booked_on(10, run("T-2026-03-10-2", 12, :accepted, [("barley-2", 6_000_000)])),
+    ]
+
+    expect run_command("new.json --book 2026-03-12 --save next.json") == CommandResult {
+      exit_code: 1,
+      stderr: "shortfall: can't book on the day that run T-2026-03-10-1 failed, "
+        + "since that wouldn't count as a repeat of sample orchid\n",
+    }
+
+    expect run_command("new.json --book 2026-03-13 --save next.json").stdout
+      .contains("Top-up run T-2026-03-13-1, PE150")
+  })
+}
+
+test "an empty list of results saves the records as they are" with scenarios {
+  with_results(() => {
+    write_file("results.json", "[]")
+    expect run_command(enter_spring + " --json") == CommandResult {}
+    expect read_file("new.json") == read_file("booked.json")
+  })
+}
+
+// Changes a piece of the failed run's result, and returns why it's refused beside the good one.
+fn result_refusal(before: Str, after: Str) -> Text {
+  write_file("results.json", "[{barley_result}, {lost_result.replace(before, after)}]")
+  failure(1, enter_spring).trim_prefix("shortfall: ").trim_suffix("\n")
+}
+
+test "a bad result exits with 1, names its run and saves nothing" with scenarios {
+  with_results(() => {
+    expect result_refusal("t-2026-03-10-1", "R1") == "run R1 is already finished"
+    expect result_refusal("t-2026-03-10-1", "T-9") == "there's a result for the unknown run T-9"
+    expect result_refusal("10-1", "10-2") == "run T-2026-03-10-2 has two results"
+    for (before, after, reason) in [
+      ("failed", "pending", "must be accepted or failed"),
+      ("03-12", "03-09", "is dated before its booking on 2026-03-10"),
+      ("failed", "accepted", "is accepted, so it needs yields"),
+      (`"failed"`, `"failed", "yields": {"fern": 1}`, "has no yield for sample orchid"),
+      (
+        `"failed"`,
+        `"accepted", "yields": {"orchid": 1, "fern": 1, "moss": 1}`,
+        "has a yield for sample moss, which wasn't on it",
+      ),
+    ] {
+      expect result_refusal(before, after) == "the result for run T-2026-03-10-1 {reason}"
+    }
+  })
+}
+
+test "results that aren't in the right form exit with 1" with scenarios {
+  with_results(() => {
+    expect result_refusal(`"date"`, `"booked": "2026-03-11", "date"`)
+      == `in the results: "[1]": line 1: the name at column 131 isn't allowed here`
+    expect result_refusal("03-12", "02-30").contains("[1].date")
+    expect result_refusal(`"failed"`, `"failed", "yields": {"orchid": -1, "fern": 0}`)
+      .contains("[1].yields")
+    expect result_refusal(`"failed"`, `"failed", "yields": {"orchid": 1, "fern": 0, "fern": 1}`)
+      .starts_with("in the results: ")
+    write_file("results.json", lost_result)
+    expect failure(1, enter_spring).contains("in the results: ")
+  })
+}
+
+test "results for records that are refused exit with 1" with scenarios {
+  with_tool(() => {
+    write_file("results.json", "[]")
+    for (before, after) in [(`"R3"`, `"R1"`), (`12000000`, `9223372036854775807`)] {
+      expect failure(1, "--results results.json --save new.json", spring().replace(before, after))
+        == refusal(before, after)
+    }
+  })
+}
+
+test "results with bad options or files exit with 2, and change no file" with scenarios {
+  with_results(() => {
+    for new in ["booked.json", "results.json", "nowhere/new.json"] {
+      before = read_file(new)
+      expect failure(2, "booked.json --results results.json --save {new}").contains(new)
+      expect read_file(new) == before
+    }
+
+    expect failure(2, "booked.json --results x --save new.json").contains("no such file")
+    expect failure(2, "booked.json --results results.json").contains("--save")
+    expect failure(2, enter_spring + " --book 2026-03-13").contains("can't be used together")
+  })
+}
+
+test "whatever fails, results are saved whole or not at all" with scenarios {
+  with_results(() => check_all_or_nothing(enter_spring))
+}
+
+test "results and a booking that are saved to one name at once don't mix" with scenarios {
+  with_results(() => check_concurrent(enter_spring, book_spring))
 }
