@@ -1,5 +1,6 @@
 #!/bin/sh
 # Another project adds the library, and settles records that it has built and that it has read.
+# It also books a settlement, and enters a result.
 set -e
 project=$(cd "$(dirname "$0")/.." && pwd)
 
@@ -9,13 +10,20 @@ stet add "$project" lab/shortfall
 
 cat > src/main.stet <<'STET'
 import json
-import lab/shortfall { Order, Records, Sample, render, settle }
+import time
+import lab/shortfall { Order, Records, RunResult, Sample, book, enter_results, render, settle }
 
 const spring: [u8] = embed "spring.json"
 
 fn main() {
   var records = json.decode_strict<Records>(spring)
   Console.print(render(settle(records)))
+
+  date = time.Date.of(2026, 3, 10) else panic("that's a date")
+  lost = RunResult { id: "t-2026-03-10-2", date, outcome: :failed }
+  for run in enter_results(book(records, date).records, [lost]).runs[3..] {
+    Console.print("{run.id} {run.outcome.name}")
+  }
 
   twin = Sample { ..records.orders[0].samples[0], prepaid: 1 }
   records.orders.push(Order { id: "O-103", customer: "Eden", samples: [twin] })
@@ -28,4 +36,7 @@ STET
 
 cp "$project/examples/spring.json" src/
 stet run src/main.stet > printed.txt
-{ cat "$project/examples/spring.txt"; printf '\nrefused barley-1\n'; } | diff - printed.txt
+{
+  cat "$project/examples/spring.txt"
+  printf '\nT-2026-03-10-1 pending\nT-2026-03-10-2 failed\nrefused barley-1\n'
+} | diff - printed.txt
