@@ -26,6 +26,7 @@ pub Settlement is Json
 pub fn settle(records: Records) -> Settlement {
   claim never panics
   claim terminates
+  claim succeeds == (settle_orders(records) succeeds)
   claim if is_sound(records) and (every id: Text { not is_too_large(records, id) }) { succeeds }
   claim if fails problem {
     if problem is :too_large(id) {
@@ -69,16 +70,6 @@ pub fn settle(records: Records) -> Settlement {
     }
   }
 
-  prove every order in records.orders {
-    if most_at_stake(order) > Int.max_value() { is_too_large(records, order.id) }
-  }
-
-  // Saying this the other way round too spares the prover a long search.
-  prove if every id: Text { not is_too_large(records, id) } {
-    (every id: Text { accepted_reads(records.runs, id) <= Int.max_value() })
-      and every order in records.orders { most_at_stake(order) <= Int.max_value() }
-  }
-
   orders = settle_orders(records)
   repeats = repeats_for(orders)
   prove every order in orders {
@@ -94,6 +85,33 @@ pub fn settle(records: Records) -> Settlement {
 
 // All of `settle` that can fail. It leaves out the grouping, which is the part that can be slow.
 pub fn settle_orders(records: Records) -> List<SettledOrder> {
+  claim never panics
+  claim terminates
+  claim if is_sound(records) and (every id: Text { not is_too_large(records, id) }) { succeeds }
+  claim if fails problem {
+    if problem is :too_large(id) {
+      is_too_large(records, id)
+    } else {
+      has_problem(records, problem)
+    }
+  }
+
+  claim if succeeds {
+    is_sound(records)
+      and result.size == records.orders.size
+      and every i, order in records.orders { is_settled(result[i], order, records) }
+  }
+
+  prove every order in records.orders {
+    if most_at_stake(order) > Int.max_value() { is_too_large(records, order.id) }
+  }
+
+  // Saying this the other way round too spares the prover a long search.
+  prove if every id: Text { not is_too_large(records, id) } {
+    (every id: Text { accepted_reads(records.runs, id) <= Int.max_value() })
+      and every order in records.orders { most_at_stake(order) <= Int.max_value() }
+  }
+
   records.validate()
   histories = Histories(records.runs)
   records.orders.map(order => settle_order(order, records, histories))
