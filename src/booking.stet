@@ -1,9 +1,11 @@
 // Enters a settlement in the records, so that it isn't made a second time.
+part proofs/booking
+
 import time
-import ./records { Name, PositiveReads, Reads, Reading, Recipe, Records, Run, Sample }
-import ./remedy { Status }
+import ./records { Name, Order, PositiveReads, Price, Reads, Reading, Recipe, Records, Run, Sample }
+import ./remedy { Shortfall, Status, does_no_harm }
 import ./run_ids { run_key }
-import ./settlement { Settlement, settle }
+import ./settlement { SettledOrder, Settlement, is_settled, settle, settle_orders }
 import ./top_up { TopUpRun }
 
 // A settlement whose top-up runs have their ids, and the records with it entered.
@@ -28,27 +30,42 @@ pub BadDate is Shown {
 // Settles the records, and books the top-up runs on this date. Fails with a Problem as `settle`
 // does, or with a BadDate.
 pub fn book(records: Records, date: time.Date) -> Booking {
-  var settled = settle(records)
+  claim never panics
+  claim terminates
+  claim if succeeds {
+    settle(records) returns settled and is_booking_of(result, settled, records, date)
+  }
+
+  claim if succeeds { settle_orders(result.records) succeeds }
+  claim if succeeds {
+    every run in records.runs { not rules_out(run, date, result.settlement.top_up_runs) }
+  }
+
+  claim if fails BadDate(bad) {
+    settle(records) returns settled and is_true_of(bad, date, records.runs, settled.top_up_runs)
+  }
+
+  settled = settle(records)
   check_date(date, records.runs, settled.top_up_runs)
 
-  var booked = copy records
-  for i, edit order in booked.orders {
-    for j, edit sample in order.samples {
-      recipe = records.recipes[sample.recipe]
-      sample = sample_after(sample, settled.orders[i].decisions[j].status, recipe)
-    }
-  }
-
+  orders = List.filled_by(
+    records.orders.size,
+    i => order_after(records.orders[i], settled.orders[i], records),
+  )
   ids = free_ids(records.runs, date, settled.top_up_runs.size)
-  for at, edit run in settled.top_up_runs {
-    run.id = ids[at]
-    booked.runs.push(pending_run(run, ids[at], date))
-  }
+  top_up_runs = List.filled_by(ids.size, at => TopUpRun { ..settled.top_up_runs[at], id: ids[at] })
+  added = List.filled_by(ids.size, at => pending_run(settled.top_up_runs[at], ids[at], date))
+  booked = Records { ..records, orders, runs: records.runs + added }
 
-  Booking { settlement: settled, records: booked }
+  // Nothing proves that the ids are free, since the keys of different ids aren't known to differ.
+  _ = settle_orders(booked)
+  Booking { settlement: Settlement { ..settled, top_up_runs }, records: booked }
 }
 
 fn check_date(date: time.Date, runs: [Run], top_up_runs: [TopUpRun]) {
+  claim succeeds == every run in runs { not rules_out(run, date, top_up_runs) }
+  claim if fails bad { is_true_of(bad, date, runs, top_up_runs) }
+
   // The latest run is the one to name, since its date is the first that may be allowed.
   finished = runs.filter(run => run.outcome != :pending)
   if finished.max_by(run => run.date) is some(latest) and date < latest.date {
@@ -56,6 +73,7 @@ fn check_date(date: time.Date, runs: [Run], top_up_runs: [TopUpRun]) {
   }
 
   repeated = Set.of(top_up_runs.flat_map(run => run.loads.map(load => load.sample)))
+  prove every id: Text { repeated.has(id) == is_repeated(id, top_up_runs) }
   for run in runs {
     if run.outcome != :failed or run.date != date { continue }
     for sample, _ in run.yields {
@@ -64,7 +82,25 @@ fn check_date(date: time.Date, runs: [Run], top_up_runs: [TopUpRun]) {
   }
 }
 
+fn order_after(order: Order, settled: SettledOrder, records: Records) -> Order {
+  proved require is_settled(settled, order, records)
+
+  claim is_order_entered(result, order, settled, records)
+
+  proof each_fits(settled, order, records)
+  samples = List.filled_by(order.samples.size, j => {
+    sample = order.samples[j]
+    sample_after(sample, settled.decisions[j].status, records.recipes[sample.recipe])
+  })
+
+  Order { ..order, samples }
+}
+
 fn sample_after(sample: Sample, status: Status, recipe: Recipe) -> Sample {
+  proved require can_be_entered(status, sample, recipe)
+
+  claim is_sample_entered(result, sample, status, recipe)
+
   :short(shortfall) = status else return sample
   match shortfall.remedy {
     :free_repeat => loaded(sample, shortfall.missing, recipe)
@@ -85,18 +121,128 @@ fn loaded(sample: Sample, reads: PositiveReads, recipe: Recipe) -> Sample {
 
 // The first ids of the form T-DATE-N that none of these runs has.
 fn free_ids(runs: [Run], date: time.Date, count: Size) -> List<Name> {
-  taken = Set.of(runs.map(run => run_key(run.id)))
+  claim result.size == count
+
+  // No id is tried twice, so one that's taken can be crossed off, which shows that this ends.
+  var taken = Set.of(runs.map(run => run_key(run.id)))
   var ids = List<Name>(), number = 0
   while ids.size < count {
+    invariant ids.size <= count and 0 <= number <= ids.size + runs.size - taken.size
+    decreases taken.size + count - ids.size
+
     number += 1
     id = "T-{date}-{number}"
-    if not taken.has(run_key(id)) { ids.push(id) }
+    if not taken.swap_remove(run_key(id)) { ids.push(id) }
   }
 
   ids
 }
 
 fn pending_run(run: TopUpRun, id: Name, date: time.Date) -> Run {
+  claim result.id == id and is_pending_for(result, run, date)
+
   yields = Map.of(run.loads, load => (load.sample, Reads(0)))
   Run { id, booked: date, date, outcome: :pending, yields }
+}
+
+// The booking has this settlement, but for its runs' ids, and these records with it entered.
+pub spec fn is_booking_of(
+  booking: Booking,
+  settled: Settlement,
+  records: Records,
+  date: time.Date,
+) -> Bool {
+  booked = booking.records
+  top_up_runs = booking.settlement.top_up_runs
+  identical(booking.settlement.orders, settled.orders)
+    and identical(booked, Records { ..records, orders: booked.orders, runs: booked.runs })
+    and booked.orders.size == records.orders.size
+    and settled.orders.size == records.orders.size
+    and (every i, order in records.orders {
+      is_order_entered(booked.orders[i], order, settled.orders[i], records)
+    })
+    and top_up_runs.size == settled.top_up_runs.size
+    and booked.runs.size == records.runs.size + top_up_runs.size
+    and identical(booked.runs[..records.runs.size], records.runs[..])
+    and every at, run in settled.top_up_runs {
+      added = booked.runs[records.runs.size + at]
+      top_up_runs[at] == TopUpRun { ..run, id: added.id } and is_pending_for(added, run, date)
+    }
+}
+
+spec fn is_order_entered(
+  after: Order,
+  order: Order,
+  settled: SettledOrder,
+  records: Records,
+) -> Bool {
+  after == Order { ..order, samples: after.samples }
+    and after.samples.size == order.samples.size
+    and settled.decisions.size == order.samples.size
+    and every j, sample in order.samples {
+      records.recipes.get(sample.recipe) is some(recipe)
+        and is_sample_entered(after.samples[j], sample, settled.decisions[j].status, recipe)
+    }
+}
+
+spec fn is_sample_entered(after: Sample, sample: Sample, status: Status, recipe: Recipe) -> Bool {
+  remedy = if status is :short(shortfall) { shortfall.remedy } else { none }
+  charge = if remedy is some(:paid_repeat(asked)) { asked.amount.units } else { 0 }
+  refunded: Price? = if remedy is some(:refund(given)) { given.amount } else { sample.refunded }
+  after.material_left.units == sample.material_left.units - material_for(status, recipe)
+    and after.extra_paid.units == sample.extra_paid.units + charge
+    and after.refunded == refunded
+    and after.prepaid == sample.prepaid
+    and after == Sample {
+      ..sample,
+      material_left: after.material_left,
+      extra_paid: after.extra_paid,
+      refunded: after.refunded,
+    }
+}
+
+// What a repeat's loads take, in thousandths. `is_booked` says that it has this many.
+spec fn material_for(status: Status, recipe: Recipe) -> Int {
+  :short(Shortfall { missing, remedy: :free_repeat | :paid_repeat(_), .. }) = status else return 0
+  missing.ceil_div(recipe.reads_per_run) * recipe.material_per_load.units
+}
+
+spec fn is_pending_for(added: Run, run: TopUpRun, date: time.Date) -> Bool {
+  added.outcome == :pending and added.booked == date and added.date == date and every id: Text {
+    if run.loads.any(load => load.sample == id) {
+      added.yields.get(id) == 0
+    } else {
+      not added.yields.has(id)
+    }
+  }
+}
+
+spec fn is_repeated(id: Text, top_up_runs: [TopUpRun]) -> Bool {
+  any run in top_up_runs {
+    any load in run.loads { load.sample == id }
+  }
+}
+
+// Because of this run, these top-up runs can't be booked on this date.
+pub spec fn rules_out(run: Run, date: time.Date, top_up_runs: [TopUpRun]) -> Bool {
+  match run.outcome {
+    :pending => false
+    :accepted => date < run.date
+    :failed => date < run.date
+      or (date == run.date and any id, _ in run.yields { is_repeated(id, top_up_runs) })
+  }
+}
+
+// The run that's named really rules the date out.
+pub spec fn is_true_of(
+  bad: BadDate,
+  date: time.Date,
+  runs: [Run],
+  top_up_runs: [TopUpRun],
+) -> Bool {
+  match bad {
+    :before_run(id, _) | :day_of_failure(id, _) => any run in runs {
+      run.id == id and rules_out(run, date, top_up_runs)
+    }
+  }
 }
