@@ -2,11 +2,16 @@
 part proofs/booking
 
 import time
+import ./history { History, describes }
+import ./invoice { Line, is_line_for }
 import ./records { Name, Order, PositiveReads, Price, Reads, Reading, Recipe, Records, Run, Sample }
 import ./remedy { Shortfall, Status, does_no_harm }
 import ./run_ids { run_key }
-import ./settlement { SettledOrder, Settlement, is_settled, settle, settle_orders }
-import ./top_up { TopUpRun }
+import ./settlement {
+  Decision, SettledOrder, Settlement, is_booked, is_decided, is_for_a_sample, is_settled, settle,
+  settle_orders,
+}
+import ./top_up { TopUpRun, booked_loads }
 
 // A settlement whose top-up runs have their ids, and the records with it entered.
 pub data Booking { settlement: Settlement, records: Records }
@@ -41,6 +46,10 @@ pub fn book(records: Records, date: time.Date) -> Booking {
     every run in records.runs { not rules_out(run, date, result.settlement.top_up_runs) }
   }
 
+  claim if succeeds and settle(result.records) returns again {
+    owes_nothing_more(again, result.settlement)
+  }
+
   claim if fails BadDate(bad) {
     settle(records) returns settled and is_true_of(bad, date, records.runs, settled.top_up_runs)
   }
@@ -57,9 +66,12 @@ pub fn book(records: Records, date: time.Date) -> Booking {
   added = List.filled_by(ids.size, at => pending_run(settled.top_up_runs[at], ids[at], date))
   booked = Records { ..records, orders, runs: records.runs + added }
 
-  // Nothing proves that the ids are free, since the keys of different ids aren't known to differ.
+  // This can't fail unless a new id is taken, which no claim of `run_key` rules out.
   _ = settle_orders(booked)
-  Booking { settlement: Settlement { ..settled, top_up_runs }, records: booked }
+  spec first = settled
+  booking = Booking { settlement: Settlement { ..settled, top_up_runs }, records: booked }
+  proof nothing_is_left(booking, first, records, date)
+  booking
 }
 
 fn check_date(date: time.Date, runs: [Run], top_up_runs: [TopUpRun]) {
@@ -143,6 +155,16 @@ fn pending_run(run: TopUpRun, id: Name, date: time.Date) -> Run {
 
   yields = Map.of(run.loads, load => (load.sample, Reads(0)))
   Run { id, booked: date, date, outcome: :pending, yields }
+}
+
+// The second settlement repeats, refunds and charges nothing, and has the same revised totals.
+pub spec fn owes_nothing_more(again: Settlement, first: Settlement) -> Bool {
+  again.top_up_runs.is_empty()
+    and again.orders.size == first.orders.size
+    and every i, order in again.orders {
+      order.invoice.revised_total == first.orders[i].invoice.revised_total
+        and every line in order.invoice.lines { line.refund == 0 and line.charge == 0 }
+    }
 }
 
 // The booking has this settlement, but for its runs' ids, and these records with it entered.

@@ -35,6 +35,7 @@ const exit_io_error: u8 = 2
 
 fn main() -> u8 {
   claim never panics
+  claim never uses files except [files.read, io.save_new, io.remove]
 
   options = cli.read<Options>("shortfall") catch e { return cli.report(e) }
   carry_out(options) catch e {
@@ -62,6 +63,8 @@ fn carry_out(options: Options) -> u8 {
 // It saves first, so that nobody acts on a settlement that isn't in the records. And records whose
 // settlement nobody has seen are removed, since they'd say that its refunds had been made.
 fn book_and_print(records: Records, date: time.Date, new: Path, as_json: Bool) -> u8 {
+  claim before print(_, _) { io.save_new returned _ }
+
   booking = book(records, date)
   save(new, booking.records)
   print(booking.settlement, as_json) catch lost {

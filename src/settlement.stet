@@ -250,7 +250,7 @@ spec fn is_load_of(load: Load, sample: Sample) -> Bool {
   load.sample == sample.id and load.recipe == sample.recipe and load.tag == sample.tag
 }
 
-spec fn is_for_a_sample(load: Load, orders: [SettledOrder]) -> Bool {
+pub spec fn is_for_a_sample(load: Load, orders: [SettledOrder]) -> Bool {
   any order in orders {
     any decision in order.decisions { is_load_of(load, decision.sample) }
   }

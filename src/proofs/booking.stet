@@ -38,3 +38,178 @@ proof fn each_fits(settled: SettledOrder, order: Order, records: Records) {
     line.paid.units + line.charge.units - line.refund.units <= settled.invoice.revised_total.units
   }
 }
+
+spec fn is_repeat(status: Status) -> Bool {
+  status is :short(Shortfall { remedy: :free_repeat | :paid_repeat(_), .. })
+}
+
+// The runs are the old ones, and then pending ones, which have the sample only if it's repeated.
+spec fn are_runs_after(booked: [Run], runs: [Run], id: Text, is_on_one: Bool) -> Bool {
+  booked.size >= runs.size
+    and identical(booked[..runs.size], runs)
+    and (every run in booked[runs.size..] { run.outcome == :pending })
+    and is_on_one == any run in booked[runs.size..] { run.yields.has(id) }
+}
+
+proof fn history_after(
+  after: History,
+  before: History,
+  booked: [Run],
+  runs: [Run],
+  id: Text,
+  is_on_one: Bool,
+) {
+  require describes(before, runs, id),
+    describes(after, booked, id),
+    are_runs_after(booked, runs, id, is_on_one)
+
+  claim if is_on_one { after.is_on_pending_run } else { after == before }
+
+  prove identical(booked, runs + booked[runs.size..])
+}
+
+// A sample that was repeated is waiting for its run, one that was refunded is closed, and any other
+// is decided as it was.
+proof fn one_is_left_nothing(
+  again: Decision,
+  again_line: Line,
+  first: Decision,
+  first_line: Line,
+  booked: Records,
+  records: Records,
+) {
+  require is_decided(first, first.sample, records),
+    is_line_for(first_line, first.sample, first.status)
+  require is_decided(again, again.sample, booked),
+    is_line_for(again_line, again.sample, again.status)
+  require booked.contract == records.contract, identical(booked.recipes, records.recipes)
+  require is_sample_entered(
+    again.sample,
+    first.sample,
+    first.status,
+    records.recipes[first.sample.recipe],
+  )
+  require are_runs_after(booked.runs, records.runs, first.sample.id, is_repeat(first.status))
+
+  claim not is_repeat(again.status) and is_carried_over(again_line, first_line)
+
+  history_after(
+    again.history,
+    first.history,
+    booked.runs,
+    records.runs,
+    first.sample.id,
+    is_repeat(first.status),
+  )
+  does_no_harm(
+    first.status,
+    records.contract,
+    records.recipes[first.sample.recipe],
+    first.sample,
+    first.history,
+  )
+}
+
+spec fn is_carried_over(again: Line, first: Line) -> Bool {
+  again.refund == 0
+    and again.charge == 0
+    and again.paid.units == first.paid.units + first.charge.units - first.refund.units
+}
+
+proof fn runs_after(
+  booking: Booking,
+  settled: Settlement,
+  records: Records,
+  date: time.Date,
+  decision: Decision,
+) {
+  require is_booking_of(booking, settled, records, date),
+    is_booked(decision, settled.top_up_runs, records)
+
+  claim are_runs_after(
+    booking.records.runs,
+    records.runs,
+    decision.sample.id,
+    is_repeat(decision.status),
+  )
+
+  prove is_repeat(decision.status) == (booked_loads(settled.top_up_runs, decision.sample.id) > 0)
+  prove is_repeat(decision.status) == is_repeated(decision.sample.id, settled.top_up_runs)
+}
+
+proof fn order_is_left_nothing(
+  again: SettledOrder,
+  i: Int,
+  booking: Booking,
+  settled: Settlement,
+  records: Records,
+  date: time.Date,
+) {
+  require is_booking_of(booking, settled, records, date), 0 <= i < records.orders.size
+  require is_settled(settled.orders[i], records.orders[i], records),
+    is_settled(again, booking.records.orders[i], booking.records)
+  require every decision in settled.orders[i].decisions {
+    is_booked(decision, settled.top_up_runs, records)
+  }
+
+  claim again.invoice.revised_total == settled.orders[i].invoice.revised_total
+  claim every line in again.invoice.lines { line.refund == 0 and line.charge == 0 }
+  claim every decision in again.decisions { not is_repeat(decision.status) }
+
+  first = settled.orders[i]
+  prove every j in 0..first.decisions.size {
+    not is_repeat(again.decisions[j].status)
+      and is_carried_over(again.invoice.lines[j], first.invoice.lines[j])
+  } by {
+    runs_after(booking, settled, records, date, first.decisions[j])
+    one_is_left_nothing(
+      again.decisions[j],
+      again.invoice.lines[j],
+      first.decisions[j],
+      first.invoice.lines[j],
+      booking.records,
+      records,
+    )
+  }
+
+  prove again.invoice.lines.sum(line => line.paid.units)
+    == first.invoice.lines.sum(line => line.paid.units + line.charge.units - line.refund.units)
+}
+
+proof fn nothing_is_left(booking: Booking, settled: Settlement, records: Records, date: time.Date) {
+  require settle(records) returns first and identical(first, settled),
+    is_booking_of(booking, settled, records, date)
+
+  claim if settle(booking.records) returns again { owes_nothing_more(again, booking.settlement) }
+
+  if settle(booking.records) returns again {
+    prove every i in 0..records.orders.size {
+      order = again.orders[i]
+      order.invoice.revised_total == settled.orders[i].invoice.revised_total
+        and (every line in order.invoice.lines { line.refund == 0 and line.charge == 0 })
+        and every decision in order.decisions { not is_repeat(decision.status) }
+    } by {
+      order_is_left_nothing(again.orders[i], i, booking, settled, records, date)
+    }
+
+    no_repeats_need_no_runs(again, booking.records)
+  }
+}
+
+proof fn no_repeats_need_no_runs(settled: Settlement, records: Records) {
+  require every order in settled.orders {
+    every decision in order.decisions {
+      not is_repeat(decision.status) and is_booked(decision, settled.top_up_runs, records)
+    }
+  }
+
+  require every run in settled.top_up_runs {
+    run.loads.size > 0 and is_for_a_sample(run.loads[0], settled.orders)
+  }
+
+  claim settled.top_up_runs.is_empty()
+
+  if not settled.top_up_runs.is_empty() {
+    prove booked_loads(settled.top_up_runs, settled.top_up_runs[0].loads[0].sample) > 0
+  }
+}
