@@ -4,6 +4,7 @@ import server/scenarios {
   set_disk_fault, start_command, write_file,
 }
 import ./fixtures { booked_on, march, one_order, run, sample, spring_records }
+import ./records { Order, Recipe, Sample }
 
 const spring_bytes: [u8] = embed "../examples/spring.json"
 const spring_report: [u8] = embed "../examples/spring.txt"
@@ -393,4 +394,30 @@ test "whatever fails, results are saved whole or not at all" with scenarios {
 
 test "results and a booking that are saved to one name at once don't mix" with scenarios {
   with_results(() => check_concurrent(enter_spring, book_spring))
+}
+
+test "what's saved keeps every other value, however odd" with scenarios {
+  var records = spring_records()
+  records.contract.refund_up_to_percent = 1
+  records.recipes["A \"retired\" one"] = Recipe { ..records.recipes["PE150"], is_retired: true }
+  records.orders[0].customer = " K\u{e9}w\n\\ e\u{301}\u{200b}\u{0}\u{1f331}"
+  records.orders.push(Order { id: "A-1", customer: "Eden", samples: [] })
+  records.runs.push(run(" r0\t", 1, :pending, [("barley-1", Int.max_value())]))
+  edit met = records.orders[0].samples[0]
+  met = Sample {
+    ..met,
+    tag: "at+ cg",
+    material_left: 9223372036854775.807,
+    max_extra_charge: 0,
+    refunded: 0,
+  }
+
+  with_tool(() => {
+    write_file("odd.json", json.encode(records))
+    write_file("results.json", "[]")
+    expect run_command("odd.json --results results.json --save same.json") == CommandResult {}
+    expect json.encode(saved_records("same.json")) == json.encode(records)
+    expect run_command("odd.json --book 2026-03-10 --save new.json").exit_code == 0
+    expect json.encode(saved_records("new.json")) == json.encode(book(records, march(10)).records)
+  })
 }
