@@ -185,7 +185,6 @@ fn Records.validate_runs(self, sample_ids: Set<Text>) {
 
     key = run_key(run.id)
     if ids_by_key.get(key) is some(first) {
-      prove @runs.count(other => other.id == run.id) > @runs[..at].count(done => done.id == run.id)
       fail if first == run.id {
         Problem.repeated_run(first)
       } else {

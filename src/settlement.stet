@@ -72,11 +72,6 @@ pub fn settle(records: Records) -> Settlement {
 
   orders = settle_orders(records)
   repeats = repeats_for(orders)
-  prove every order in orders {
-    every decision in order.decisions { records.recipes.has(decision.sample.recipe) }
-  }
-
-  prove every repeat in repeats { records.recipes.has(repeat.recipe) }
   top_up_runs = top_up.plan(repeats, records.recipes)
   proof each_is_booked(orders, repeats, top_up_runs, records)
   proof none_is_harmed(orders, top_up_runs, records)

@@ -21,19 +21,11 @@ proof fn each_fits(settled: SettledOrder, order: Order, records: Records) {
   }
 
   lines = settled.invoice.lines
-  prove every j in 0..lines.size { lines[j].refund <= lines[j].paid } by {
-    sample = order.samples[j]
-    does_no_harm(
-      settled.decisions[j].status,
-      records.contract,
-      records.recipes[sample.recipe],
-      sample,
-      settled.decisions[j].history,
-    )
-  }
-
+  prove every j in 0..lines.size { lines[j].refund <= lines[j].paid }
   prove settled.invoice.revised_total.units
     == lines.sum(line => line.paid.units + line.charge.units - line.refund.units)
+
+  // No line's part of the total is negative, so none is more than the total.
   prove every line in lines {
     line.paid.units + line.charge.units - line.refund.units <= settled.invoice.revised_total.units
   }
@@ -171,9 +163,6 @@ proof fn order_is_left_nothing(
       records,
     )
   }
-
-  prove again.invoice.lines.sum(line => line.paid.units)
-    == first.invoice.lines.sum(line => line.paid.units + line.charge.units - line.refund.units)
 }
 
 proof fn nothing_is_left(booking: Booking, settled: Settlement, records: Records, date: time.Date) {
@@ -210,6 +199,7 @@ proof fn no_repeats_need_no_runs(settled: Settlement, records: Records) {
   claim settled.top_up_runs.is_empty()
 
   if not settled.top_up_runs.is_empty() {
+    // The first load would be for a sample that has none booked.
     prove booked_loads(settled.top_up_runs, settled.top_up_runs[0].loads[0].sample) > 0
   }
 }
