@@ -1,7 +1,7 @@
 // Enters the results of pending runs in the records.
 import json { Json }
 import time
-import ./records { Outcome, Reads, Records, Run }
+import ./records { Outcome, Problem, Reads, Records, Run }
 import ./run_ids { run_key }
 import ./settlement { settle_orders }
 
@@ -50,6 +50,11 @@ pub fn enter_results(records: Records, results: [RunResult]) -> Records {
   claim terminates
   claim if succeeds { are_good(results, records.runs) }
   claim if fails BadResult(_) { not are_good(results, records.runs) }
+  claim if fails Problem(_) and settle_orders(records) succeeds {
+    finish_all(records.runs, results) returns runs
+      and settle_orders(Records { ..records, runs }) fails _
+  }
+
   claim if succeeds {
     settle_orders(records) succeeds and settle_orders(result) succeeds
   }
