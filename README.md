@@ -2,15 +2,28 @@
 
 A library that settles prepaid sequencing orders that delivered too little usable data. It decides who
 bears each shortfall, groups repeats into top-up runs, refunds what can't be repeated and revises each
-invoice. A small command drives it.
+invoice. It also keeps the records, by booking a settlement and entering its runs' results. A small command
+drives it.
 
 ## Running it
     stet build
     tmp/main examples/spring.json           # prints the report in examples/spring.txt
     tmp/main --json < examples/spring.json  # prints the settlement as JSON
 
-It exits with 1 for bad records, and with 2 for a bad option, or input or output that fails. It saves
-nothing.
+Those save nothing. This is the whole round, in which each step saves the records to a new file:
+
+    # Book: print the settlement, and save the records with it entered.
+    tmp/main examples/spring.json --book 2026-03-10 --save tmp/booked.json
+
+    # Enter results, when the top-up runs have finished. Here one failed.
+    tmp/main tmp/booked.json --results examples/results.json --save tmp/finished.json
+
+    # Settle again, and book the failed run's free repeats.
+    tmp/main tmp/finished.json
+    tmp/main tmp/finished.json --book 2026-03-13 --save tmp/booked-again.json
+
+It exits with 1 for bad records, a refused date or bad results, and with 2 for a bad option, or input or
+output that fails. A step that fails saves nothing. The file after `--save` must not exist yet.
 
 To use the library in another project, run `stet add DIR lab/shortfall` there, with this folder as DIR.
 [shortfall.stet](shortfall.stet) lists what it offers. Build or decode a `Records`, and call `settle`:
@@ -26,6 +39,9 @@ pub fn print_balances(input: Str) {
 }
 ```
 
+The two steps need no files there. `book(records, date)` returns the `settlement` and the new `records`, and
+`enter_results(records, results)` takes a list of `RunResult` and returns the new records.
+
 ## The records
 [examples/spring.json](examples/spring.json) shows the format. Fields in brackets are optional.
 
@@ -40,7 +56,7 @@ pub fn print_balances(input: Str) {
 A *recipe* is a way to sequence, and samples are compatible if they have the same one. A *load* is one
 sample's place on one run. Money has up to two decimal places, and readings and material up to three.
 
-**Enter `booked` with every run, top-ups included.** It's the day that the run's samples were placed on it,
+**Enter `booked` with every run that you add by hand.** It's the day that the run's samples were placed on it,
 and can't be later than its `date`. A run without it is taken as booked on its `date`. So if a sample is on
 two runs at once and the first fails, the second passes for the repeat, and a customer who has the risk can
 be charged for the reads that the center lost, or be left without them. The same can happen when a repeat
@@ -79,9 +95,26 @@ blank. Tags that differ in any other way may still share a run, even if a sequen
 one base, by one beginning the other, by the order of their halves, or by another joiner, such as `_`, `/`
 or an en dash.
 
-**To settle again later,** first enter all of the last settlement, or it will be made a second time. Add
-its top-up runs to `runs` (with `booked`, and as `pending` until they're done), add each charge to the
-sample's `extra_paid`, put each refund in `refunded`, and update `material_left`.
+## Keeping the records
+**Book each settlement that you act on, and go on from the file that's saved,** or it will be made a second
+time. `--book DATE` enters all of it:
+- Each top-up run is added after the old runs. It's pending, its `booked` and `date` are DATE, and each of
+  its samples has a yield of 0. Its id is `T-DATE-N`, where N counts from 1 and skips any id that's taken.
+  That id heads it in the report, and is its `id` in the JSON.
+- Each load takes `material_per_load` from its sample's `material_left`.
+- A charge is added to `extra_paid`, and a refund goes in `refunded`.
+
+DATE is refused if it's earlier than the `date` of an accepted or failed run. So is the very day of a failed
+run, if one of its samples is being repeated, since that booking wouldn't count as its repeat.
+
+**`--results RESULTS`** finishes pending runs, whoever booked them. The file is a list such as
+[examples/results.json](examples/results.json), and each result has an `id`, a `date`, an `outcome`
+(`accepted` or `failed`) and `yields` for exactly the run's samples. A failed one may leave `yields` out.
+The run takes those, and keeps its place, the spelling of its id and its `booked`. If it had no `booked`, it
+gets the earlier of its old and new dates.
+
+A result is refused if its run is unknown, is already finished or is named twice, if its samples are wrong,
+or if it's dated before the run's `booked`. One bad result stops them all.
 
 **`refunded` is only for a settlement's refund.** Any amount above 0 there closes the sample, so a goodwill
 credit that's entered there would cost the customer any repeat or refund that they're still owed.
@@ -105,6 +138,17 @@ These are proved of every settlement that `settle` returns:
   the case of A to Z, or in `+`, `-`, spaces or invisible characters anywhere.
 - Each invoice has a line for each sample, with the refund or charge that was decided, and adds up.
 
+These are proved of the records that `book` and `enter_results` return:
+- A booking's settlement is the one that `settle` gives, with an id for each top-up run. Its runs, material,
+  charges and refunds are entered as described above, and nothing else changes. The ids' form is only tested.
+- Settling booked records repeats, refunds and charges nothing more, and gives each order the same revised
+  total.
+- No booking is made on a date that's ruled out above, and a run that's named for a date does rule it out.
+- Each result finishes its own run as described above, and nothing else changes. So no finished run changes,
+  and no sample joins or leaves a run. Which run an id names is up to the program's own comparison.
+- Results are refused just when one is bad, as described above, or the records can't be settled with them
+  or without. Which reason is given is only tested.
+
 These are proved too:
 - Records with no repeated or unknown id are always settled, if their sums fit in 64 bits. The sums are
   each sample's accepted reads, and each order's `prepaid`, `extra_paid` and `max_extra_charge` together,
@@ -113,13 +157,16 @@ These are proved too:
   it names is one of those, and is above 64 bits.
 - In both of those, a run's id is repeated if the program's own comparison says so. That it never takes two
   different ids for one is only tested.
-- `settle` and writing the report always finish. Neither they nor the command can panic. That assumes
-  that memory doesn't run out, and that the system's input and output don't panic.
+- `settle`, `book`, `enter_results` and writing the report always finish. Neither they nor the command can
+  panic. That assumes that memory doesn't run out, and that the system's input and output don't panic.
+- The command prints a booking only after saving it.
 
 **Checked at run time,** as records are read or built: each field's own limits, such as a blank name, a
 negative number, a refund above what was paid or a run booked after its date. The proofs start from records
 that have passed those. They take the records as true, so they can't tell that one run was entered under two
-ids that differ in another way, that a `booked` was left out, or that the last settlement wasn't entered.
+ids that differ in another way, that a `booked` was left out, or that the last settlement wasn't booked.
+Both steps also check, on every call, that the records they return can be settled, and so that no new run's
+id was taken.
 
 **Only tested:**
 - That tags are also the same if they differ in the case of other letters or in how an accent was typed, and
@@ -130,9 +177,13 @@ ids that differ in another way, that a `booked` was left out, or that the last s
 - That nothing more is owed once a settlement has been carried out in full.
 - That, even with no `booked`, the center bears a repeat which lost a load to a failed run, if no load gave
   more than was asked of it.
+- That a booking isn't refused by its own last check.
+- That no file is overwritten or left half written, and that a step which fails saves nothing. The tests try
+  a failing disk, a kill, a power cut and two commands at once.
 - Reading and writing JSON, the words and numbers in the report, the messages and the exit codes.
 
-Generated records are also compared with a plain model of the contract, reasons included.
+Generated records are also compared with a plain model of the contract, reasons included, and so are
+bookings and results.
 
 The grouping takes few runs, but not always the fewest: about one small random case in twenty takes more.
 Its time grows with the repeats times the top-up runs. 100,000 repeats take about a second with 96 tags
