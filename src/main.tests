@@ -399,6 +399,7 @@ test "results and a booking that are saved to one name at once don't mix" with s
 test "what's saved keeps every other value, however odd" with scenarios {
   var records = spring_records()
   records.contract.refund_up_to_percent = 1
+  records.contract.repeat_margin_percent = 99
   records.recipes["A \"retired\" one"] = Recipe { ..records.recipes["PE150"], is_retired: true }
   records.orders[0].customer = " K\u{e9}w\n\\ e\u{301}\u{200b}\u{0}\u{1f331}"
   records.orders.push(Order { id: "A-1", customer: "Eden", samples: [] })
@@ -419,5 +420,28 @@ test "what's saved keeps every other value, however odd" with scenarios {
     expect json.encode(saved_records("same.json")) == json.encode(records)
     expect run_command("odd.json --book 2026-03-10 --save new.json").exit_code == 0
     expect json.encode(saved_records("new.json")) == json.encode(book(records, march(10)).records)
+  })
+}
+
+fn spring_with_margin(percent: Str) -> Text {
+  spring().replace(`"min_integrity"`, "\"repeat_margin_percent\": {percent}, \"min_integrity\"")
+}
+
+test "a margin of 0 is the same as none" with scenarios {
+  with_tool(() => {
+    expect run_command("", input: spring_with_margin("0"))
+      == CommandResult { stdout: spring_report.utf8_lossy() }
+    expect run_command("--json", input: spring_with_margin("0"))
+      == run_command("spring.json --json")
+  })
+}
+
+test "a margin that isn't a whole number from 0 to 100 is refused" with scenarios {
+  percent = each("-1", "101", "2.5", `"25"`)
+  with_tool(() => {
+    for arguments in ["", "--book 2026-03-10 --save new.json"] {
+      expect failure(1, arguments, spring_with_margin(percent))
+        .contains("contract.repeat_margin_percent")
+    }
   })
 }

@@ -36,8 +36,9 @@ pub Records is Json { is_saved = true }
 pub data Contract {
   min_concentration: Measure,
   min_integrity: Measure,
-  max_runs_per_sample: u8,            // Failed runs count too.
-  refund_up_to_percent: Percent = 0,  // The center refunds a shortfall this small, with no repeat.
+  max_runs_per_sample: u8,             // Failed runs count too.
+  refund_up_to_percent: Percent = 0,   // The center refunds a shortfall this small, with no repeat.
+  repeat_margin_percent: Percent = 0,  // A repeat is booked for this much more than is missing.
 }
 
 // A way to sequence, such as an instrument and a read length. Samples are compatible if they have
