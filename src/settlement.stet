@@ -11,8 +11,8 @@ import ./liability { is_at_customer_risk }
 import ./records { Order, Problem, Recipe, Records, Sample, has_problem, is_sound, times_listed }
 import ./remedy { Shortfall, Status, decide, does_no_harm, is_fair }
 import ./top_up {
-  Load, TopUpRun, booked_loads, booked_reads, fewest_loads, is_plan_for, is_runnable, loads_of,
-  reads_of,
+  Load, Repeat, TopUpRun, booked_loads, booked_reads, fewest_loads, is_plan_for, is_runnable,
+  repeats_of, reads_asked,
 }
 
 // Orders and their samples are listed as they were in the records.
@@ -148,33 +148,33 @@ fn settle_order(order: Order, records: Records, histories: Histories) -> Settled
   SettledOrder { id: order.id, customer: order.customer, decisions, invoice }
 }
 
-fn repeats_for(orders: [SettledOrder]) -> List<Load> {
-  claim every load in result { is_for_a_sample(load, orders) }
-  claim every id: Text { loads_of(result, id) <= times_decided(orders, id) }
+fn repeats_for(orders: [SettledOrder]) -> List<Repeat> {
+  claim every repeat in result { repeats_a_sample(repeat, orders) }
+  claim every id: Text { repeats_of(result, id) <= times_decided(orders, id) }
   claim every id: Text {
-    reads_of(result, id) == orders.sum(order => owed_reads(order.decisions, id))
+    reads_asked(result, id) == orders.sum(order => owed_reads(order.decisions, id))
   }
 
   orders.flat_map(order => repeats_among(order.decisions))
 }
 
-fn repeats_among(decisions: [Decision]) -> List<Load> {
-  claim every load in result {
-    any decision in decisions { is_load_of(load, decision.sample) }
+fn repeats_among(decisions: [Decision]) -> List<Repeat> {
+  claim every repeat in result {
+    any decision in decisions { is_repeat_of(repeat, decision.sample) }
   }
 
-  claim every id: Text { reads_of(result, id) == owed_reads(decisions, id) }
+  claim every id: Text { reads_asked(result, id) == owed_reads(decisions, id) }
   claim every id: Text {
-    loads_of(result, id) <= decisions.count(decision => decision.sample.id == id)
+    repeats_of(result, id) <= decisions.count(decision => decision.sample.id == id)
   }
 
   decisions.filter_map(decision => decision.repeat())
 }
 
-fn Decision.repeat(self) -> Load? {
+fn Decision.repeat(self) -> Repeat? {
   :short(shortfall) = @status else return none
   if not shortfall.remedy.is_repeat() { return none }
-  Load { sample: @sample.id, recipe: @sample.recipe, tag: @sample.tag, reads: shortfall.missing }
+  Repeat { sample: @sample.id, recipe: @sample.recipe, tag: @sample.tag, reads: shortfall.missing }
 }
 
 // This is the id of a sample whose reads don't fit in 64 bits, or of an order whose cents may not.
@@ -251,15 +251,25 @@ pub spec fn is_for_a_sample(load: Load, orders: [SettledOrder]) -> Bool {
   }
 }
 
+spec fn is_repeat_of(repeat: Repeat, sample: Sample) -> Bool {
+  repeat.sample == sample.id and repeat.recipe == sample.recipe and repeat.tag == sample.tag
+}
+
+spec fn repeats_a_sample(repeat: Repeat, orders: [SettledOrder]) -> Bool {
+  any order in orders {
+    any decision in order.decisions { is_repeat_of(repeat, decision.sample) }
+  }
+}
+
 spec fn times_decided(orders: [SettledOrder], id: Text) -> Int {
   orders.sum(order => order.decisions.count(decision => decision.sample.id == id))
 }
 
-spec fn are_repeats_for(repeats: [Load], orders: [SettledOrder]) -> Bool {
-  (every load in repeats { is_for_a_sample(load, orders) })
-    and (every id: Text { loads_of(repeats, id) <= times_decided(orders, id) })
+spec fn are_repeats_for(repeats: [Repeat], orders: [SettledOrder]) -> Bool {
+  (every repeat in repeats { repeats_a_sample(repeat, orders) })
+    and (every id: Text { repeats_of(repeats, id) <= times_decided(orders, id) })
     and every id: Text {
-      reads_of(repeats, id) == orders.sum(order => owed_reads(order.decisions, id))
+      reads_asked(repeats, id) == orders.sum(order => owed_reads(order.decisions, id))
     }
 }
 

@@ -2,14 +2,20 @@
 import ./records { PositiveReads, Reads, Recipe }
 import ./tags { one_spelling_has_one_key, spelling, tag_key }
 
-// Reads to be sequenced for one sample.
+// Missing reads fit in 64 bits, but with a margin they may not.
+pub type RepeatReads = i128 where it >= 1
+
+// All the reads to be sequenced for one sample.
+pub data Repeat { sample: Text, recipe: Text, tag: Text, reads: RepeatReads }
+
+// The part of a repeat that's on one run.
 pub data Load { sample: Text, recipe: Text, tag: Text, reads: PositiveReads }
 
 // It has no id until its settlement has been entered in the records.
 pub data TopUpRun { id: Text? = none, recipe: Text, loads: List<Load> }
 
 // Books every repeat. One that's larger than a run is split into the fewest loads that hold it.
-pub fn plan(repeats: [Load], recipes: Map<Text, Recipe>) -> List<TopUpRun> {
+pub fn plan(repeats: [Repeat], recipes: Map<Text, Recipe>) -> List<TopUpRun> {
   require every repeat in repeats { recipes.has(repeat.recipe) }
 
   claim is_plan_for(result, repeats, recipes)
@@ -24,7 +30,11 @@ pub fn plan(repeats: [Load], recipes: Map<Text, Recipe>) -> List<TopUpRun> {
 
 type Placing = largest_first | by_name
 
-fn plan_in_order(repeats: [Load], recipes: Map<Text, Recipe>, placing: Placing) -> List<TopUpRun> {
+fn plan_in_order(
+  repeats: [Repeat],
+  recipes: Map<Text, Recipe>,
+  placing: Placing,
+) -> List<TopUpRun> {
   require every repeat in repeats { recipes.has(repeat.recipe) }
 
   claim is_plan_for(result, repeats, recipes)
@@ -48,11 +58,11 @@ fn plan_in_order(repeats: [Load], recipes: Map<Text, Recipe>, placing: Placing) 
   packed.map(open => TopUpRun { recipe: open.recipe, loads: open.loads })
 }
 
-fn split_all(repeats: [Load], recipes: Map<Text, Recipe>) -> List<Load> {
+fn split_all(repeats: [Repeat], recipes: Map<Text, Recipe>) -> List<Load> {
   require every repeat in repeats { recipes.has(repeat.recipe) }
 
   claim every load in result { fits_a_run(load, recipes) and is_part_of_any(load, repeats) }
-  claim every id: Text { reads_of(result, id) == reads_of(repeats, id) }
+  claim every id: Text { reads_of(result, id) == reads_asked(repeats, id) }
   claim every id: Text { loads_of(result, id) == fewest_loads(repeats, recipes, id) }
 
   var loads = List<Load>()
@@ -67,27 +77,29 @@ fn split_all(repeats: [Load], recipes: Map<Text, Recipe>) -> List<Load> {
   loads
 }
 
-fn split(repeat: Load, capacity: PositiveReads) -> List<Load> {
-  claim result.size == repeat.reads.ceil_div(capacity)
-  claim every id: Text { reads_of(result, id) == reads_of([repeat], id) }
+fn split(repeat: Repeat, capacity: PositiveReads) -> List<Load> {
+  claim result.size == loads_to_hold(repeat.reads, capacity)
+  claim every id: Text { reads_of(result, id) == reads_asked([repeat], id) }
   claim every id: Text {
     loads_of(result, id) == if id == repeat.sample { result.size } else { 0 }
   }
 
-  claim every load in result {
-    load.reads <= capacity and load == Load { ..repeat, reads: load.reads }
-  }
+  claim every load in result { load.reads <= capacity and load == repeat.load(load.reads) }
 
   var loads = List<Load>(), left = repeat.reads
   while left > capacity {
     invariant left == repeat.reads - loads.size * capacity
 
-    loads.push(Load { ..repeat, reads: capacity })
+    loads.push(repeat.load(capacity))
     left -= capacity
   }
 
-  loads.push(Load { ..repeat, reads: left })
+  loads.push(repeat.load(Int(left)))
   loads
+}
+
+fn Repeat.load(self, reads: PositiveReads) -> Load {
+  Load { sample: @sample, recipe: @recipe, tag: @tag, reads }
 }
 
 // Puts each load on the first run that can take it, or else on a new one.
@@ -178,12 +190,12 @@ fn OpenRun.add(edit self, take load: Load, take key: Text) {
   @loads.push(load)
 }
 
-pub spec fn is_plan_for(runs: [TopUpRun], repeats: [Load], recipes: Map<Text, Recipe>) -> Bool {
+pub spec fn is_plan_for(runs: [TopUpRun], repeats: [Repeat], recipes: Map<Text, Recipe>) -> Bool {
   (every run in runs { is_runnable(run, recipes) })
     and (every run in runs {
       every load in run.loads { is_part_of_any(load, repeats) }
     })
-    and (every id: Text { booked_reads(runs, id) == reads_of(repeats, id) })
+    and (every id: Text { booked_reads(runs, id) == reads_asked(repeats, id) })
     and every id: Text { booked_loads(runs, id) == fewest_loads(repeats, recipes, id) }
 }
 
@@ -209,29 +221,39 @@ pub spec fn is_runnable(run: TopUpRun, recipes: Map<Text, Recipe>) -> Bool {
     and run.loads.sum(load => load.reads) <= recipe.reads_per_run
 }
 
-pub spec fn reads_of(loads: [Load], id: Text) -> Int {
+spec fn reads_of(loads: [Load], id: Text) -> Int {
   loads.sum(load => if load.sample == id { load.reads } else { 0 })
+}
+
+pub spec fn reads_asked(repeats: [Repeat], id: Text) -> Int {
+  repeats.sum(repeat => if repeat.sample == id { repeat.reads } else { 0 })
+}
+
+pub spec fn repeats_of(repeats: [Repeat], id: Text) -> Int {
+  repeats.count(repeat => repeat.sample == id)
 }
 
 pub spec fn booked_reads(runs: [TopUpRun], id: Text) -> Int {
   runs.sum(run => reads_of(run.loads, id))
 }
 
-pub spec fn loads_of(loads: [Load], id: Text) -> Int { loads.count(load => load.sample == id) }
+spec fn loads_of(loads: [Load], id: Text) -> Int { loads.count(load => load.sample == id) }
 
 pub spec fn booked_loads(runs: [TopUpRun], id: Text) -> Int {
   runs.sum(run => loads_of(run.loads, id))
 }
 
-pub spec fn fewest_loads(repeats: [Load], recipes: Map<Text, Recipe>, id: Text) -> Int {
+spec fn loads_to_hold(reads: Int, capacity: PositiveReads) -> Int { reads.ceil_div(capacity) }
+
+pub spec fn fewest_loads(repeats: [Repeat], recipes: Map<Text, Recipe>, id: Text) -> Int {
   repeats.sum(repeat => if repeat.sample == id and recipes.get(repeat.recipe) is some(recipe) {
-    repeat.reads.ceil_div(recipe.reads_per_run)
+    loads_to_hold(repeat.reads, recipe.reads_per_run)
   } else {
     0
   })
 }
 
-pub spec fn is_part_of_any(load: Load, repeats: [Load]) -> Bool {
+pub spec fn is_part_of_any(load: Load, repeats: [Repeat]) -> Bool {
   any repeat in repeats {
     load.sample == repeat.sample and load.recipe == repeat.recipe and load.tag == repeat.tag
   }

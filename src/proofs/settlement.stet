@@ -11,7 +11,7 @@ proof fn sums_compare(smaller: [Int], larger: [Int]) {
 // sample's.
 proof fn each_is_booked(
   orders: [SettledOrder],
-  repeats: [Load],
+  repeats: [Repeat],
   runs: [TopUpRun],
   records: Records,
 ) {
@@ -37,13 +37,13 @@ proof fn each_is_booked(
   }
 }
 
-proof fn one_is_booked(decision: Decision, repeats: [Load], runs: [TopUpRun], records: Records) {
+proof fn one_is_booked(decision: Decision, repeats: [Repeat], runs: [TopUpRun], records: Records) {
   require is_decided(decision, decision.sample, records),
     is_plan_for(runs, repeats, records.recipes)
-  require loads_of(repeats, decision.sample.id) <= 1
-  require reads_of(repeats, decision.sample.id) == reads_to_repeat(decision)
+  require repeats_of(repeats, decision.sample.id) <= 1
+  require reads_asked(repeats, decision.sample.id) == reads_to_repeat(decision)
   require every repeat in repeats {
-    if repeat.sample == decision.sample.id { is_load_of(repeat, decision.sample) }
+    if repeat.sample == decision.sample.id { is_repeat_of(repeat, decision.sample) }
   }
 
   claim is_booked(decision, runs, records)
@@ -51,14 +51,14 @@ proof fn one_is_booked(decision: Decision, repeats: [Load], runs: [TopUpRun], re
   loads_for_one_repeat(repeats, records.recipes, decision.sample)
 }
 
-proof fn loads_for_one_repeat(repeats: [Load], recipes: Map<Text, Recipe>, sample: Sample) {
-  require recipes.has(sample.recipe), loads_of(repeats, sample.id) <= 1
+proof fn loads_for_one_repeat(repeats: [Repeat], recipes: Map<Text, Recipe>, sample: Sample) {
+  require recipes.has(sample.recipe), repeats_of(repeats, sample.id) <= 1
   require every repeat in repeats {
     if repeat.sample == sample.id { repeat.recipe == sample.recipe }
   }
 
   claim fewest_loads(repeats, recipes, sample.id)
-    == reads_of(repeats, sample.id).ceil_div(recipes[sample.recipe].reads_per_run)
+    == reads_asked(repeats, sample.id).ceil_div(recipes[sample.recipe].reads_per_run)
 }
 
 proof fn decided_as_listed(orders: [SettledOrder], records: Records, id: Text) {
