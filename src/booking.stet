@@ -4,12 +4,13 @@ part proofs/booking
 import time
 import ./history { History, describes }
 import ./invoice { Line, is_line_for }
-import ./records { Name, Order, PositiveReads, Price, Reads, Reading, Recipe, Records, Run, Sample }
+import ./margin { repeat_size }
+import ./records { Name, Order, PositiveReads, Price, Reads, Reading, Records, Run, Sample }
 import ./remedy { Shortfall, Status, does_no_harm }
 import ./run_ids { run_key }
 import ./settlement {
-  Decision, SettledOrder, Settlement, is_booked, is_decided, is_for_a_sample, is_settled, settle,
-  settle_orders,
+  Decision, SettledOrder, Settlement, is_booked, is_decided, is_for_a_sample, is_settled,
+  reads_to_repeat, settle, settle_orders,
 }
 import ./top_up { TopUpRun, booked_loads }
 
@@ -100,24 +101,20 @@ fn order_after(order: Order, settled: SettledOrder, records: Records) -> Order {
   claim is_order_entered(result, order, settled, records)
 
   proof each_fits(settled, order, records)
-  samples = List.filled_by(order.samples.size, j => {
-    sample = order.samples[j]
-    sample_after(sample, settled.decisions[j].status, records.recipes[sample.recipe])
-  })
-
-  Order { ..order, samples }
+  Order { ..order, samples: settled.decisions.map(decision => sample_after(decision, records)) }
 }
 
-fn sample_after(sample: Sample, status: Status, recipe: Recipe) -> Sample {
-  proved require can_be_entered(status, sample, recipe)
+fn sample_after(decision: Decision, records: Records) -> Sample {
+  proved require is_decided(decision, decision.sample, records), can_be_entered(decision, records)
 
-  claim is_sample_entered(result, sample, status, recipe)
+  claim is_sample_entered(result, decision.sample, decision, records)
 
-  :short(shortfall) = status else return sample
+  sample = decision.sample
+  :short(shortfall) = decision.status else return sample
   match shortfall.remedy {
-    :free_repeat => loaded(sample, shortfall.missing, recipe)
+    :free_repeat => loaded(decision, shortfall.missing, records)
     :paid_repeat(charge) => Sample {
-      ..loaded(sample, shortfall.missing, recipe),
+      ..loaded(decision, shortfall.missing, records),
       extra_paid: sample.extra_paid + charge.amount,
     }
     :refund(refund) => Sample { ..sample, refunded: refund.amount }
@@ -125,10 +122,12 @@ fn sample_after(sample: Sample, status: Status, recipe: Recipe) -> Sample {
   }
 }
 
-// The sample, less the material for each load of a repeat.
-fn loaded(sample: Sample, reads: PositiveReads, recipe: Recipe) -> Sample {
-  used = recipe.material_per_load * recipe.loads_for(reads)
-  Sample { ..sample, material_left: sample.material_left - used }
+// The sample, less the material for each load of its repeat.
+fn loaded(decision: Decision, missing: PositiveReads, records: Records) -> Sample {
+  sample = decision.sample
+  recipe = records.recipes[sample.recipe]
+  size = repeat_size(records.contract, recipe, sample, decision.history, missing)
+  Sample { ..sample, material_left: sample.material_left - recipe.material_per_load * size.loads }
 }
 
 // The first ids of the form T-DATE-N that none of these runs has.
@@ -202,16 +201,20 @@ spec fn is_order_entered(
     and after.samples.size == order.samples.size
     and settled.decisions.size == order.samples.size
     and every j, sample in order.samples {
-      records.recipes.get(sample.recipe) is some(recipe)
-        and is_sample_entered(after.samples[j], sample, settled.decisions[j].status, recipe)
+      is_sample_entered(after.samples[j], sample, settled.decisions[j], records)
     }
 }
 
-spec fn is_sample_entered(after: Sample, sample: Sample, status: Status, recipe: Recipe) -> Bool {
-  remedy = if status is :short(shortfall) { shortfall.remedy } else { none }
+spec fn is_sample_entered(
+  after: Sample,
+  sample: Sample,
+  decision: Decision,
+  records: Records,
+) -> Bool {
+  remedy = if decision.status is :short(shortfall) { shortfall.remedy } else { none }
   charge = if remedy is some(:paid_repeat(asked)) { asked.amount.units } else { 0 }
   refunded: Price? = if remedy is some(:refund(given)) { given.amount } else { sample.refunded }
-  after.material_left.units == sample.material_left.units - material_for(status, recipe)
+  after.material_left.units == sample.material_left.units - material_for(decision, records)
     and after.extra_paid.units == sample.extra_paid.units + charge
     and after.refunded == refunded
     and after.prepaid == sample.prepaid
@@ -224,9 +227,9 @@ spec fn is_sample_entered(after: Sample, sample: Sample, status: Status, recipe:
 }
 
 // What a repeat's loads take, in thousandths. `is_booked` says that it has this many.
-spec fn material_for(status: Status, recipe: Recipe) -> Int {
-  :short(Shortfall { missing, remedy: :free_repeat | :paid_repeat(_), .. }) = status else return 0
-  missing.ceil_div(recipe.reads_per_run) * recipe.material_per_load.units
+spec fn material_for(decision: Decision, records: Records) -> Int {
+  recipe = records.recipes.get(decision.sample.recipe) else return 0
+  reads_to_repeat(decision, records).ceil_div(recipe.reads_per_run) * recipe.material_per_load.units
 }
 
 spec fn is_pending_for(added: Run, run: TopUpRun, date: time.Date) -> Bool {

@@ -8,6 +8,7 @@ import ./history {
 }
 import ./invoice { Invoice, Line, add_up, adds_up, is_line_for, line_for }
 import ./liability { is_at_customer_risk }
+import ./margin { reads_to_book, repeat_size }
 import ./records { Order, Problem, Recipe, Records, Sample, has_problem, is_sound, times_listed }
 import ./remedy { Shortfall, Status, decide, does_no_harm, is_fair }
 import ./top_up {
@@ -52,7 +53,7 @@ pub fn settle(records: Records) -> Settlement {
   claim if succeeds {
     every id: Text {
       booked_reads(result.top_up_runs, id)
-        == result.orders.sum(order => owed_reads(order.decisions, id))
+        == result.orders.sum(order => owed_reads(order.decisions, id, records))
     }
   }
 
@@ -71,7 +72,7 @@ pub fn settle(records: Records) -> Settlement {
   }
 
   orders = settle_orders(records)
-  repeats = repeats_for(orders)
+  repeats = repeats_for(orders, records)
   top_up_runs = top_up.plan(repeats, records.recipes)
   proof each_is_booked(orders, repeats, top_up_runs, records)
   proof none_is_harmed(orders, top_up_runs, records)
@@ -148,33 +149,46 @@ fn settle_order(order: Order, records: Records, histories: Histories) -> Settled
   SettledOrder { id: order.id, customer: order.customer, decisions, invoice }
 }
 
-fn repeats_for(orders: [SettledOrder]) -> List<Repeat> {
+fn repeats_for(orders: [SettledOrder], records: Records) -> List<Repeat> {
+  proved require every order in orders {
+    every decision in order.decisions { is_decided(decision, decision.sample, records) }
+  }
+
   claim every repeat in result { repeats_a_sample(repeat, orders) }
   claim every id: Text { repeats_of(result, id) <= times_decided(orders, id) }
   claim every id: Text {
-    reads_asked(result, id) == orders.sum(order => owed_reads(order.decisions, id))
+    reads_asked(result, id) == orders.sum(order => owed_reads(order.decisions, id, records))
   }
 
-  orders.flat_map(order => repeats_among(order.decisions))
+  orders.flat_map(order => repeats_among(order.decisions, records))
 }
 
-fn repeats_among(decisions: [Decision]) -> List<Repeat> {
+fn repeats_among(decisions: [Decision], records: Records) -> List<Repeat> {
+  proved require every decision in decisions { is_decided(decision, decision.sample, records) }
+
   claim every repeat in result {
     any decision in decisions { is_repeat_of(repeat, decision.sample) }
   }
 
-  claim every id: Text { reads_asked(result, id) == owed_reads(decisions, id) }
+  claim every id: Text {
+    reads_asked(result, id) == owed_reads(decisions, id, records)
+  }
+
   claim every id: Text {
     repeats_of(result, id) <= decisions.count(decision => decision.sample.id == id)
   }
 
-  decisions.filter_map(decision => decision.repeat())
+  decisions.filter_map(decision => decision.repeat(records))
 }
 
-fn Decision.repeat(self) -> Repeat? {
+fn Decision.repeat(self, records: Records) -> Repeat? {
+  proved require is_decided(self, @sample, records)
+
   :short(shortfall) = @status else return none
   if not shortfall.remedy.is_repeat() { return none }
-  Repeat { sample: @sample.id, recipe: @sample.recipe, tag: @sample.tag, reads: shortfall.missing }
+  recipe = records.recipes[@sample.recipe]
+  size = repeat_size(records.contract, recipe, @sample, @history, shortfall.missing)
+  Repeat { sample: @sample.id, recipe: @sample.recipe, tag: @sample.tag, reads: size.reads }
 }
 
 // This is the id of a sample whose reads don't fit in 64 bits, or of an order whose cents may not.
@@ -209,12 +223,12 @@ pub spec fn is_decided(decision: Decision, sample: Sample, records: Records) -> 
     and is_fair(decision.status, records.contract, recipe, sample, decision.history)
 }
 
-// A repeat has all its missing reads, under its own recipe and tag, in loads that its material and
-// its runs left will cover. Any other sample has no load.
+// A repeat has all its missing reads and their margin, under its own recipe and tag, in loads that
+// its material and its runs left will cover. Any other sample has no load.
 pub spec fn is_booked(decision: Decision, runs: [TopUpRun], records: Records) -> Bool {
   sample = decision.sample
   recipe = records.recipes.get(sample.recipe) else return false
-  reads = reads_to_repeat(decision)
+  reads = reads_to_repeat(decision, records)
   loads = booked_loads(runs, sample.id)
   is_possible = not recipe.is_retired
     and loads * recipe.material_per_load.units <= sample.material_left.units
@@ -230,15 +244,21 @@ pub spec fn is_booked(decision: Decision, runs: [TopUpRun], records: Records) ->
     }
 }
 
-spec fn reads_to_repeat(decision: Decision) -> Int {
+pub spec fn reads_to_repeat(decision: Decision, records: Records) -> Int {
+  recipe = records.recipes.get(decision.sample.recipe) else return 0
   match decision.status {
-    :short(Shortfall { missing, remedy: :free_repeat | :paid_repeat(_), .. }) => missing
+    :short(Shortfall { missing, remedy: :free_repeat | :paid_repeat(_), .. }) =>
+      reads_to_book(records.contract, recipe, decision.sample, decision.history, missing)
     else => 0
   }
 }
 
-spec fn owed_reads(decisions: [Decision], id: Text) -> Int {
-  decisions.sum(decision => if decision.sample.id == id { reads_to_repeat(decision) } else { 0 })
+spec fn owed_reads(decisions: [Decision], id: Text, records: Records) -> Int {
+  decisions.sum(decision => if decision.sample.id == id {
+    reads_to_repeat(decision, records)
+  } else {
+    0
+  })
 }
 
 spec fn is_load_of(load: Load, sample: Sample) -> Bool {
@@ -265,11 +285,11 @@ spec fn times_decided(orders: [SettledOrder], id: Text) -> Int {
   orders.sum(order => order.decisions.count(decision => decision.sample.id == id))
 }
 
-spec fn are_repeats_for(repeats: [Repeat], orders: [SettledOrder]) -> Bool {
+spec fn are_repeats_for(repeats: [Repeat], orders: [SettledOrder], records: Records) -> Bool {
   (every repeat in repeats { repeats_a_sample(repeat, orders) })
     and (every id: Text { repeats_of(repeats, id) <= times_decided(orders, id) })
     and every id: Text {
-      reads_asked(repeats, id) == orders.sum(order => owed_reads(order.decisions, id))
+      reads_asked(repeats, id) == orders.sum(order => owed_reads(order.decisions, id, records))
     }
 }
 
@@ -290,19 +310,22 @@ pub spec fn is_unharmed(sample: Sample, line: Line, runs: [TopUpRun], records: R
   booked = booked_reads(runs, sample.id)
   if not is_short { return booked == 0 and line.refund == 0 and line.charge == 0 }
 
+  // This is all that's missing, and less than a read above its margin.
+  is_covered = booked >= missing
+    and (booked - missing - 1) * 100 < missing * records.contract.repeat_margin_percent
   if customer_bears(sample, records) {
     // Whatever the rule for ending a failure is, it can't end before anything has been done.
     if awaits_a_repeat(records.runs, sample.id) { return false }
 
     is_left = booked == 0 and line.charge == 0
-    is_bought = booked == missing
+    is_bought = is_covered
       and line.charge > 0
       and sample.max_extra_charge is some(limit)
       and sample.extra_paid.units + line.charge.units <= limit.units
     return line.refund == 0 and (is_left or is_bought)
   }
 
-  is_repeated = booked == missing and line.refund == 0
+  is_repeated = is_covered and line.refund == 0
   is_refunded = booked == 0
     and line.refund <= line.paid
     and line.refund.units * sample.promised_reads >= sample.prepaid.units * missing

@@ -2,9 +2,10 @@
 part of booking
 
 // There's material for it, and the sample's payments stay within their limits.
-spec fn can_be_entered(status: Status, sample: Sample, recipe: Recipe) -> Bool {
+spec fn can_be_entered(decision: Decision, records: Records) -> Bool {
+  sample = decision.sample
   paid = sample.prepaid.units + sample.extra_paid.units
-  material_for(status, recipe) <= sample.material_left.units and match status {
+  material_for(decision, records) <= sample.material_left.units and match decision.status {
     :short(Shortfall { remedy: :paid_repeat(charge), .. }) =>
       paid + charge.amount.units <= Int.max_value()
     :short(Shortfall { remedy: :refund(refund), .. }) => refund.amount.units <= paid
@@ -16,9 +17,7 @@ spec fn can_be_entered(status: Status, sample: Sample, recipe: Recipe) -> Bool {
 proof fn each_fits(settled: SettledOrder, order: Order, records: Records) {
   require is_settled(settled, order, records)
 
-  claim every j, sample in order.samples {
-    can_be_entered(settled.decisions[j].status, sample, records.recipes[sample.recipe])
-  }
+  claim every decision in settled.decisions { can_be_entered(decision, records) }
 
   lines = settled.invoice.lines
   prove every j in 0..lines.size { lines[j].refund <= lines[j].paid }
@@ -75,12 +74,7 @@ proof fn one_is_left_nothing(
   require is_decided(again, again.sample, booked),
     is_line_for(again_line, again.sample, again.status)
   require booked.contract == records.contract, identical(booked.recipes, records.recipes)
-  require is_sample_entered(
-    again.sample,
-    first.sample,
-    first.status,
-    records.recipes[first.sample.recipe],
-  )
+  require is_sample_entered(again.sample, first.sample, first, records)
   require are_runs_after(booked.runs, records.runs, first.sample.id, is_repeat(first.status))
 
   claim not is_repeat(again.status) and is_carried_over(again_line, first_line)

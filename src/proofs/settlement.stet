@@ -17,7 +17,7 @@ proof fn each_is_booked(
 ) {
   require is_sound(records), orders.size == records.orders.size
   require every i, order in records.orders { is_settled(orders[i], order, records) }
-  require are_repeats_for(repeats, orders), is_plan_for(runs, repeats, records.recipes)
+  require are_repeats_for(repeats, orders, records), is_plan_for(runs, repeats, records.recipes)
 
   claim every order in orders {
     every decision in order.decisions { is_booked(decision, runs, records) }
@@ -32,7 +32,7 @@ proof fn each_is_booked(
 
     // This is where it matters that no two samples have one id.
     prove times_decided(orders, id) <= 1
-    is_only_decision(orders, i, j)
+    is_only_decision(orders, i, j, records)
     one_is_booked(decision, repeats, runs, records)
   }
 }
@@ -41,7 +41,7 @@ proof fn one_is_booked(decision: Decision, repeats: [Repeat], runs: [TopUpRun], 
   require is_decided(decision, decision.sample, records),
     is_plan_for(runs, repeats, records.recipes)
   require repeats_of(repeats, decision.sample.id) <= 1
-  require reads_asked(repeats, decision.sample.id) == reads_to_repeat(decision)
+  require reads_asked(repeats, decision.sample.id) == reads_to_repeat(decision, records)
   require every repeat in repeats {
     if repeat.sample == decision.sample.id { is_repeat_of(repeat, decision.sample) }
   }
@@ -73,14 +73,15 @@ proof fn decided_as_listed(orders: [SettledOrder], records: Records, id: Text) {
   }
 }
 
-proof fn is_only_decision(orders: [SettledOrder], i: Int, j: Int) {
+proof fn is_only_decision(orders: [SettledOrder], i: Int, j: Int, records: Records) {
   require 0 <= i < orders.size, 0 <= j < orders[i].decisions.size
 
   spec only = orders[i].decisions[j]
 
   require times_decided(orders, only.sample.id) <= 1
 
-  claim orders.sum(order => owed_reads(order.decisions, only.sample.id)) == reads_to_repeat(only)
+  claim orders.sum(order => owed_reads(order.decisions, only.sample.id, records))
+    == reads_to_repeat(only, records)
   claim every order in orders {
     every decision in order.decisions {
       if decision.sample.id == only.sample.id { decision == only }
@@ -90,7 +91,7 @@ proof fn is_only_decision(orders: [SettledOrder], i: Int, j: Int) {
   id: Text = only.sample.id
   decisions = orders[i].decisions
   prove decisions.count(decision => decision.sample.id == id) == 1
-  prove owed_reads(decisions, id) == reads_to_repeat(only)
+  prove owed_reads(decisions, id, records) == reads_to_repeat(only, records)
 }
 
 proof fn none_is_harmed(orders: [SettledOrder], runs: [TopUpRun], records: Records) {

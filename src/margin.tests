@@ -1,0 +1,95 @@
+import ./booking { book }
+import ./fixtures { march, one_order, paid_repeat, run, sample, spring_records }
+import ./records { Percent, Records }
+import ./remedy { Remedy, Status }
+import ./settlement { Settlement, settle }
+
+fn spring_with(margin: Percent) -> Records {
+  var records = spring_records()
+  records.contract.repeat_margin_percent = margin
+  records
+}
+
+// Writes each top-up run as its samples and their reads.
+fn Settlement.loads(self) -> List<Text> {
+  @top_up_runs.map(top_up => top_up.loads.map(load => "{load.sample} {load.reads}").join(", "))
+}
+
+fn Settlement.remedy(self, order: Int, place: Int) -> Remedy? {
+  if @orders[order].decisions[place].status is :short(shortfall) { shortfall.remedy } else { none }
+}
+
+test "a margin is rounded up to a whole read, and isn't charged for" {
+  var records = spring_with(25)
+  records.runs[0].yields["barley-2"] = 19_999_999
+  records.runs[0].yields["fern"] = 17_999_997
+  settled = settle(records)
+  expect settled.loads() == ["orchid 37500000, fern 15000004", "barley-2 2"]
+  expect settled.remedy(1, 0) == paid_repeat(73.01)
+}
+
+test "a margin doesn't count toward a small shortfall or the agreed limit" {
+  var records = spring_with(100)
+  records.contract.refund_up_to_percent = 30
+  records.orders[1].samples[0].max_extra_charge = 73
+  settled = settle(records)
+  expect settled.remedy(0, 1) == fixtures.refund(60, :small_shortfall)
+  expect settled.remedy(1, 0) == paid_repeat(73)
+  expect settled.loads() == ["orchid 60000000, fern 24000000"]
+  expect settled.orders.map(order => order.invoice.revised_total) == [490, 913]
+}
+
+// An own-risk sample is missing 90 million reads. A run holds 100 million, and the margin is 25.
+fn nearly_a_run() -> Records {
+  large = Sample {
+    ..sample("a"),
+    promised_reads: 90_000_000,
+    is_own_risk: true,
+    max_extra_charge: 385,
+  }
+
+  var records = one_order([large], [run("R1", 1, :accepted, [("a", 0)])])
+  records.contract.repeat_margin_percent = 25
+  records
+}
+
+test "a margin that doesn't fit takes another load and its material, but no fee" {
+  var records = nearly_a_run()
+  records.orders[0].samples[0].material_left = 20
+  records.contract.max_runs_per_sample = 3
+  booking = book(records, march(2))
+  expect booking.settlement.loads() == ["a 100000000", "a 12500000"]
+  expect booking.settlement.remedy(0, 0) == paid_repeat(385)
+  expect booking.records.orders[0].samples[0].material_left == 0
+}
+
+test "a margin is cut where there's no material or no run for another load" {
+  var records = nearly_a_run()
+  if each(true, false) {
+    records.orders[0].samples[0].material_left = 19.999
+  } else {
+    records.contract.max_runs_per_sample = 2
+  }
+
+  booking = book(records, march(2))
+  expect booking.settlement.loads() == ["a 100000000"]
+  expect booking.settlement.remedy(0, 0) == paid_repeat(385)
+  expect booking.records.orders[0].samples[0].material_left
+    == records.orders[0].samples[0].material_left - 10
+}
+
+test "a recipe that takes no material doesn't cut a margin" {
+  var records = nearly_a_run()
+  records.recipes["short"].material_per_load = 0
+  records.orders[0].samples[0].material_left = 0
+  expect settle(records).loads() == ["a 100000000", "a 12500000"]
+}
+
+test "the largest shortfall gets the largest margin" {
+  most = Int.max_value()
+  var records =
+    one_order([Sample { ..sample("a"), promised_reads: most }], [run("R1", 1, :failed, [("a", 0)])])
+  records.recipes["short"].reads_per_run = most
+  records.contract.repeat_margin_percent = 100
+  expect book(records, march(2)).settlement.loads() == ["a {most}", "a {most}"]
+}
