@@ -445,3 +445,61 @@ test "a margin that isn't a whole number from 0 to 100 is refused" with scenario
     }
   })
 }
+
+test "a margin shows in the top-up runs, and nowhere else" with scenarios {
+  with_tool(() => {
+    stdout = spring_report.utf8_lossy()
+      .replace("CGATGT  30,000,000", "CGATGT  37,500,000")
+      .replace("TGACCA  12,000,000", "TGACCA  15,000,000")
+      .replace("CGATGT  6,000,000", "CGATGT  7,500,000")
+    expect run_command("", input: spring_with_margin("25")) == CommandResult { stdout }
+
+    as_json = run_command("spring.json --json").stdout
+      .replace(`"reads": 30000000`, `"reads": 37500000`)
+      .replace(`"reads": 12000000`, `"reads": 15000000`)
+      .replace(`"reads": 6000000`, `"reads": 7500000`)
+    expect run_command("--json", input: spring_with_margin("25")).stdout == as_json
+    for missing in [30_000_000, 12_000_000, 6_000_000] {
+      expect as_json.contains("\"missing\": {missing},")
+    }
+  })
+}
+
+// Settles saved records of Spring, whose invoices must stand as they were booked.
+fn settle_owing_nothing(path: Str) -> Settlement {
+  settled = json.decode_strict<Settlement>(run_command("{path} --json").stdout)
+  expect settled.orders.map(order => order.invoice.revised_total) == [550, 913]
+  expect settled.orders.all(order => order.invoice.balance == 0)
+  settled
+}
+
+test "a margin is kept through the whole round, and isn't promised" with scenarios {
+  with_tool(() => {
+    output = run_command("--book 2026-03-10 --save booked.json", input: spring_with_margin("25"))
+    expect output.stdout == run_command("", input: spring_with_margin("25")).stdout
+      .replace("Top-up run ", "Top-up run T-2026-03-10-")
+
+    booked = saved_records("booked.json")
+    expect booked.contract.repeat_margin_percent == 25
+    expect booked.orders.flat_map(order => order.samples.map(kept => kept.material_left))
+      == [40, 30, 2.5, 15, 25, 15]
+    expect booked.orders[1].samples[0].extra_paid == 73
+    expect settle_owing_nothing("booked.json").top_up_runs.is_empty()
+
+    met = lost_result.replace(
+      `"failed"`,
+      `"accepted", "yields": {"orchid": 31000000, "fern": 14000000}`,
+    )
+    short = barley_result.replace("6000000", "5000000")
+    write_file("results.json", "[{met}, {short}]")
+    expect run_command(enter_spring) == CommandResult {}
+    expect saved_records("new.json").contract == booked.contract
+
+    settled = settle_owing_nothing("new.json")
+    expect [0, 2].all(at => settled.orders[1].decisions[at].status == :met)
+    expect settled.orders[0].decisions[1].status is :short(barley) and barley.remedy == :free_repeat
+    expect settled.top_up_runs.flat_map(
+      top_up => top_up.loads.map(load => (load.sample, load.reads))
+    ) == [("barley-2", 1_250_000)]
+  })
+}
