@@ -45,6 +45,8 @@
 - Samples from different orders and customers may share a top-up run, and a run needn't be full.
 - A repeat that takes several loads has one margin, on all its missing reads. The report doesn't mark a margin
   that was cut.
+- A load that only a margin needed is a load like any other. So if runs are added by hand with no `booked`, it
+  can pass for the repeat of an earlier load that failed.
 - Reads above one sample's promise don't make up for another's shortfall, and aren't charged for.
 - Any `refunded` above 0 closes a sample, even a cent. A `refunded` of 0 is the same as none.
 - Failed and pending runs count toward `max_runs_per_sample`.

@@ -1,7 +1,7 @@
 import ./booking { book }
-import ./fixtures { march, one_order, paid_repeat, run, sample, spring_records }
-import ./records { Percent, Records }
-import ./remedy { Remedy, Status }
+import ./fixtures { booked_on, march, one_order, paid_repeat, run, sample, spring_records }
+import ./records { Percent, Records, Run }
+import ./remedy { Remedy }
 import ./settlement { Settlement, settle }
 
 fn spring_with(margin: Percent) -> Records {
@@ -76,6 +76,23 @@ test "a margin is cut where there's no material or no run for another load" {
   expect booking.settlement.remedy(0, 0) == paid_repeat(385)
   expect booking.records.orders[0].samples[0].material_left
     == records.orders[0].samples[0].material_left - 10
+}
+
+test "losing one of a repeat's two loads is the center's, unless its promise is met" {
+  var records = book(nearly_a_run(), march(2)).records
+  records.contract.max_runs_per_sample = 5
+  records.orders[0].samples[0].max_extra_charge = 1000
+  records.runs[1] = Run { ..records.runs[1], date: march(3), outcome: :failed }
+  records.runs[2] = booked_on(2, run("T2", 4, :accepted, [("a", 12_500_000)]))
+  expect settle(records).remedy(0, 0) == :free_repeat
+
+  // Without the day that it was booked, the second load passes for the repeat of the first.
+  records.runs[2].booked = none
+  expect settle(records).remedy(0, 0) == paid_repeat(335)
+
+  records.runs[1] = booked_on(2, run("T1", 3, :accepted, [("a", 90_000_000)]))
+  records.runs[2] = booked_on(2, run("T2", 4, :failed, [("a", 0)]))
+  expect settle(records).orders[0].decisions[0].status == :met
 }
 
 test "a recipe that takes no material doesn't cut a margin" {
