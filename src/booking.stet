@@ -124,6 +124,9 @@ fn sample_after(decision: Decision, records: Records) -> Sample {
 
 // The sample, less the material for each load of its repeat.
 fn loaded(decision: Decision, missing: PositiveReads, records: Records) -> Sample {
+  proved require is_decided(decision, decision.sample, records), is_repeat(decision.status)
+  proved require decision.status is :short(shortfall) and shortfall.missing == missing
+
   sample = decision.sample
   recipe = records.recipes[sample.recipe]
   size = repeat_size(records.contract, recipe, sample, decision.history, missing)

@@ -9,7 +9,9 @@ import ./history {
 import ./invoice { Invoice, Line, add_up, adds_up, is_line_for, line_for }
 import ./liability { is_at_customer_risk }
 import ./margin { reads_to_book, repeat_size }
-import ./records { Order, Problem, Recipe, Records, Sample, has_problem, is_sound, times_listed }
+import ./records {
+  Contract, Order, Percent, Problem, Recipe, Records, Sample, has_problem, is_sound, times_listed,
+}
 import ./remedy { Shortfall, Status, decide, does_no_harm, is_fair }
 import ./top_up {
   Load, Repeat, TopUpRun, booked_loads, booked_reads, fewest_loads, is_plan_for, is_runnable,
@@ -184,6 +186,12 @@ fn repeats_among(decisions: [Decision], records: Records) -> List<Repeat> {
 fn Decision.repeat(self, records: Records) -> Repeat? {
   proved require is_decided(self, @sample, records)
 
+  claim if result is some(repeat) {
+    is_repeat_of(repeat, @sample) and repeat.reads == reads_to_repeat(self, records)
+  } else {
+    reads_to_repeat(self, records) == 0
+  }
+
   :short(shortfall) = @status else return none
   if not shortfall.remedy.is_repeat() { return none }
   recipe = records.recipes[@sample.recipe]
@@ -310,9 +318,7 @@ pub spec fn is_unharmed(sample: Sample, line: Line, runs: [TopUpRun], records: R
   booked = booked_reads(runs, sample.id)
   if not is_short { return booked == 0 and line.refund == 0 and line.charge == 0 }
 
-  // This is all that's missing, and less than a read above its margin.
-  is_covered = booked >= missing
-    and (booked - missing - 1) * 100 < missing * records.contract.repeat_margin_percent
+  is_covered = covers(booked, missing, records.contract.repeat_margin_percent)
   if customer_bears(sample, records) {
     // Whatever the rule for ending a failure is, it can't end before anything has been done.
     if awaits_a_repeat(records.runs, sample.id) { return false }
@@ -332,6 +338,11 @@ pub spec fn is_unharmed(sample: Sample, line: Line, runs: [TopUpRun], records: R
   line.charge == 0 and (is_repeated or is_refunded)
 }
 
+// All that's missing is booked, and any more is less than a read above the margin.
+spec fn covers(booked: Int, missing: Int, margin_percent: Int) -> Bool {
+  booked >= missing and (booked - missing - 1) * 100 < missing * margin_percent
+}
+
 // The specification's own rules, for each decision that `settle` makes.
 pub proof fn keeps_the_promises(decision: Decision, sample: Sample, records: Records) {
   require is_decided(decision, sample, records)
@@ -343,5 +354,23 @@ pub proof fn keeps_the_promises(decision: Decision, sample: Sample, records: Rec
 
   claim if decision.status is :short(Shortfall { remedy: :paid_repeat(_) | :price_stands(_), .. }) {
     customer_bears(sample, records)
+  }
+}
+
+// Records that differ only in their margin get the same decisions and the same invoices.
+pub proof fn margin_changes_no_order(records: Records, percent: Percent) {
+  spec other = Records {
+    ..records,
+    contract: Contract { ..records.contract, repeat_margin_percent: percent },
+  }
+
+  claim if settle(records) returns first and settle(other) returns second {
+    first.orders == second.orders
+  }
+
+  if settle(records) returns first and settle(other) returns second {
+    prove every i in 0..records.orders.size { first.orders[i] == second.orders[i] } by {
+      order_ignores_margin(first.orders[i], second.orders[i], records.orders[i], records, other)
+    }
   }
 }

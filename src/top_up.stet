@@ -89,6 +89,9 @@ fn split(repeat: Repeat, capacity: PositiveReads) -> List<Load> {
   var loads = List<Load>(), left = repeat.reads
   while left > capacity {
     invariant left == repeat.reads - loads.size * capacity
+    invariant every id: Text {
+      reads_of(loads, id) == if id == repeat.sample { repeat.reads - left } else { 0 }
+    }
 
     loads.push(repeat.load(capacity))
     left -= capacity

@@ -111,6 +111,7 @@ proof fn runs_after(
 ) {
   require is_booking_of(booking, settled, records, date),
     is_booked(decision, settled.top_up_runs, records)
+  require is_decided(decision, decision.sample, records)
 
   claim are_runs_after(
     booking.records.runs,

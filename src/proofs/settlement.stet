@@ -122,6 +122,27 @@ proof fn none_is_harmed(orders: [SettledOrder], runs: [TopUpRun], records: Recor
   }
 }
 
+// Only a margin is ever cut, since a sample isn't repeated without room for its missing reads.
+proof fn repeat_is_covered(decision: Decision, sample: Sample, records: Records) {
+  require is_decided(decision, sample, records)
+
+  claim if decision.status is :short(shortfall) and shortfall.remedy.is_repeat() {
+    covers(
+      reads_to_repeat(decision, records),
+      shortfall.missing,
+      records.contract.repeat_margin_percent,
+    )
+  }
+}
+
+proof fn refund_is_a_full_share(decision: Decision, sample: Sample, records: Records) {
+  require is_decided(decision, sample, records)
+
+  claim if decision.status is :short(Shortfall { missing, remedy: :refund(refund), .. }) {
+    refund.amount.units * sample.promised_reads >= sample.prepaid.units * missing
+  }
+}
+
 proof fn one_is_unharmed(
   decision: Decision,
   sample: Sample,
@@ -142,5 +163,47 @@ proof fn one_is_unharmed(
     sample,
     decision.history,
   )
+  repeat_is_covered(decision, sample, records)
+  refund_is_a_full_share(decision, sample, records)
   prove (decision.history.run_count > 0) == any run in records.runs { run.yields.has(sample.id) }
+}
+
+spec fn differ_only_in_margin(records: Records, other: Records) -> Bool {
+  percent = other.contract.repeat_margin_percent
+  contract = Contract { ..records.contract, repeat_margin_percent: percent }
+  identical(other, Records { ..records, contract })
+}
+
+proof fn order_ignores_margin(
+  first: SettledOrder,
+  second: SettledOrder,
+  order: Order,
+  records: Records,
+  other: Records,
+) {
+  require differ_only_in_margin(records, other)
+  require is_settled(first, order, records), is_settled(second, order, other)
+
+  claim first == second
+
+  prove every j in 0..order.samples.size { first.decisions[j] == second.decisions[j] } by {
+    decision_ignores_margin(first.decisions[j], second.decisions[j], records, other)
+  }
+
+  prove first.invoice.lines == second.invoice.lines
+}
+
+// The contract's rules leave no choice, and none of them mentions the margin.
+proof fn decision_ignores_margin(
+  first: Decision,
+  second: Decision,
+  records: Records,
+  other: Records,
+) {
+  require differ_only_in_margin(records, other)
+  require is_decided(first, first.sample, records), is_decided(second, first.sample, other)
+
+  claim first == second
+
+  prove first.history == second.history
 }
