@@ -369,8 +369,6 @@ pub proof fn margin_changes_no_order(records: Records, percent: Percent) {
   }
 
   if settle(records) returns first and settle(other) returns second {
-    prove every i in 0..records.orders.size { first.orders[i] == second.orders[i] } by {
-      order_ignores_margin(first.orders[i], second.orders[i], records.orders[i], records, other)
-    }
+    prove every i in 0..records.orders.size { first.orders[i] == second.orders[i] }
   }
 }

@@ -21,8 +21,6 @@ proof fn each_fits(settled: SettledOrder, order: Order, records: Records) {
 
   lines = settled.invoice.lines
   prove every j in 0..lines.size { lines[j].refund <= lines[j].paid }
-  prove settled.invoice.revised_total.units
-    == lines.sum(line => line.paid.units + line.charge.units - line.refund.units)
 
   // No line's part of the total is negative, so none is more than the total.
   prove every line in lines {

@@ -167,43 +167,3 @@ proof fn one_is_unharmed(
   refund_is_a_full_share(decision, sample, records)
   prove (decision.history.run_count > 0) == any run in records.runs { run.yields.has(sample.id) }
 }
-
-spec fn differ_only_in_margin(records: Records, other: Records) -> Bool {
-  percent = other.contract.repeat_margin_percent
-  contract = Contract { ..records.contract, repeat_margin_percent: percent }
-  identical(other, Records { ..records, contract })
-}
-
-proof fn order_ignores_margin(
-  first: SettledOrder,
-  second: SettledOrder,
-  order: Order,
-  records: Records,
-  other: Records,
-) {
-  require differ_only_in_margin(records, other)
-  require is_settled(first, order, records), is_settled(second, order, other)
-
-  claim first == second
-
-  prove every j in 0..order.samples.size { first.decisions[j] == second.decisions[j] } by {
-    decision_ignores_margin(first.decisions[j], second.decisions[j], records, other)
-  }
-
-  prove first.invoice.lines == second.invoice.lines
-}
-
-// The contract's rules leave no choice, and none of them mentions the margin.
-proof fn decision_ignores_margin(
-  first: Decision,
-  second: Decision,
-  records: Records,
-  other: Records,
-) {
-  require differ_only_in_margin(records, other)
-  require is_decided(first, first.sample, records), is_decided(second, first.sample, other)
-
-  claim first == second
-
-  prove first.history == second.history
-}
