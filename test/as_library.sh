@@ -1,6 +1,6 @@
 #!/bin/sh
 # Another project adds the library, and settles records that it has built and that it has read.
-# It also books a settlement, and enters a result.
+# It also books a settlement, enters a result and sets a margin.
 set -e
 project=$(cd "$(dirname "$0")/.." && pwd)
 
@@ -25,6 +25,9 @@ fn main() {
     Console.print("{run.id} {run.outcome.name}")
   }
 
+  records.contract.repeat_margin_percent = 25
+  Console.print("with a margin {settle(records).top_up_runs[1].loads[0].reads}")
+
   twin = Sample { ..records.orders[0].samples[0], prepaid: 1 }
   records.orders.push(Order { id: "O-103", customer: "Eden", samples: [twin] })
   _ = settle(records) catch problem {
@@ -38,5 +41,5 @@ cp "$project/examples/spring.json" src/
 stet run src/main.stet > printed.txt
 {
   cat "$project/examples/spring.txt"
-  printf '\nT-2026-03-10-1 pending\nT-2026-03-10-2 failed\nrefused barley-1\n'
+  printf '\nT-2026-03-10-1 pending\nT-2026-03-10-2 failed\nwith a margin 7500000\nrefused barley-1\n'
 } | diff - printed.txt
