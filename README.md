@@ -47,7 +47,7 @@ The two steps need no files there. `book(records, date)` returns the `settlement
 
 | Record | Fields |
 |-|-|
-| `contract` | `min_concentration` and `min_integrity` for the incoming check, `max_runs_per_sample` (up to 255), [`refund_up_to_percent`] |
+| `contract` | `min_concentration` and `min_integrity` for the incoming check, `max_runs_per_sample` (up to 255), [`refund_up_to_percent`], [`repeat_margin_percent`] |
 | each of `recipes`, by name | `reads_per_run`, `material_per_load`, `fee_per_load`, `price_per_million_reads`, [`is_retired`] |
 | each of `orders` | `id`, `customer`, `samples` |
 | each of `samples` | `id`, `recipe`, `tag`, `promised_reads`, `prepaid`, `material_left`, [`incoming_check`, with `concentration` and `integrity`], [`is_own_risk`], [`max_extra_charge`], [`extra_paid`], [`refunded`] |
@@ -87,6 +87,17 @@ for the loads that would cover all its missing reads.
 
 A refund is the missing reads' share of `prepaid`, plus any `extra_paid`. A charge is the fee for each
 load, plus the price of the missing reads. Both are rounded up to a cent.
+
+**A repeat is booked with a margin** if the contract has a `repeat_margin_percent`, which is a whole number
+from 0 to 100, and 0 if it's left out. Every repeat, free or paid, is booked for its missing reads plus that
+percent of them, rounded up to a whole read. So with 25, a sample that's missing 12,000,000 reads is booked
+for 15,000,000. The top-up runs show that, and a shortfall's `missing` doesn't. The center pays for the
+margin and doesn't promise it: all the rules above go by the missing reads alone, and by the loads that those
+would take.
+
+A margin that doesn't fit in those loads takes more. They carry no fee, but each uses material and counts
+toward `max_runs_per_sample`. **If the sample hasn't the material or the runs left for them, its margin is
+cut** to fill the loads that it can have. Its missing reads are always booked in full.
 
 **Samples with the same tag never share a top-up run.** When tags are compared, case is ignored, and so are
 `+`, `-`, spaces and invisible characters, wherever they are. So `ACGT+TTGG`, `ACGT-TTGG`, `acgt ttgg` and
@@ -132,8 +143,10 @@ These are proved of every settlement that `settle` returns:
   true, and is the first that applies, in the order in NOTES.md.
 - A refund is never more than was paid, and a refunded sample gets nothing more. A charge is above zero,
   comes with a booked repeat, and keeps the sample's charges within the agreed limit.
-- Each repeat is booked for exactly its missing reads, under its own tag and recipe, in the fewest loads
-  that hold them. Its material and its runs left cover those loads. Nothing else is booked.
+- Each repeat is booked for exactly its missing reads and their margin, or for all that its material and its
+  runs left allow if that's less, and never for less than is missing. It's booked under its own tag and
+  recipe, in the fewest loads that hold those reads. Its material and its runs left cover those loads.
+  Nothing else is booked.
 - No top-up run mixes recipes, is overfull or has the same tag twice. That includes tags that differ in
   the case of A to Z, or in `+`, `-`, spaces or invisible characters anywhere.
 - Each invoice has a line for each sample, with the refund or charge that was decided, and adds up.
@@ -150,6 +163,7 @@ These are proved of the records that `book` and `enter_results` return:
   or without. Which reason is given is only tested.
 
 These are proved too:
+- Two settlements of records that differ only in their margin have the same decisions and invoices.
 - Records with no repeated or unknown id are always settled, if their sums fit in 64 bits. The sums are
   each sample's accepted reads, and each order's `prepaid`, `extra_paid` and `max_extra_charge` together,
   in cents. An order above that may be settled or refused.
@@ -176,7 +190,8 @@ id was taken.
 - That the grouping takes few runs, and doesn't depend on the order of the lists.
 - That nothing more is owed once a settlement has been carried out in full.
 - That, even with no `booked`, the center bears a repeat which lost a load to a failed run, if no load gave
-  more than was asked of it.
+  more than was asked of it and its margin took no extra load.
+- That a margin of 0 gives the same report and JSON as no margin.
 - That a booking isn't refused by its own last check.
 - That no file is overwritten or left half written, and that a step which fails saves nothing. The tests try
   a failing disk, a kill, a power cut and two commands at once.
