@@ -143,10 +143,10 @@ These are proved of every settlement that `settle` returns:
   true, and is the first that applies, in the order in NOTES.md.
 - A refund is never more than was paid, and a refunded sample gets nothing more. A charge is above zero,
   comes with a booked repeat, and keeps the sample's charges within the agreed limit.
-- Each repeat is booked for exactly its missing reads and their margin, or for all that its material and its
-  runs left allow if that's less, and never for less than is missing. It's booked under its own tag and
-  recipe, in the fewest loads that hold those reads. Its material and its runs left cover those loads.
-  Nothing else is booked.
+- Each repeat is booked for all its missing reads, plus as much of its margin as the sample has material and
+  runs left for. Nothing else is booked.
+- A repeat is booked under its own tag and recipe, in the fewest loads that hold it. The sample has the
+  material and the runs left for those loads.
 - No top-up run mixes recipes, is overfull or has the same tag twice. That includes tags that differ in
   the case of A to Z, or in `+`, `-`, spaces or invisible characters anywhere.
 - Each invoice has a line for each sample, with the refund or charge that was decided, and adds up.
@@ -156,24 +156,26 @@ These are proved of the records that `book` and `enter_results` return:
   charges and refunds are entered as described above, and nothing else changes. The ids' form is only tested.
 - Settling booked records repeats, refunds and charges nothing more, and gives each order the same revised
   total.
-- No booking is made on a date that's ruled out above, and a run that's named for a date does rule it out.
+- No booking is made on a date that's ruled out above. When a date is refused, the run that's named really
+  rules it out.
 - Each result finishes its own run as described above, and nothing else changes. So no finished run changes,
-  and no sample joins or leaves a run. Which run an id names is up to the program's own comparison.
+  and no sample joins or leaves a run.
 - Results are refused just when one is bad, as described above, or the records can't be settled with them
   or without. Which reason is given is only tested.
 
 These are proved too:
-- Two settlements of records that differ only in their margin have the same decisions and invoices.
+- Changing only the margin changes no decision or invoice in that settlement. **It can change the next one,**
+  if the margin takes an extra load. That load uses material and a run, so the sample may then get no further
+  repeat. And if its run fails, the center bears what's still missing.
 - Records with no repeated or unknown id are always settled, if their sums fit in 64 bits. The sums are
   each sample's accepted reads, and each order's `prepaid`, `extra_paid` and `max_extra_charge` together,
   in cents. An order above that may be settled or refused.
-- When `settle` refuses records, the repeated or unknown id that it names is really there, or the sum that
-  it names is one of those, and is above 64 bits.
-- In both of those, a run's id is repeated if the program's own comparison says so. That it never takes two
-  different ids for one is only tested.
+- When `settle` refuses records, its reason is true: the id that it names is repeated or unknown, or one of
+  those sums doesn't fit.
 - `settle`, `book`, `enter_results` and writing the report always finish. Neither they nor the command can
   panic. That assumes that memory doesn't run out, and that the system's input and output don't panic.
-- The command prints a booking only after saving it.
+- The command prints a booking only after it has saved a file. That the file holds the booked records is
+  only tested.
 
 **Checked at run time,** as records are read or built: each field's own limits, such as a blank name, a
 negative number, a refund above what was paid or a run booked after its date. The proofs start from records
@@ -187,14 +189,18 @@ id was taken.
   that tags which are merely alike may share a run.
 - That run ids are also the same if they differ in the case of other letters, in how an accent was typed or
   in other spaces at their ends.
+- That two different run ids are never taken for one. The proofs about refused records and about results
+  rely on the program's own comparison of ids.
 - That the grouping takes few runs, and doesn't depend on the order of the lists.
 - That nothing more is owed once a settlement has been carried out in full.
-- That, even with no `booked`, the center bears a repeat which lost a load to a failed run, if no load gave
-  more than was asked of it and its margin took no extra load.
+- That when one of a repeat's loads is lost to a failed run, the center bears the shortfall even if the runs
+  have no `booked`. This holds only if no load gave more than was asked of it, and the margin took no extra
+  load.
 - That a margin of 0 gives the same report and JSON as no margin.
 - That a booking isn't refused by its own last check.
-- That no file is overwritten or left half written, and that a step which fails saves nothing. The tests try
-  a failing disk, a kill, a power cut and two commands at once.
+- That no file is overwritten or left half written, and that a step which reports a failure saves nothing.
+  The tests try a failing disk, a kill, a power cut and two commands at once. A booking that's killed or
+  interrupted may be saved whole without being printed. If so, remove the new file and book again.
 - Reading and writing JSON, the words and numbers in the report, the messages and the exit codes.
 
 Generated records are also compared with a plain model of the contract, reasons included, and so are
