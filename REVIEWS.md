@@ -52,3 +52,78 @@ These gaps are named in README.md, and still behave as it says:
 - Spring's R1, entered again as `R-1`, counts twice and hides three shortfalls.
 - A `refunded` of 0.01 costs `barley-2` its free repeat.
 - 100,000 repeats with 12 tags and a margin of 25 take 43 seconds.
+
+## 2027-01-09, a second look (at 55124bf)
+**One bug found,** which loses data but is rare. None was found in the settlements themselves.
+
+### Bug: a booking whose output is lost deletes a file that it didn't save
+It takes output that's too large for the pipe (over about 1 MB here), and a change to the saved file while the
+booking waits to print, as when it's being read in a pager.
+
+**Input.** Spring, with 15,000 more samples that haven't been run:
+
+    python3 -c "
+    import json
+    r = json.load(open('examples/spring.json'))
+    s = r['orders'][0]['samples']
+    s += [{**s[0], 'id': f's{i}'} for i in range(15000)]
+    json.dump(r, open('tmp/big.json', 'w'))"
+
+    tmp/main tmp/big.json --book 2026-03-10 --save tmp/new.json | {
+      head -n 1
+      tmp/main tmp/new.json --results examples/results.json --save tmp/next.json
+      mv tmp/next.json tmp/new.json
+    }
+
+**The right answer.** `tmp/new.json` is still there, with the results in it. NOTES.md lets a booking remove the
+records that it saved, and this is another step's file. Rules 12 and 13 say that a booking loses nothing else
+in the records, and overwrites no file.
+
+**What it did.** It deleted `tmp/new.json`, which was the only copy of the records with the booking and its
+results. It exited with 2, and said "output was lost, so nothing was saved", with no word of a deleted file.
+
+The same happens on quitting `less`, with the report for 12,000 samples or the `--json` for 2,000, if meanwhile:
+- The saved file was corrected by hand. The correction is lost.
+- It was removed and booked again, as README.md advises for an interrupted booking. The second booking printed
+  its whole settlement and exited with 0, and then lost its records. So its refunds and charges would be made
+  again.
+
+Two more forms, with `head` as the reader:
+- With `--save cur/new.json`, and the link `cur` moved from folder `a` to `b` meanwhile, it deleted an older
+  `b/new.json`, and left its own in `a`.
+- If the saved file was renamed meanwhile, it stays, though the message says that nothing was saved.
+
+### What else was tried
+- The library from another project: README.md's example, records built by hand through a paid repeat, two
+  failed runs and a refund, and a settlement read back from its JSON.
+- About 70 spellings of amounts, counts, dates, outcomes and checks, including ones that would wrap around in 64
+  bits. Each was read exactly or refused.
+- Odd paths after `--save` (through links, 255 bytes long, not UTF-8), a limit on file size, and slow or piped
+  input and results.
+- 400 records with many ties and repeats of several loads, each listed in three orders. The runs were the same.
+- 200 pairs of bookings to one name, with one of each pair sent a signal near its save. The file was always
+  there and whole, and no temporary file was left at the end.
+- Wide, right-to-left and control characters in the report.
+- A million samples on 50,000 runs, with 10,000 repeats: under 7 seconds and about 2 GB for a step. 100,000
+  results at once: under a second.
+
+### For the owner to decide
+1. **Should a refund still close a sample if its run is later found to have failed?** Book Spring, and then
+   change R1 to `failed` by hand. `barley-3` has no reads and is "already refunded", so the center keeps 150.00
+   of its 200.00. Had R1 been changed before the booking, it would get all 200.00 back.
+2. **Should a change to the contract or a recipe apply to samples that were run before it?** It does, and
+   nothing says so.
+   - With Spring's `min_integrity` raised to 9.5, `barley-2` fails a check that it had passed, and loses its
+     free repeat.
+   - Take an own-risk sample with a promise of 300M, whose first run failed and whose repeat gave 100M. Its
+     price stands. If `reads_per_run` then goes from 400M to 200M, it gets a second free repeat for that failure.
+3. **Should a sample that cost nothing be "refunded" in place of a repeat?** In Spring with a
+   `refund_up_to_percent` of 30 and a `prepaid` of 0 for `barley-2`, it gets a refund of 0.00 and no repeat,
+   though it has the material. Each later settlement shows that refund again, as NOTES.md says.
+
+These follow from rules in README.md and NOTES.md, and behave as they say:
+- An own-risk sample that's put on a new run on the day of a failure, or before the failed run's `date`, gets a
+  second free repeat if it's still short.
+- The center's failed runs use up a sample's runs. In Spring with `max_runs_per_sample` 2, if the top-up runs
+  fail, `orchid` is refunded without ever having been on a run that worked.
+- A sample that's left out of its run's `yields`, in place of a 0, is "not run yet" and is never made good.
