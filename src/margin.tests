@@ -1,7 +1,8 @@
 import ./booking { book }
 import ./fixtures { booked_on, march, one_order, paid_repeat, run, sample, spring_records }
-import ./records { Percent, Records, Run }
-import ./remedy { Remedy }
+import ./records { Order, Percent, PositiveReads, Records, Run, Sample }
+import ./remedy { Remedy, Shortfall }
+import ./results { RunResult, enter_results }
 import ./settlement { Settlement, settle }
 
 fn spring_with(margin: Percent) -> Records {
@@ -109,4 +110,68 @@ test "the largest shortfall gets the largest margin" {
   records.recipes["short"].reads_per_run = most
   records.contract.repeat_margin_percent = 100
   expect book(records, march(2)).settlement.loads() == ["a {most}", "a {most}"]
+}
+
+// Oak's one run gave 10 million reads. A run holds 400 million, a load takes 10 of its material,
+// and the margin is 25.
+fn oak(promised_reads: PositiveReads) -> Records {
+  only = Sample {
+    ..sample("oak"),
+    recipe: "PE150",
+    promised_reads,
+    prepaid: 2000,
+    material_left: 20,
+  }
+
+  var records = spring_with(25)
+  records.contract.max_runs_per_sample = 4
+  records.orders = [Order { id: "O1", customer: "Kew", samples: [only] }]
+  records.runs = [run("R1", 2, :accepted, [("oak", 10_000_000)])]
+  records
+}
+
+test "a margin leaves the material that a second repeat needs" {
+  booking = book(oak(400_000_000), march(10))
+  expect booking.settlement.loads() == ["oak 400000000"]
+  expect booking.records.orders[0].samples[0].material_left == 10
+
+  lost = RunResult { id: "T-2026-03-10-1", date: march(12), outcome: :failed }
+  next = settle(enter_results(booking.records, [lost]))
+  expect next.remedy(0, 0) == :free_repeat
+  expect next.loads() == ["oak 400000000"]
+  expect next.orders[0].invoice.refunds == 0
+}
+
+test "a paid repeat has no run for its margin, whose failure the center would bear" {
+  var records = oak(400_000_000)
+  records.orders[0].samples[0].is_own_risk = true
+  records.orders[0].samples[0].max_extra_charge = 2000
+  booking = book(records, march(10))
+  expect booking.settlement.loads() == ["oak 400000000"]
+  expect booking.settlement.remedy(0, 0) == paid_repeat(1585)
+
+  nearly = RunResult {
+    id: "T-2026-03-10-1",
+    date: march(12),
+    outcome: :accepted,
+    yields: Map.of_pairs([("oak", 389_000_000)]),
+  }
+
+  next = settle(enter_results(booking.records, [nearly]))
+  expect next.orders[0].decisions[0].status
+    == :short(Shortfall { missing: 1_000_000, ground: :waiver, remedy: paid_repeat(29) })
+  expect next.loads() == ["oak 1250000"]
+}
+
+// Oak's loads, when it has the material for three.
+fn oak_loads(promised_reads: PositiveReads) -> List<Text> {
+  var records = oak(promised_reads)
+  records.orders[0].samples[0].material_left = 30
+  book(records, march(10)).settlement.loads()
+}
+
+test "a margin is cut to fill the loads that the missing reads need" {
+  expect oak_loads(330_000_001) == ["oak 400000000"]
+  expect oak_loads(510_000_000) == ["oak 400000000", "oak 225000000"]
+  expect oak_loads(710_000_000) == ["oak 400000000", "oak 400000000"]
 }
