@@ -5,7 +5,9 @@ import time
 import ./history { History, describes }
 import ./invoice { Line, is_line_for }
 import ./margin { repeat_size }
-import ./records { Name, Order, PositiveReads, Price, Reads, Reading, Records, Run, Sample }
+import ./records {
+  Contract, Name, Order, Percent, PositiveReads, Price, Reads, Reading, Records, Run, Sample,
+}
 import ./remedy { Shortfall, Status, does_no_harm }
 import ./run_ids { run_key }
 import ./settlement {
@@ -271,6 +273,28 @@ pub spec fn is_true_of(
   match bad {
     :before_run(id, _) | :day_of_failure(id, _) => any run in runs {
       run.id == id and rules_out(run, date, top_up_runs)
+    }
+  }
+}
+
+// Whatever the margin is, a booking gives each sample as many loads, and leaves it with the same
+// material and payments.
+pub proof fn margin_takes_no_load(records: Records, percent: Percent, date: time.Date) {
+  spec other = Records {
+    ..records,
+    contract: Contract { ..records.contract, repeat_margin_percent: percent },
+  }
+
+  claim if book(records, date) returns first and book(other, date) returns second {
+    first.records.orders == second.records.orders
+  }
+
+  claim if book(records, date) returns first and book(other, date) returns second {
+    every order in records.orders {
+      every sample in order.samples {
+        booked_loads(first.settlement.top_up_runs, sample.id)
+          == booked_loads(second.settlement.top_up_runs, sample.id)
+      }
     }
   }
 }

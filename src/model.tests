@@ -136,17 +136,9 @@ fn model(records: Records, sample: Sample) -> Expected {
     obstacles.push(:too_little_material)
   }
 
-  // The margin gets more loads while it needs them, and the sample can have them.
+  // The margin gets only the room that's left in those loads.
   extra = missing * records.contract.repeat_margin_percent
-  wanted = missing + extra / 100 + Int(extra % 100 > 0)
-  var booked_loads = loads
-  while booked_loads * recipe.reads_per_run < wanted
-      and runs.size + booked_loads < records.contract.max_runs_per_sample
-      and recipe.material_per_load * (booked_loads + 1) <= sample.material_left {
-    booked_loads += 1
-  }
-
-  reads = min(wanted, booked_loads * recipe.reads_per_run)
+  reads = min(missing + extra / 100 + Int(extra % 100 > 0), loads * recipe.reads_per_run)
   ground = model_ground(sample, recipe, runs)
   if ground is :waiver | :failed_check {
     charge = 2 * loads + missing / million
@@ -161,7 +153,7 @@ fn model(records: Records, sample: Sample) -> Expected {
     }
 
     status = short_by(missing, ground, paid_repeat(Amount.units(charge)))
-    return Expected { delivered, status, charge, reads, loads: booked_loads }
+    return Expected { delivered, status, charge, reads, loads }
   }
 
   if 100 * missing <= records.contract.refund_up_to_percent * sample.promised_reads {
@@ -176,12 +168,7 @@ fn model(records: Records, sample: Sample) -> Expected {
     return Expected { delivered, status, refund: owed }
   }
 
-  Expected {
-    delivered,
-    status: short_by(missing, ground, :free_repeat),
-    reads,
-    loads: booked_loads,
-  }
+  Expected { delivered, status: short_by(missing, ground, :free_repeat), reads, loads }
 }
 
 // The runs are those that the sample was on.
@@ -299,17 +286,6 @@ test "the order of the lists doesn't change who shares a run" (world: World) {
   expect settle(records).top_up_runs == before
 }
 
-// The samples that have more loads than their missing reads need.
-fn samples_with_extra_load(settled: Settlement, records: Records) -> List<Text> {
-  loads = settled.top_up_runs.flat_map(run => run.loads)
-  settled.orders.flat_map(order => order.decisions).filter_map(decision => {
-    :short(shortfall) = decision.status else return none
-    needed = shortfall.missing.ceil_div(records.recipes[decision.sample.recipe].reads_per_run)
-    if loads.count(load => load.sample == decision.sample.id) <= needed { return none }
-    Text(decision.sample.id)
-  })
-}
-
 // What became of a top-up run. One that's accepted may give only a part of what was booked.
 data Fate { day: Few, has_failed: Bool, missing_quarters: Few }
 
@@ -331,7 +307,6 @@ test "the center bears a repeat that lost a load, and a repeat that lost none en
   }
 
   first = settle(records)
-  with_extra_load = samples_with_extra_load(first, records)
   carry_out(edit records, first)
   var losers = Set<Text>()
   for i, edit run in records.runs[world.runs.size..] {
@@ -349,14 +324,6 @@ test "the center bears a repeat that lost a load, and a repeat that lost none en
   repeated = Set.of(first.top_up_runs.flat_map(run => run.loads.map(load => load.sample)))
   for decision in settle(records).orders.flat_map(order => order.decisions) {
     if losers.has(decision.sample.id) {
-      // A margin's extra load may make up for the lost one. And with no `booked`, one that ran
-      // later passes for its repeat.
-      passes_for_repeat = not is_booking_entered and decision.history.runs_since_failure > 0
-      if with_extra_load.has(decision.sample.id)
-          and (decision.status == :met or passes_for_repeat) {
-        continue
-      }
-
       expect decision.status is :short(Shortfall { remedy: :free_repeat | :refund(_), .. })
     } else if repeated.has(decision.sample.id) {
       expect decision.status is not :short(Shortfall { ground: :run_failed, .. })
