@@ -1,14 +1,5 @@
 # Notes
 
-## Open questions for the owner
-- **Should a margin ever take a load of its own?** With runs of 400 million, 390 million missing reads and a
-  margin of 25 take two loads. The ticket gives every repeat its margin, so the second is booked, at no
-  charge. But it uses the sample's material and one of its runs, which a later repeat may then lack, and if
-  its run fails, the center bears what's still missing (rule 8).
-- **Is it right to cut the margin of a sample that can't have that load?** Booking it would break rule 6 or
-  `max_runs_per_sample`, and refusing the repeat would break rule 14. So the repeat fills the loads that
-  the sample can have, and the rest of its margin is left out.
-
 ## What must always hold
 1. Reads from every accepted run count once toward my sample's promise, and no others count.
 2. A sample sent at my own risk never earns a free repeat unless a whole run that it was on failed.
@@ -17,7 +8,7 @@
 4. A shortfall that the center bears is always made good, by a repeat or a refund, and never by both.
 5. I'm never charged for the center's shortfall or above what I agreed, and never refunded more than I paid.
 6. A repeat that I'm promised can be done: its missing reads are all booked, on runs of its own recipe that
-   aren't overfull, and there's material for it. Its margin never takes material or runs that I don't have.
+   aren't overfull, and there's material for it.
 7. My invoice adds up, and has exactly the refunds and charges that were decided.
 8. If my sample is short, lost a load to a failed run, and has been on no accepted run booked after that
    day, the center bears the shortfall.
@@ -30,6 +21,7 @@
 13. No file is ever overwritten or left half written. A step that's refused saves nothing and prints no
     settlement.
 14. The margin never changes who bears a shortfall, which remedy it gets, or any amount on an invoice.
+    With any margin, my repeat takes as many loads, and as much material, as with none.
 15. With no margin, or a margin of 0, a repeat is booked for exactly its missing reads.
 
 ## Other rules
@@ -43,10 +35,7 @@
 - Until a sample that lost a run has been repeated, the center bears all of its shortfall, and not only that
   run's part.
 - Samples from different orders and customers may share a top-up run, and a run needn't be full.
-- A repeat that takes several loads has one margin, on all its missing reads. The report doesn't mark a margin
-  that was cut.
-- A load that only a margin needed is a load like any other. So if runs are added by hand with no `booked`, it
-  can pass for the repeat of an earlier load that failed.
+- A repeat that takes several loads has one margin, on all its missing reads.
 - Reads above one sample's promise don't make up for another's shortfall, and aren't charged for.
 - Any `refunded` above 0 closes a sample, even a cent. A `refunded` of 0 is the same as none.
 - Failed and pending runs count toward `max_runs_per_sample`.

@@ -95,9 +95,9 @@ for 15,000,000. The top-up runs show that, and a shortfall's `missing` doesn't. 
 margin and doesn't promise it: all the rules above go by the missing reads alone, and by the loads that those
 would take.
 
-A margin that doesn't fit in those loads takes more. They carry no fee, but each uses material and counts
-toward `max_runs_per_sample`. **If the sample hasn't the material or the runs left for them, its margin is
-cut** to fill the loads that it can have. Its missing reads are always booked in full.
+**A margin never takes a load of its own.** One that doesn't fit is cut to fill the loads that the missing
+reads need, and the cut isn't marked. So with runs of 400,000,000, a sample that's missing 390,000,000 reads
+is booked for one full run. Runs that are already booked stay as they are.
 
 **Samples with the same tag never share a top-up run.** When tags are compared, case is ignored, and so are
 `+`, `-`, spaces and invisible characters, wherever they are. So `ACGT+TTGG`, `ACGT-TTGG`, `acgt ttgg` and
@@ -143,10 +143,10 @@ These are proved of every settlement that `settle` returns:
   true, and is the first that applies, in the order in NOTES.md.
 - A refund is never more than was paid, and a refunded sample gets nothing more. A charge is above zero,
   comes with a booked repeat, and keeps the sample's charges within the agreed limit.
-- Each repeat is booked for all its missing reads, plus as much of its margin as the sample has material and
-  runs left for. Nothing else is booked.
-- A repeat is booked under its own tag and recipe, in the fewest loads that hold it. The sample has the
-  material and the runs left for those loads.
+- Each repeat is booked for all its missing reads, plus as much of its margin as fits in the loads that
+  those need. Nothing else is booked.
+- A repeat is booked under its own tag and recipe, in the fewest loads that hold its missing reads. The sample
+  has the material and the runs left for those loads.
 - No top-up run mixes recipes, is overfull or has the same tag twice. That includes tags that differ in
   the case of A to Z, or in `+`, `-`, spaces or invisible characters anywhere.
 - Each invoice has a line for each sample, with the refund or charge that was decided, and adds up.
@@ -164,9 +164,8 @@ These are proved of the records that `book` and `enter_results` return:
   or without. Which reason is given is only tested.
 
 These are proved too:
-- Changing only the margin changes no decision or invoice in that settlement. **It can change the next one,**
-  if the margin takes an extra load. That load uses material and a run, so the sample may then get no further
-  repeat. And if its run fails, the center bears what's still missing.
+- Changing only the margin changes no decision or invoice in that settlement. Booking it gives each sample as
+  many loads, and leaves it the same material. The margin can still change which samples share a run.
 - Records with no repeated or unknown id are always settled, if their sums fit in 64 bits. The sums are
   each sample's accepted reads, and each order's `prepaid`, `extra_paid` and `max_extra_charge` together,
   in cents. An order above that may be settled or refused.
@@ -194,8 +193,7 @@ id was taken.
 - That the grouping takes few runs, and doesn't depend on the order of the lists.
 - That nothing more is owed once a settlement has been carried out in full.
 - That when one of a repeat's loads is lost to a failed run, the center bears the shortfall even if the runs
-  have no `booked`. This holds only if no load gave more than was asked of it, and the margin took no extra
-  load.
+  have no `booked`. This holds only if no load gave more than was asked of it.
 - That a margin of 0 gives the same report and JSON as no margin.
 - That a booking isn't refused by its own last check.
 - That no file is overwritten or left half written, and that a step which reports a failure saves nothing.

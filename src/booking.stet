@@ -4,7 +4,6 @@ part proofs/booking
 import time
 import ./history { History, describes }
 import ./invoice { Line, is_line_for }
-import ./margin { repeat_size }
 import ./records {
   Contract, Name, Order, Percent, PositiveReads, Price, Reads, Reading, Records, Run, Sample,
 }
@@ -12,7 +11,7 @@ import ./remedy { Shortfall, Status, does_no_harm }
 import ./run_ids { run_key }
 import ./settlement {
   Decision, SettledOrder, Settlement, is_booked, is_decided, is_for_a_sample, is_settled,
-  reads_to_repeat, settle, settle_orders,
+  loads_to_repeat, margin_changes_no_order, settle, settle_orders,
 }
 import ./top_up { TopUpRun, booked_loads }
 
@@ -131,8 +130,8 @@ fn loaded(decision: Decision, missing: PositiveReads, records: Records) -> Sampl
 
   sample = decision.sample
   recipe = records.recipes[sample.recipe]
-  size = repeat_size(records.contract, recipe, sample, decision.history, missing)
-  Sample { ..sample, material_left: sample.material_left - recipe.material_per_load * size.loads }
+  used = recipe.material_per_load * recipe.loads_for(missing)
+  Sample { ..sample, material_left: sample.material_left - used }
 }
 
 // The first ids of the form T-DATE-N that none of these runs has.
@@ -234,7 +233,7 @@ spec fn is_sample_entered(
 // What a repeat's loads take, in thousandths. `is_booked` says that it has this many.
 spec fn material_for(decision: Decision, records: Records) -> Int {
   recipe = records.recipes.get(decision.sample.recipe) else return 0
-  reads_to_repeat(decision, records).ceil_div(recipe.reads_per_run) * recipe.material_per_load.units
+  loads_to_repeat(decision, records) * recipe.material_per_load.units
 }
 
 spec fn is_pending_for(added: Run, run: TopUpRun, date: time.Date) -> Bool {
@@ -285,16 +284,23 @@ pub proof fn margin_takes_no_load(records: Records, percent: Percent, date: time
     contract: Contract { ..records.contract, repeat_margin_percent: percent },
   }
 
-  claim if book(records, date) returns first and book(other, date) returns second {
-    first.records.orders == second.records.orders
+  // A booking that returns has settled its records, but the prover can't tell that from outside.
+  claim if settle(records) returns _ and settle(other) returns _ {
+    if book(records, date) returns first and book(other, date) returns second {
+      first.records.orders == second.records.orders and every order in records.orders {
+        every sample in order.samples {
+          booked_loads(first.settlement.top_up_runs, sample.id)
+            == booked_loads(second.settlement.top_up_runs, sample.id)
+        }
+      }
+    }
   }
 
-  claim if book(records, date) returns first and book(other, date) returns second {
-    every order in records.orders {
-      every sample in order.samples {
-        booked_loads(first.settlement.top_up_runs, sample.id)
-          == booked_loads(second.settlement.top_up_runs, sample.id)
-      }
+  if settle(records) returns settled and settle(other) returns resettled {
+    if book(records, date) returns first and book(other, date) returns second {
+      margin_changes_no_order(records, percent)
+      entered_alike(first, second, settled, resettled, records, other, date)
+      loaded_alike(first, second, settled, resettled, records, other, date)
     }
   }
 }

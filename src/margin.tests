@@ -54,14 +54,14 @@ fn nearly_a_run() -> Records {
   records
 }
 
-test "a margin that doesn't fit takes another load and its material, but no fee" {
+test "a margin that doesn't fit is cut, though there's material and a run for another load" {
   var records = nearly_a_run()
   records.orders[0].samples[0].material_left = 20
   records.contract.max_runs_per_sample = 3
   booking = book(records, march(2))
-  expect booking.settlement.loads() == ["a 100000000", "a 12500000"]
+  expect booking.settlement.loads() == ["a 100000000"]
   expect booking.settlement.remedy(0, 0) == paid_repeat(385)
-  expect booking.records.orders[0].samples[0].material_left == 0
+  expect booking.records.orders[0].samples[0].material_left == 10
 }
 
 test "a margin is cut where there's no material or no run for another load" {
@@ -79,8 +79,11 @@ test "a margin is cut where there's no material or no run for another load" {
     == records.orders[0].samples[0].material_left - 10
 }
 
-test "losing one of a repeat's two loads is the center's, unless its promise is met" {
+test "a second load that's already booked stays, and losing either of the two is the center's" {
   var records = book(nearly_a_run(), march(2)).records
+  records.runs.push(booked_on(2, run("T2", 2, :pending, [("a", 0)])))
+  expect book(records, march(2)).records == records
+
   records.contract.max_runs_per_sample = 5
   records.orders[0].samples[0].max_extra_charge = 1000
   records.runs[1] = Run { ..records.runs[1], date: march(3), outcome: :failed }
@@ -96,20 +99,23 @@ test "losing one of a repeat's two loads is the center's, unless its promise is 
   expect settle(records).orders[0].decisions[0].status == :met
 }
 
-test "a recipe that takes no material doesn't cut a margin" {
+test "a recipe that takes no material has its margin cut too" {
   var records = nearly_a_run()
   records.recipes["short"].material_per_load = 0
   records.orders[0].samples[0].material_left = 0
-  expect settle(records).loads() == ["a 100000000", "a 12500000"]
+  expect settle(records).loads() == ["a 100000000"]
 }
 
-test "the largest shortfall gets the largest margin" {
+test "the largest shortfall's margin fills its loads" {
   most = Int.max_value()
   var records =
     one_order([Sample { ..sample("a"), promised_reads: most }], [run("R1", 1, :failed, [("a", 0)])])
   records.recipes["short"].reads_per_run = most
   records.contract.repeat_margin_percent = 100
-  expect book(records, march(2)).settlement.loads() == ["a {most}", "a {most}"]
+  expect book(records, march(2)).settlement.loads() == ["a {most}"]
+
+  records.recipes["short"].reads_per_run = most - 1
+  expect book(records, march(2)).settlement.loads() == ["a {most - 1}", "a {most - 1}"]
 }
 
 // Oak's one run gave 10 million reads. A run holds 400 million, a load takes 10 of its material,

@@ -8,7 +8,7 @@ import ./history {
 }
 import ./invoice { Invoice, Line, add_up, adds_up, is_line_for, line_for }
 import ./liability { is_at_customer_risk }
-import ./margin { reads_to_book, repeat_size }
+import ./margin { reads_to_book, repeat_reads }
 import ./records {
   Contract, Order, Percent, Problem, Recipe, Records, Sample, has_problem, is_sound, times_listed,
 }
@@ -195,8 +195,8 @@ fn Decision.repeat(self, records: Records) -> Repeat? {
   :short(shortfall) = @status else return none
   if not shortfall.remedy.is_repeat() { return none }
   recipe = records.recipes[@sample.recipe]
-  size = repeat_size(records.contract, recipe, @sample, @history, shortfall.missing)
-  Repeat { sample: @sample.id, recipe: @sample.recipe, tag: @sample.tag, reads: size.reads }
+  reads = repeat_reads(records.contract, recipe, shortfall.missing)
+  Repeat { sample: @sample.id, recipe: @sample.recipe, tag: @sample.tag, reads }
 }
 
 // This is the id of a sample whose reads don't fit in 64 bits, or of an order whose cents may not.
@@ -231,8 +231,9 @@ pub spec fn is_decided(decision: Decision, sample: Sample, records: Records) -> 
     and is_fair(decision.status, records.contract, recipe, sample, decision.history)
 }
 
-// A repeat has all its missing reads and their margin, under its own recipe and tag, in loads that
-// its material and its runs left will cover. Any other sample has no load.
+// A repeat has all its missing reads and what fits of their margin, under its own recipe and tag,
+// in the loads that the missing reads need. Its material and its runs left will cover those. Any
+// other sample has no load.
 pub spec fn is_booked(decision: Decision, runs: [TopUpRun], records: Records) -> Bool {
   sample = decision.sample
   recipe = records.recipes.get(sample.recipe) else return false
@@ -243,7 +244,7 @@ pub spec fn is_booked(decision: Decision, runs: [TopUpRun], records: Records) ->
     and decision.history.run_count + loads <= records.contract.max_runs_per_sample
 
   booked_reads(runs, sample.id) == reads
-    and loads == reads.ceil_div(recipe.reads_per_run)
+    and loads == loads_to_repeat(decision, records)
     and (loads == 0 or is_possible)
     and every run in runs {
       every load in run.loads {
@@ -256,7 +257,16 @@ pub spec fn reads_to_repeat(decision: Decision, records: Records) -> Int {
   recipe = records.recipes.get(decision.sample.recipe) else return 0
   match decision.status {
     :short(Shortfall { missing, remedy: :free_repeat | :paid_repeat(_), .. }) =>
-      reads_to_book(records.contract, recipe, decision.sample, decision.history, missing)
+      reads_to_book(records.contract, recipe, missing)
+    else => 0
+  }
+}
+
+pub spec fn loads_to_repeat(decision: Decision, records: Records) -> Int {
+  recipe = records.recipes.get(decision.sample.recipe) else return 0
+  match decision.status {
+    :short(Shortfall { missing, remedy: :free_repeat | :paid_repeat(_), .. }) =>
+      missing.ceil_div(recipe.reads_per_run)
     else => 0
   }
 }

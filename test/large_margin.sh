@@ -1,5 +1,5 @@
 #!/bin/sh
-# Books 100,000 samples with a margin, which must change only the top-up runs and their material.
+# Books 100,000 samples with a margin, which must change only the top-up runs' reads.
 set -e
 
 python3 - <<'PYTHON'
@@ -11,7 +11,7 @@ for plate in range(1000):
                 "promised_reads": 20_000_000, "prepaid": 200, "material_left": 10 * (well % 3),
                 "is_own_risk": well % 2 == 0, "max_extra_charge": 80}
                for well in range(100)]
-    # These need a second load for their margin, and half of them have no material for it.
+    # These have no room for all their margin, and half of them have material for a second load.
     if plate % 10 == 0:
         samples[1].update(promised_reads=790_000_000, material_left=10 + plate % 20)
     orders.append({"id": f"O{plate}", "customer": "Kew", "samples": samples})
@@ -50,8 +50,9 @@ def material(path):
 after, cut = material("booked.json"), 0
 for id, before in material("margin.json").items():
     wanted = (missing.get(id, 0) * 125 + 99) // 100
-    assert sum(loads[id]) == min(wanted, before // 10 * 800_000_000)
+    assert sum(loads[id]) == min(wanted, 800_000_000)
+    assert len(loads[id]) == (id in missing)
     assert after[id] == before - 10 * len(loads[id])
     cut += sum(loads[id]) < wanted
-assert cut == 50 and sum(len(reads) == 2 for reads in loads.values()) == 50
+assert cut == 100
 PYTHON

@@ -196,3 +196,78 @@ proof fn no_repeats_need_no_runs(settled: Settlement, records: Records) {
     prove booked_loads(settled.top_up_runs, settled.top_up_runs[0].loads[0].sample) > 0
   }
 }
+
+// Entering a settlement doesn't depend on the contract.
+proof fn entered_alike(
+  first: Booking,
+  second: Booking,
+  settled: Settlement,
+  resettled: Settlement,
+  records: Records,
+  other: Records,
+  date: time.Date,
+) {
+  require identical(other, Records { ..records, contract: other.contract })
+  require is_booking_of(first, settled, records, date),
+    is_booking_of(second, resettled, other, date)
+  require settled.orders == resettled.orders
+
+  claim first.records.orders == second.records.orders
+
+  prove every i in 0..records.orders.size {
+    first.records.orders[i] == second.records.orders[i]
+  } by {
+    prove every j in 0..records.orders[i].samples.size {
+      first.records.orders[i].samples[j] == second.records.orders[i].samples[j]
+    }
+  }
+}
+
+// A sample's loads follow from its decision, and giving the runs their ids leaves them alone.
+proof fn loaded_alike(
+  first: Booking,
+  second: Booking,
+  settled: Settlement,
+  resettled: Settlement,
+  records: Records,
+  other: Records,
+  date: time.Date,
+) {
+  require identical(other, Records { ..records, contract: other.contract })
+  require is_booking_of(first, settled, records, date),
+    is_booking_of(second, resettled, other, date)
+  require settled.orders == resettled.orders
+  require every i, order in records.orders { is_settled(settled.orders[i], order, records) }
+  require every order in settled.orders {
+    every decision in order.decisions { is_booked(decision, settled.top_up_runs, records) }
+  }
+
+  require every order in resettled.orders {
+    every decision in order.decisions { is_booked(decision, resettled.top_up_runs, other) }
+  }
+
+  claim every order in records.orders {
+    every sample in order.samples {
+      booked_loads(first.settlement.top_up_runs, sample.id)
+        == booked_loads(second.settlement.top_up_runs, sample.id)
+    }
+  }
+
+  prove every id: Text {
+    booked_loads(first.settlement.top_up_runs, id) == booked_loads(settled.top_up_runs, id)
+  }
+
+  prove every id: Text {
+    booked_loads(second.settlement.top_up_runs, id) == booked_loads(resettled.top_up_runs, id)
+  }
+
+  prove every i in 0..records.orders.size {
+    every j in 0..records.orders[i].samples.size {
+      id: Text = records.orders[i].samples[j].id
+      booked_loads(settled.top_up_runs, id) == booked_loads(resettled.top_up_runs, id)
+    }
+  } by {
+    prove is_booked(settled.orders[i].decisions[j], settled.top_up_runs, records)
+    prove is_booked(resettled.orders[i].decisions[j], resettled.top_up_runs, other)
+  }
+}
