@@ -239,12 +239,26 @@ test "a booking with bad options or files exits with 2, and changes no file" wit
   })
 }
 
-test "a booking whose settlement can't be printed isn't kept" with scenarios {
+// Runs a command with nobody reading its output.
+fn run_unread(arguments: Str) -> CommandResult {
+  process = start_command(arguments)
+  process.close_output()
+  exit_code = process.wait_for_exit(2m) else panic("the command didn't end")
+  CommandResult { exit_code, stderr: process.stderr() }
+}
+
+test "a booking whose settlement can't be printed is kept, and says how to print it again"
+    with scenarios {
   with_tool(() => {
-    process = start_command(book_spring)
-    process.close_output()
-    expect process.wait_for_exit(1m) == 2
-    expect read_file("new.json") is none
+    stderr = "shortfall: the records were saved as \"new.json\" but the settlement wasn't printed "
+      + "in full (standard output: it's closed). Booking the old records on the same date, under "
+      + "another name, prints it again\n"
+    expect run_unread(book_spring) == CommandResult { exit_code: 2, stderr }
+
+    again = run_command("spring.json --book 2026-03-10 --save again.json")
+    expect again.stdout
+      == spring_report.utf8_lossy().replace("Top-up run ", "Top-up run T-2026-03-10-")
+    expect read_file("new.json") == read_file("again.json")
   })
 }
 
