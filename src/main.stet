@@ -35,7 +35,9 @@ const exit_io_error: u8 = 2
 
 fn main() -> u8 {
   claim never panics
-  claim never uses files except [files.read, io.save_new, io.remove]
+
+  // No file is removed or changed, since `io.save_new` only takes a name that's free.
+  claim never uses files except [files.read, io.save_new]
 
   options = cli.read<Options>("shortfall") catch e { return cli.report(e) }
   carry_out(options) catch e {

@@ -1,4 +1,5 @@
 // These tests run the real main on a simulated machine.
+import sim
 import server/scenarios {
   CommandResult, DiskFault, check_all_or_nothing, check_concurrent, read_file, run_command,
   set_disk_fault, start_command, write_file,
@@ -288,6 +289,29 @@ test "a failing disk doesn't cost an earlier booking its file" with scenarios {
     expect run_command(book_spring).exit_code == 2
     set_disk_fault(:ok)
     expect saved_records("new.json") == book(spring_records(), march(10)).records
+  })
+}
+
+test "a file that's put at NEW during a step stays, whatever then fails" with scenarios {
+  step = each(book_spring, enter_spring)
+  operation = each(1..=24)
+  fault = each(DiskFault.ok, :full, :error)
+  with_results(() => {
+    // This is the hardest file to tell from the step's own, since it has the same bytes.
+    expect run_command(step.replace("new.json", "twin.json")).exit_code == 0
+    twin = read_file("twin.json") else panic("that was saved")
+    (_, put) = sim.pause_at_file_operation(
+      operation,
+      1m,
+      () => run_unread(step),
+      _ => {
+        write_file("new.json", twin)
+        set_disk_fault(fault, optional: true)
+      },
+    )
+
+    if operation == 24 { expect put is none }  // So no operation was left out.
+    if put is not none { expect read_file("new.json") == twin }
   })
 }
 
