@@ -1,5 +1,11 @@
 # Notes
 
+## Open question for the owner
+- **May a file stay at NEW if the disk fails just after it gets that name?** Such a failure should save
+  nothing, but that takes a removal, and a removal can hit a file that someone else has just put there. Rule 13
+  comes first, so the file stays, whole. The step exits with 2, prints no settlement, and says that the records
+  may have been saved.
+
 ## What must always hold
 1. Reads from every accepted run count once toward my sample's promise, and no others count.
 2. A sample sent at my own risk never earns a free repeat unless a whole run that it was on failed.
@@ -18,8 +24,8 @@
 11. Entering results never changes a finished run, or which samples were on a run.
 12. Booking adds runs and changes `material_left`, `extra_paid` and `refunded`, and results change their own
     pending runs. Neither loses or alters anything else in my records, and what they save can be settled.
-13. No file is ever overwritten or left half written. A step that's refused saves nothing and prints no
-    settlement.
+13. No step ever removes or changes a file that it didn't write, leaves one half written, or says that nothing
+    was saved when something was. A step that's refused saves nothing and prints no settlement.
 14. The margin never changes who bears a shortfall, which remedy it gets, or any amount on an invoice.
     With any margin, my repeat takes as many loads, and as much material, as with none.
 15. With no margin, or a margin of 0, a repeat is booked for exactly its missing reads.
@@ -60,5 +66,4 @@
   64 bits. Of several bad results, the first is named.
 - An accepted result needs `yields` even if its run has no samples.
 - Saved records are laid out afresh. A field that has a default is written out, and a null is left out.
-- If a booking's settlement can't be printed, the saved records are removed again.
 - `--json` makes no difference to `--results`.

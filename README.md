@@ -23,7 +23,13 @@ Those save nothing. This is the whole round, in which each step saves the record
     tmp/main tmp/finished.json --book 2026-03-13 --save tmp/booked-again.json
 
 It exits with 1 for bad records, a refused date or bad results, and with 2 for a bad option, or input or
-output that fails. A step that fails saves nothing. The file after `--save` must not exist yet.
+output that fails. NEW, the file after `--save`, must not exist yet. No step removes or changes a file.
+
+A step that fails saves nothing, with two exceptions. Each exits with 2, and its message says so:
+- **A booking whose output is lost stays saved.** To print its settlement again, book the old records on the
+  same date, under another name.
+- If the disk fails just after NEW gets its name, the file is there but may not survive a power cut. Do the
+  step again under another name.
 
 To use the library in another project, run `stet add DIR lab/shortfall` there, with this folder as DIR.
 [shortfall.stet](shortfall.stet) lists what it offers. Build or decode a `Records`, and call `settle`:
@@ -173,6 +179,9 @@ These are proved too:
   those sums doesn't fit.
 - `settle`, `book`, `enter_results` and writing the report always finish. Neither they nor the command can
   panic. That assumes that memory doesn't run out, and that the system's input and output don't panic.
+- The command changes files only through Stet's `io.save_new`, which takes a name only if it's free. So it
+  removes and overwrites no file. That relies on the disk being able to refuse a name that's taken, which
+  some shared folders can't.
 - The command prints a booking only after it has saved a file. That the file holds the booked records is
   only tested.
 
@@ -196,9 +205,9 @@ id was taken.
   have no `booked`. This holds only if no load gave more than was asked of it.
 - That a margin of 0 gives the same report and JSON as no margin.
 - That a booking isn't refused by its own last check.
-- That no file is overwritten or left half written, and that a step which reports a failure saves nothing.
-  The tests try a failing disk, a kill, a power cut and two commands at once. A booking that's killed or
-  interrupted may be saved whole without being printed. If so, remove the new file and book again.
+- That no file is left half written, and that a step which fails saves nothing unless it says otherwise. The
+  tests try a failing disk, a kill, a power cut, lost output and two commands at once. A booking that's killed
+  or interrupted may be saved whole without being printed, and can be printed again as above.
 - Reading and writing JSON, the words and numbers in the report, the messages and the exit codes.
 
 Generated records are also compared with a plain model of the contract, reasons included, and so are

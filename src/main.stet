@@ -30,6 +30,16 @@ Options is cli.Cli {
   save as "--save NEW"
 }
 
+// The disk failed during a save, which may have been after the file got its name.
+type UnsureSave { cause: io.Error }
+
+UnsureSave is Shown {
+  fn text(self) -> Text {
+    "{@cause}. The records may have been saved there, but not safely, so do this step again "
+      + "under another name"
+  }
+}
+
 const exit_refused: u8 = 1
 const exit_io_error: u8 = 2
 
@@ -41,7 +51,8 @@ fn main() -> u8 {
 
   options = cli.read<Options>("shortfall") catch e { return cli.report(e) }
   carry_out(options) catch e {
-    return complain(if e is io.Error(_) { exit_io_error } else { exit_refused }, "{e}")
+    exit_code = if e is io.Error(_) | UnsureSave(_) { exit_io_error } else { exit_refused }
+    return complain(exit_code, "{e}")
   }
 }
 
@@ -62,19 +73,17 @@ fn carry_out(options: Options) -> u8 {
   0
 }
 
-// It saves first, so that nobody acts on a settlement that isn't in the records. And records whose
-// settlement nobody has seen are removed, since they'd say that its refunds had been made.
+// It saves first, so that nobody acts on a settlement that isn't in the records.
 fn book_and_print(records: Records, date: time.Date, new: Path, as_json: Bool) -> u8 {
   claim before print(_, _) { io.save_new returned _ }
 
   booking = book(records, date)
   save(new, booking.records)
   print(booking.settlement, as_json) catch lost {
-    io.remove(new) catch e {
-      return complain(exit_io_error, "output was lost: {lost}, but the records were saved: {e}")
-    }
-
-    return complain(exit_io_error, "output was lost, so nothing was saved: {lost}")
+    message = "the records were saved as \"{new.display()}\" but the settlement wasn't printed in "
+      + "full ({lost.unquoted()}). Booking the old records on the same date, under another name, "
+      + "prints it again"
+    return complain(exit_io_error, message)
   }
 
   0
@@ -89,13 +98,10 @@ fn enter_and_save(records: Records, results_json: [u8], new: Path) -> u8 {
   0
 }
 
+// A file that's there after a failure stays, since it may be someone else's.
 fn save(new: Path, records: Records) {
-  if io.exists(new) { fail io.error(new, :exists) }
-  contents = json.pretty(json.encode(records)) + "\n"
-  io.save_new(new, contents) catch e {
-    // A disk can fail after the file has its name. That was free, so a file like this one is ours.
-    left_behind = io.read(new) catch _ { fail e }
-    if e.reason != :exists and left_behind == contents.bytes { io.remove(new, durable: false) }
+  io.save_new(new, json.pretty(json.encode(records)) + "\n") catch e {
+    if e.reason == :other { fail UnsureSave { cause: e } }
     fail e
   }
 }

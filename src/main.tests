@@ -267,17 +267,35 @@ test "whatever fails, a booking is saved whole or not at all" with scenarios {
   with_tool(() => check_all_or_nothing(book_spring))
 }
 
-test "a booking that the disk fails at any point saves and prints nothing" with scenarios {
+// A save syncs its file, gives it its name, and then syncs the folder.
+test "a booking that the disk fails prints nothing, and saves nothing until its file has its name"
+    with scenarios {
   passing = each(0..4)
   with_tool(() => {
     set_disk_fault(:error_after(passing), optional: true)
     output = run_command(book_spring)
     set_disk_fault(:ok)
-    if output.exit_code == 0 {
-      expect saved_records("new.json") == book(spring_records(), march(10)).records
+    if passing < 2 {
+      stderr = "shortfall: \"new.json\": the system reported an error. The records may have been "
+        + "saved there, but not safely, so do this step again under another name\n"
+      expect output == CommandResult { exit_code: 2, stderr }
     } else {
-      expect (output.exit_code, output.stdout, read_file("new.json")) == (2, "", none)
+      expect output.exit_code == 0
     }
+
+    if passing == 0 {
+      expect read_file("new.json") is none
+    } else {
+      expect saved_records("new.json") == book(spring_records(), march(10)).records
+    }
+  })
+}
+
+test "a step that finds the disk full saves and prints nothing" with scenarios {
+  step = each(book_spring, enter_spring)
+  with_results(() => {
+    set_disk_fault(:full)
+    expect failure(2, step) == "shortfall: \"new.json\": the disk is full\n"
   })
 }
 
