@@ -391,6 +391,42 @@ test "once a settlement is booked, nothing more is owed" (world: World) {
   }
 }
 
+// One run gets this outcome, and each of its samples this many million reads.
+data Correction { run: Several, outcome: Outcome, reads: Few }
+
+test "however runs are corrected between bookings, refunds add up to what's due and no more" (
+  world: World,
+  corrections: [Correction; 4],
+) {
+  var records = world.records()
+  for round, correction in corrections {
+    at = correction.run % records.runs.size
+    edit corrected = records.runs[at]
+    corrected.outcome = correction.outcome
+    corrected.yields =
+      Map.of(corrected.yields.keys(), id => (id, Reads(correction.reads * million)))
+
+    booking = book(records, march(5 + round))
+    for i, order in records.orders {
+      for j, sample in order.samples {
+        line = booking.settlement.orders[i].invoice.lines[j]
+        before = (sample.refunded else 0).units
+        after = (booking.records.orders[i].samples[j].refunded else 0).units
+        expect after == before + line.refund.units
+        if after > 0 { expect after == max(before, refund_due(records, sample)) }
+      }
+    }
+
+    records = booking.records
+  }
+}
+
+// What the center would owe in cents if it didn't repeat this sample, and had refunded nothing yet.
+fn refund_due(records: Records, sample: Sample) -> Int {
+  spent = Sample { ..sample, material_left: 0, refunded: none }
+  model(records, spent).refund
+}
+
 test "a date is refused just when the model says, for the run that's named" (
   world: World,
   day: Few,

@@ -321,14 +321,14 @@ spec fn customer_bears(sample: Sample, records: Records) -> Bool {
 // top-up runs, since those are what people act on, and not by the decision that led to them.
 pub spec fn is_unharmed(sample: Sample, line: Line, runs: [TopUpRun], records: Records) -> Bool {
   missing = sample.promised_reads - accepted_reads(records.runs, sample.id)
+  refunded = (sample.refunded else 0).units
   is_short = missing > 0
-    and (sample.refunded else 0) == 0
     and (any run in records.runs { run.yields.has(sample.id) })
     and not (any run in records.runs { was_on(run, sample.id, :pending) })
   booked = booked_reads(runs, sample.id)
   if not is_short { return booked == 0 and line.refund == 0 and line.charge == 0 }
 
-  is_covered = covers(booked, missing, records.contract.repeat_margin_percent)
+  is_covered = refunded == 0 and covers(booked, missing, records.contract.repeat_margin_percent)
   if customer_bears(sample, records) {
     // Whatever the rule for ending a failure is, it can't end before anything has been done.
     if awaits_a_repeat(records.runs, sample.id) { return false }
@@ -342,9 +342,14 @@ pub spec fn is_unharmed(sample: Sample, line: Line, runs: [TopUpRun], records: R
   }
 
   is_repeated = is_covered and line.refund == 0
+
+  // All its refunds together return the charges and a full share of the price. A new one never takes
+  // them a whole cent above that, so nothing is refunded twice.
+  share = refunded + line.refund.units - sample.extra_paid.units
   is_refunded = booked == 0
     and line.refund <= line.paid
-    and line.refund.units * sample.promised_reads >= sample.prepaid.units * missing
+    and share * sample.promised_reads >= sample.prepaid.units * missing
+    and (line.refund == 0 or (share - 1) * sample.promised_reads < sample.prepaid.units * missing)
   line.charge == 0 and (is_repeated or is_refunded)
 }
 
