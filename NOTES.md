@@ -29,6 +29,8 @@
 14. The margin never changes who bears a shortfall, which remedy it gets, or any amount on an invoice.
     With any margin, my repeat takes as many loads, and as much material, as with none.
 15. With no margin, or a margin of 0, a repeat is booked for exactly its missing reads.
+16. If I'm refunded for the center's shortfall, my refunds add up to at least what's due for the reads now
+    missing, never exceed what I paid, and none is made twice.
 
 ## Other rules
 - A sample that failed its incoming check is at the customer's risk, with or without a waiver, and a waiver
@@ -43,13 +45,13 @@
 - Samples from different orders and customers may share a top-up run, and a run needn't be full.
 - A repeat that takes several loads has one margin, on all its missing reads.
 - Reads above one sample's promise don't make up for another's shortfall, and aren't charged for.
-- Any `refunded` above 0 closes a sample, even a cent. A `refunded` of 0 is the same as none.
+- A `refunded` of 0 is the same as none. A sample that has never been run is "not run yet", even if it's refunded.
 - Failed and pending runs count toward `max_runs_per_sample`.
 - A reading that equals the contract's minimum passes the incoming check.
 - If several grounds decide who bears a shortfall, the one given is the first of: a failed run, a waiver
   and a failed check.
-- If several things prevent a repeat, the reason given is the first of: a retired recipe, the run limit,
-  too little material, and then a small shortfall or the customer's agreement.
+- If several things prevent a repeat, the reason given is the first of: an earlier refund, a retired recipe,
+  the run limit, too little material, and then a small shortfall or the customer's agreement.
 - Invisible characters are the control characters, and those that Unicode calls default-ignorable. A space is
   any that Unicode calls white space. An id or a customer's name that has only those and spaces is blank.
 - Two tags, or two run ids, are the same if they differ only in whether an accent was typed as one character

@@ -94,6 +94,11 @@ for the loads that would cover all its missing reads.
 A refund is the missing reads' share of `prepaid`, plus any `extra_paid`. A charge is the fee for each
 load, plus the price of the missing reads. Both are rounded up to a cent.
 
+**A sample that has been refunded is never repeated or charged, but may be owed more,** as when its run is
+later corrected. If it's missing reads, has no run pending and the center bears that, its refund is worked out
+as above. If that's more than its `refunded`, it gets the difference, and the reason is "refunded in part"
+(`refunded_in_part` in the JSON). Otherwise it's "already refunded". No refund is ever taken back.
+
 **A repeat is booked with a margin** if the contract has a `repeat_margin_percent`, which is a whole number
 from 0 to 100, and 0 if it's left out. Every repeat, free or paid, is booked for its missing reads plus that
 percent of them, rounded up to a whole read. So with 25, a sample that's missing 12,000,000 reads is booked
@@ -119,7 +124,7 @@ time. `--book DATE` enters all of it:
   its samples has a yield of 0. Its id is `T-DATE-N`, where N counts from 1 and skips any id that's taken.
   That id heads it in the report, and is its `id` in the JSON.
 - Each load takes `material_per_load` from its sample's `material_left`.
-- A charge is added to `extra_paid`, and a refund goes in `refunded`.
+- A charge is added to `extra_paid`, and a refund to `refunded`.
 
 DATE is refused if it's earlier than the `date` of an accepted or failed run. So is the very day of a failed
 run, if one of its samples is being repeated, since that booking wouldn't count as its repeat.
@@ -133,8 +138,9 @@ gets the earlier of its old and new dates.
 A result is refused if its run is unknown, is already finished or is named twice, if its samples are wrong,
 or if it's dated before the run's `booked`. One bad result stops them all.
 
-**`refunded` is only for a settlement's refund.** Any amount above 0 there closes the sample, so a goodwill
-credit that's entered there would cost the customer any repeat or refund that they're still owed.
+**`refunded` is only for a settlement's refund.** Any amount above 0 there rules out a repeat, and counts toward
+the sample's refund. So a goodwill credit that's entered there would cost the customer a repeat that they're
+still owed.
 
 ## What's proved, and what's tested
 These are proved of every settlement that `settle` returns:
@@ -143,12 +149,14 @@ These are proved of every settlement that `settle` returns:
 - A sample's delivered reads are the sum over its accepted runs, each counted once.
 - A sample at the customer's risk gets no free repeat or refund unless a whole run that it was on failed.
 - If a short sample lost a load to a failed run, and has been on no accepted run booked after that day, the
-  center bears its shortfall, unless it has been refunded already.
+  center bears its shortfall.
 - A shortfall that the center bears is booked in full or refunded, never both, and is never charged for.
 - Every sample's status, bearer, remedy and amount are as described above. The reason that's given is
   true, and is the first that applies, in the order in NOTES.md.
-- A refund is never more than was paid, and a refunded sample gets nothing more. A charge is above zero,
-  comes with a booked repeat, and keeps the sample's charges within the agreed limit.
+- If the center bears a shortfall and doesn't repeat it, the sample's refunds add up to at least what's due
+  for the reads now missing. A new refund never takes them above that, or above what was paid. A refunded
+  sample is never repeated or charged.
+- A charge is above zero, comes with a booked repeat, and keeps the sample's charges within the agreed limit.
 - Each repeat is booked for all its missing reads, plus as much of its margin as fits in the loads that
   those need. Nothing else is booked.
 - A repeat is booked under its own tag and recipe, in the fewest loads that hold its missing reads. The sample

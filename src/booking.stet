@@ -118,7 +118,7 @@ fn sample_after(decision: Decision, records: Records) -> Sample {
       ..loaded(decision, shortfall.missing, records),
       extra_paid: sample.extra_paid + charge.amount,
     }
-    :refund(refund) => Sample { ..sample, refunded: refund.amount }
+    :refund(refund) => Sample { ..sample, refunded: (sample.refunded else 0) + refund.amount }
     :price_stands(_) => sample
   }
 }
@@ -217,10 +217,16 @@ spec fn is_sample_entered(
 ) -> Bool {
   remedy = if decision.status is :short(shortfall) { shortfall.remedy } else { none }
   charge = if remedy is some(:paid_repeat(asked)) { asked.amount.units } else { 0 }
-  refunded: Price? = if remedy is some(:refund(given)) { given.amount } else { sample.refunded }
+  is_refund_entered = if remedy is some(:refund(given)) {
+    after.refunded is some(total)
+      and total.units == (sample.refunded else 0).units + given.amount.units
+  } else {
+    after.refunded == sample.refunded
+  }
+
   after.material_left.units == sample.material_left.units - material_for(decision, records)
     and after.extra_paid.units == sample.extra_paid.units + charge
-    and after.refunded == refunded
+    and is_refund_entered
     and after.prepaid == sample.prepaid
     and after == Sample {
       ..sample,

@@ -121,10 +121,25 @@ fn model(records: Records, sample: Sample) -> Expected {
   missing = sample.promised_reads - delivered
   if runs.is_empty() { return Expected { delivered, status: :not_run } }
   if missing <= 0 { return Expected { delivered, status: :met } }
-  if (sample.refunded else 0) > 0 { return Expected { delivered, status: :already_refunded } }
-  if runs.any(run => run.outcome == :pending) { return Expected { delivered, status: :running } }
 
   recipe = records.recipes[sample.recipe]
+  ground = model_ground(sample, recipe, runs)
+  is_waiting = runs.any(run => run.outcome == :pending)
+  var share = 0
+  while share * sample.promised_reads < sample.prepaid.units * missing { share += 1 }
+  owed = share + sample.extra_paid.units
+  if sample.refunded is some(had) and had > 0 {
+    if not is_waiting and ground is :center_risk | :run_failed and owed > had.units {
+      rest = owed - had.units
+      status = short_by(missing, ground, refund(Amount.units(rest), :refunded_in_part))
+      return Expected { delivered, status, refund: rest }
+    }
+
+    return Expected { delivered, status: :already_refunded }
+  }
+
+  if is_waiting { return Expected { delivered, status: :running } }
+
   var loads = 1
   while loads * recipe.reads_per_run < missing { loads += 1 }
 
@@ -139,7 +154,6 @@ fn model(records: Records, sample: Sample) -> Expected {
   // The margin gets only the room that's left in those loads.
   extra = missing * records.contract.repeat_margin_percent
   reads = min(missing + extra / 100 + Int(extra % 100 > 0), loads * recipe.reads_per_run)
-  ground = model_ground(sample, recipe, runs)
   if ground is :waiver | :failed_check {
     charge = 2 * loads + missing / million
     if sample.max_extra_charge is some(limit) {
@@ -161,9 +175,6 @@ fn model(records: Records, sample: Sample) -> Expected {
   }
 
   if obstacles.first() is some(reason) {
-    var share = 0
-    while share * sample.promised_reads < sample.prepaid.units * missing { share += 1 }
-    owed = share + sample.extra_paid.units
     status = short_by(missing, ground, refund(Amount.units(owed), reason))
     return Expected { delivered, status, refund: owed }
   }
@@ -253,7 +264,7 @@ fn carry_out(edit records: Records, settled: Settlement) {
       edit sample = records.orders[i].samples[j]
       sample.extra_paid += line.charge
       if order.decisions[j].status is :short(Shortfall { remedy: :refund(_), .. }) {
-        sample.refunded = line.refund
+        sample.refunded = (sample.refunded else 0) + line.refund
       }
     }
   }
@@ -362,7 +373,7 @@ test "a booking enters what the model says, and changes nothing else" (world: Wo
       sample.material_left -= records.recipes[sample.recipe].material_per_load * owed.loads
       sample.extra_paid += Amount.units(owed.charge)
       if owed.status is :short(Shortfall { remedy: :refund(_), .. }) {
-        sample.refunded = Amount.units(owed.refund)
+        sample.refunded = (sample.refunded else 0) + Amount.units(owed.refund)
       }
     }
   }

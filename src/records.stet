@@ -67,12 +67,12 @@ pub data Sample {
   is_own_risk: Bool = false,        // The customer signed a waiver.
   max_extra_charge: Price? = none,  // This is none unless the customer agreed to extra work.
   extra_paid: Price = 0,            // What earlier settlements charged for extra work.
-  refunded: Price? = none,          // What an earlier settlement refunded.
+  refunded: Price? = none,          // What earlier settlements refunded.
 }
   where prepaid.checked_add(extra_paid) is not none, "the payments are too large to add up",
     (refunded else 0) - extra_paid <= prepaid, "more was refunded than was paid"
 
-// A refund closes a sample. Records may say "nothing" as 0, which mustn't.
+// A refund rules out any repeat. Records may say "nothing" as 0, which mustn't.
 pub fn Sample.is_refunded(self) -> Bool { @refunded is some(amount) and amount > 0 }
 
 // What the center holds for this sample.

@@ -20,6 +20,7 @@ pub Remedy is Json { tag = :member("kind") }
 
 // A reason not to repeat a sample.
 pub type Obstacle =
+  | refunded_in_part
   | recipe_retired
   | run_limit
   | too_little_material
@@ -34,16 +35,29 @@ pub fn decide(contract: Contract, recipe: Recipe, sample: Sample, history: Histo
 
   if history.run_count == 0 { return :not_run }
   missing = PositiveReads.of(sample.promised_reads - history.delivered) else return :met
-  if sample.is_refunded() { return :already_refunded }
-  if history.is_on_pending_run { return :running }
+  if history.is_on_pending_run {
+    return if sample.is_refunded() { :already_refunded } else { :running }
+  }
 
   ground = ground_for(contract, sample, history.has_open_failure(sample, recipe))
+  if sample.is_refunded() { return status_after_refund(sample, missing, ground) }
+
   obstacle = obstacle_to_repeat(contract, recipe, sample, history, missing)
   remedy = match ground.bearer {
     :center => center_remedy(contract, sample, missing, obstacle)
     :customer => customer_remedy(recipe, sample, missing, obstacle)
   }
 
+  :short(Shortfall { missing, ground, remedy })
+}
+
+// A refunded sample is never repeated or charged, but more of its refund may have become due.
+fn status_after_refund(sample: Sample, missing: PositiveReads, ground: Ground) -> Status {
+  require missing <= sample.promised_reads
+
+  rest = refund_for(sample, missing) - (sample.refunded else 0)
+  if ground.bearer == :customer or rest <= 0 { return :already_refunded }
+  remedy = Remedy.refund(Refund { amount: rest, reason: :refunded_in_part })
   :short(Shortfall { missing, ground, remedy })
 }
 
@@ -123,18 +137,24 @@ pub spec fn is_fair(
   missing = sample.promised_reads - history.delivered
   if history.run_count == 0 { return status is :not_run }
   if missing <= 0 { return status is :met }
-  if (sample.refunded else 0) > 0 { return status is :already_refunded }
-  if history.is_on_pending_run { return status is :running }
-  :short(shortfall) = status else return false
 
   is_excused = history.has_open_failure(sample, recipe)
   customer_bears = is_at_customer_risk(contract, sample) and not is_excused
+  refunded = (sample.refunded else 0).units
+  due = (sample.prepaid.units * missing).ceil_div(sample.promised_reads) + sample.extra_paid.units
+  if refunded > 0 and (history.is_on_pending_run or customer_bears or due <= refunded) {
+    return status is :already_refunded
+  }
+
+  if history.is_on_pending_run { return status is :running }
+  :short(shortfall) = status else return false
+
   loads = missing.ceil_div(recipe.reads_per_run)
   has_runs_left = history.run_count + loads <= contract.max_runs_per_sample
   has_material = loads * recipe.material_per_load.units <= sample.material_left.units
-  can_repeat = not recipe.is_retired and has_runs_left and has_material
+  is_open = refunded == 0 and not recipe.is_retired
+  can_repeat = is_open and has_runs_left and has_material
   is_small = missing * 100 <= sample.promised_reads * contract.refund_up_to_percent
-  owed = (sample.prepaid.units * missing).ceil_div(sample.promised_reads) + sample.extra_paid.units
   cost = loads * recipe.fee_per_load.units
     + (missing * recipe.price_per_million_reads.units).ceil_div(1_000_000)
   is_agreed =
@@ -144,9 +164,10 @@ pub spec fn is_fair(
   is_explained = match shortfall.remedy {
     :free_repeat | :paid_repeat(_) => true
     :refund(Refund { reason, .. }) | :price_stands(NoRepeat { reason }) => match reason {
-      :recipe_retired => recipe.is_retired
-      :run_limit => not recipe.is_retired and not has_runs_left
-      :too_little_material => not recipe.is_retired and has_runs_left and not has_material
+      :refunded_in_part => refunded > 0
+      :recipe_retired => refunded == 0 and recipe.is_retired
+      :run_limit => is_open and not has_runs_left
+      :too_little_material => is_open and has_runs_left and not has_material
       :small_shortfall => can_repeat and not customer_bears and is_small
       :not_agreed => can_repeat and customer_bears and sample.max_extra_charge is none
       :over_agreed_limit =>
@@ -160,8 +181,9 @@ pub spec fn is_fair(
     and (shortfall.ground.bearer == :customer) == customer_bears
     and match shortfall.remedy {
       :free_repeat => not customer_bears and can_repeat and not is_small
-      :refund(refund) =>
-        not customer_bears and (is_small or not can_repeat) and refund.amount.units == owed
+      :refund(refund) => not customer_bears
+        and (is_small or not can_repeat)
+        and refund.amount.units == due - refunded
       :paid_repeat(charge) =>
         customer_bears and can_repeat and is_agreed and charge.amount.units == cost
       :price_stands(_) => customer_bears and not (can_repeat and is_agreed)
@@ -179,8 +201,7 @@ pub proof fn does_no_harm(
   require is_fair(status, contract, recipe, sample, history)
 
   claim if status is :short(Shortfall { remedy: :refund(Refund { amount, .. }), .. }) {
-    (sample.refunded else 0) == 0
-      and amount.units <= sample.prepaid.units + sample.extra_paid.units
+    (sample.refunded else 0).units + amount.units <= sample.prepaid.units + sample.extra_paid.units
       and (amount > 0 or sample.prepaid == 0)
   }
 

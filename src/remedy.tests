@@ -79,6 +79,21 @@ test "an own-risk sample gets a free repeat or a refund only after a failed run"
   expect case.remedy() == :free_repeat
 }
 
+test "the rest of a refund comes before any other reason, and waits for a pending run" {
+  var case = Case {}
+  case.sample.refunded = 49.99
+  case.sample.material_left = each(0, 10)
+  case.history.run_count = each(1, 4)
+  case.recipe.is_retired = each(false, true)
+  case.terms.refund_up_to_percent = each(0, 25)
+  expect case.remedy() == refund(0.01, :refunded_in_part)
+
+  case.sample.extra_paid = 45
+  expect case.remedy() == refund(45.01, :refunded_in_part)
+  case.history.is_on_pending_run = true
+  expect case.status() == :already_refunded
+}
+
 test "the largest numbers don't overflow" {
   most: Price = Amount.units(Int.max_value())
   var case = own_risk(most)
@@ -90,4 +105,6 @@ test "the largest numbers don't overflow" {
 
   case.history = History { run_count: 4, last_failed: march(1) }
   expect case.remedy() == refund(most, :run_limit)
+  case.sample.refunded = 0.01
+  expect case.remedy() == refund(most - 0.01, :refunded_in_part)
 }

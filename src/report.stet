@@ -53,6 +53,7 @@ fn remedy_text(remedy: Remedy) -> Text {
 }
 
 table obstacle_text(obstacle: Obstacle) -> Str {
+  :refunded_in_part    => "refunded in part"
   :recipe_retired      => "recipe retired"
   :run_limit           => "too many runs"
   :too_little_material => "too little material"

@@ -343,8 +343,8 @@ pub spec fn is_unharmed(sample: Sample, line: Line, runs: [TopUpRun], records: R
 
   is_repeated = is_covered and line.refund == 0
 
-  // All its refunds together return the charges and a full share of the price. A new one never takes
-  // them a whole cent above that, so nothing is refunded twice.
+  // All its refunds together return the charges and a full share of the price. A new one never
+  // takes them a whole cent above that, so nothing is refunded twice.
   share = refunded + line.refund.units - sample.extra_paid.units
   is_refunded = booked == 0
     and line.refund <= line.paid

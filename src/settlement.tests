@@ -69,7 +69,7 @@ test "a repeat that's under way isn't booked again, and its reads count once it'
   expect settle(records).orders[0].decisions[0].status == :met
 }
 
-test "a sample that was refunded gets nothing more" {
+test "a sample that was refunded in full gets nothing more" {
   refunded = Sample { ..sample("a"), refunded: 50 }
   settlement = settle(one_order([refunded], [run("R1", 1, :accepted, [("a", 15_000_000)])]))
   expect settlement.orders[0].decisions[0].status == :already_refunded

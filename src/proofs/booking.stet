@@ -8,7 +8,8 @@ spec fn can_be_entered(decision: Decision, records: Records) -> Bool {
   material_for(decision, records) <= sample.material_left.units and match decision.status {
     :short(Shortfall { remedy: :paid_repeat(charge), .. }) =>
       paid + charge.amount.units <= Int.max_value()
-    :short(Shortfall { remedy: :refund(refund), .. }) => refund.amount.units <= paid
+    :short(Shortfall { remedy: :refund(refund), .. }) =>
+      (sample.refunded else 0).units + refund.amount.units <= paid
     else => true
   }
 }
@@ -57,8 +58,8 @@ proof fn history_after(
   prove identical(booked, runs + booked[runs.size..])
 }
 
-// A sample that was repeated is waiting for its run, one that was refunded is closed, and any other
-// is decided as it was.
+// A sample that was repeated is waiting for its run, one that was refunded has all that's due, and
+// any other is decided as it was.
 proof fn one_is_left_nothing(
   again: Decision,
   again_line: Line,

@@ -139,7 +139,9 @@ proof fn refund_is_a_full_share(decision: Decision, sample: Sample, records: Rec
   require is_decided(decision, sample, records)
 
   claim if decision.status is :short(Shortfall { missing, remedy: :refund(refund), .. }) {
-    refund.amount.units * sample.promised_reads >= sample.prepaid.units * missing
+    share = (sample.refunded else 0).units + refund.amount.units - sample.extra_paid.units
+    share * sample.promised_reads >= sample.prepaid.units * missing
+      and (share - 1) * sample.promised_reads < sample.prepaid.units * missing
   }
 }
 
