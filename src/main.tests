@@ -444,6 +444,25 @@ test "results with bad options or files exit with 2, and change no file" with sc
   })
 }
 
+test "an option that's given twice is refused and named, even with the same value" with scenarios {
+  with_results(() => {
+    write_file("first.json", "[{lost_result}]")
+    write_file("second.json", "[{barley_result}]")
+    for (option, arguments) in [
+      ("--results", "--results first.json --results second.json --save new.json"),
+      ("--results", "--results first.json --save new.json --results=first.json"),
+      ("--book", "--book 2026-03-10 --book=2026-03-11 --save new.json"),
+      ("--book", "--book 2026-03-10 --book 2026-03-10 --save new.json"),
+      ("--save", "--book 2026-03-10 --save a.json --save b.json"),
+      ("--save", "--results first.json --save new.json --save new.json"),
+      ("--json", "--json --json"),
+    ] {
+      expect failure(2, "booked.json {arguments}").contains("{option} was given twice")
+      expect read_file("a.json") is none and read_file("b.json") is none
+    }
+  })
+}
+
 test "whatever fails, results are saved whole or not at all" with scenarios {
   with_results(() => check_all_or_nothing(enter_spring))
 }
