@@ -23,7 +23,8 @@ Those save nothing. This is the whole round, in which each step saves the record
     tmp/main tmp/finished.json --book 2026-03-13 --save tmp/booked-again.json
 
 It exits with 1 for bad records, a refused date or bad results, and with 2 for a bad option, or input or
-output that fails. NEW, the file after `--save`, must not exist yet. No step removes or changes a file.
+output that fails. `--book`, `--results` and `--save` are refused if they're given twice, even with the same
+value. NEW, the file after `--save`, must not exist yet. No step removes or changes a file.
 
 A step that fails saves nothing, with two exceptions. Each exits with 2, and its message says so:
 - **A booking whose output is lost stays saved.** To print its settlement again, book the old records on the

@@ -49,7 +49,7 @@ fn main() -> u8 {
   // No file is removed or changed, since `io.save_new` only takes a name that's free.
   claim never uses files except [files.read, io.save_new]
 
-  options = cli.read<Options>("shortfall") catch e { return cli.report(e) }
+  options = cli.read<Options>("shortfall", reject_repeats: true) catch e { return cli.report(e) }
   carry_out(options) catch e {
     exit_code = if e is io.Error(_) | UnsureSave(_) { exit_io_error } else { exit_refused }
     return complain(exit_code, "{e}")

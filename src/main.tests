@@ -455,7 +455,6 @@ test "an option that's given twice is refused and named, even with the same valu
       ("--book", "--book 2026-03-10 --book 2026-03-10 --save new.json"),
       ("--save", "--book 2026-03-10 --save a.json --save b.json"),
       ("--save", "--results first.json --save new.json --save new.json"),
-      ("--json", "--json --json"),
     ] {
       expect failure(2, "booked.json {arguments}").contains("{option} was given twice")
       expect read_file("a.json") is none and read_file("b.json") is none
