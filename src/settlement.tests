@@ -1,4 +1,6 @@
-import ./fixtures { booked_on, one_order, paid_repeat, price_stands, refund, run, sample }
+import ./fixtures {
+  booked_on, one_order, paid_repeat, price_stands, refund, run, sample, spring_records,
+}
 import ./records { Run }
 import ./remedy { Remedy }
 
@@ -86,6 +88,25 @@ test "a sample that has had 0.00 refunded is still made good" {
 
   records.orders[0].samples[0].material_left = 0
   expect settle(records).remedies() == [refund(200, :too_little_material)]
+}
+
+test "a small shortfall is refunded in place of a repeat only if the refund is above 0.00" {
+  var records = spring_records()
+  records.contract.refund_up_to_percent = 30
+  gift = Sample { ..records.orders[0].samples[1], prepaid: 0 }
+  records.orders[0].samples[1] = gift
+  expect settle(records).remedies()[1] == :free_repeat
+  expect settle(records).top_up_runs[1].loads.map(load => (load.sample, load.reads))
+    == [("barley-2", 6_000_000)]
+
+  for (barley, remedy) in [
+    (Sample { ..gift, prepaid: 0.01 }, refund(0.01, :small_shortfall)),
+    (Sample { ..gift, extra_paid: 5 }, refund(5, :small_shortfall)),
+    (Sample { ..gift, material_left: 5 }, refund(0, :too_little_material)),
+  ] {
+    records.orders[0].samples[1] = barley
+    expect settle(records).remedies()[1] == remedy
+  }
 }
 
 // An own-risk sample was 5 million reads short, and its repeat, which cost 45.00, yielded none.
