@@ -170,7 +170,7 @@ fn model(records: Records, sample: Sample) -> Expected {
     return Expected { delivered, status, charge, reads, loads }
   }
 
-  if 100 * missing <= records.contract.refund_up_to_percent * sample.promised_reads {
+  if owed > 0 and 100 * missing <= records.contract.refund_up_to_percent * sample.promised_reads {
     obstacles.push(:small_shortfall)
   }
 

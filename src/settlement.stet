@@ -350,7 +350,19 @@ pub spec fn is_unharmed(sample: Sample, line: Line, runs: [TopUpRun], records: R
     and line.refund <= line.paid
     and share * sample.promised_reads >= sample.prepaid.units * missing
     and (line.refund == 0 or (share - 1) * sample.promised_reads < sample.prepaid.units * missing)
-  line.charge == 0 and (is_repeated or is_refunded)
+  gets_nothing = booked == 0 and refunded + line.refund.units == 0
+  line.charge == 0
+    and (is_repeated or is_refunded)
+    and not (gets_nothing and can_be_repeated(sample, missing, records))
+}
+
+spec fn can_be_repeated(sample: Sample, missing: Int, records: Records) -> Bool {
+  recipe = records.recipes.get(sample.recipe) else return false
+  loads = missing.ceil_div(recipe.reads_per_run)
+  runs = records.runs.count(run => run.yields.has(sample.id))
+  not recipe.is_retired
+    and runs + loads <= records.contract.max_runs_per_sample
+    and loads * recipe.material_per_load.units <= sample.material_left.units
 }
 
 // All that's missing is booked, and any more is less than a read above the margin.
