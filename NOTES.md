@@ -11,7 +11,8 @@
 2. A sample sent at my own risk never earns a free repeat unless a whole run that it was on failed.
 3. Samples with the same tag never share a top-up run, however its halves are joined: by `+`, `-`, a space or
    nothing.
-4. A shortfall that the center bears is always made good, by a repeat or a refund, and never by both.
+4. A shortfall that the center bears is always made good, by a repeat or a refund, and never by both. If my
+   sample can be repeated, I never get a refund of nothing in its place.
 5. I'm never charged for the center's shortfall or above what I agreed, and never refunded more than I paid.
 6. A repeat that I'm promised can be done: its missing reads are all booked, on runs of its own recipe that
    aren't overfull, and there's material for it.

@@ -89,7 +89,7 @@ for the loads that would cover all its missing reads.
 
 | Borne by | It can be repeated | It can't |
 |-|-|-|
-| the center | A free repeat, or a refund if at most `refund_up_to_percent` of the promise is missing | A refund |
+| the center | A free repeat, or a refund if at most `refund_up_to_percent` of the promise is missing and that refund is above 0.00 | A refund, even of 0.00 |
 | the customer | A paid repeat if `max_extra_charge` covers it. Otherwise the price stands | The price stands |
 
 A refund is the missing reads' share of `prepaid`, plus any `extra_paid`. A charge is the fee for each
@@ -152,6 +152,7 @@ These are proved of every settlement that `settle` returns:
 - If a short sample lost a load to a failed run, and has been on no accepted run booked after that day, the
   center bears its shortfall.
 - A shortfall that the center bears is booked in full or refunded, never both, and is never charged for.
+  Its refunds add up to 0.00 only if the sample cost nothing and can't be repeated.
 - Every sample's status, bearer, remedy and amount are as described above. The reason that's given is
   true, and is the first that applies, in the order in NOTES.md.
 - If the center bears a shortfall and doesn't repeat it, the sample's refunds add up to at least what's due

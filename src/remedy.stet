@@ -87,9 +87,8 @@ fn center_remedy(
 
   amount = refund_for(sample, missing)
   if obstacle is some(reason) { return :refund(Refund { amount, reason }) }
-  if i128(missing) * 100 <= i128(sample.promised_reads) * contract.refund_up_to_percent {
-    return :refund(Refund { amount, reason: :small_shortfall })
-  }
+  is_small = i128(missing) * 100 <= i128(sample.promised_reads) * contract.refund_up_to_percent
+  if is_small and amount > 0 { return :refund(Refund { amount, reason: :small_shortfall }) }
 
   :free_repeat
 }
@@ -154,7 +153,7 @@ pub spec fn is_fair(
   has_material = loads * recipe.material_per_load.units <= sample.material_left.units
   is_open = refunded == 0 and not recipe.is_retired
   can_repeat = is_open and has_runs_left and has_material
-  is_small = missing * 100 <= sample.promised_reads * contract.refund_up_to_percent
+  is_small = due > 0 and missing * 100 <= sample.promised_reads * contract.refund_up_to_percent
   cost = loads * recipe.fee_per_load.units
     + (missing * recipe.price_per_million_reads.units).ceil_div(1_000_000)
   is_agreed =
