@@ -182,6 +182,7 @@ fn Records.validate_runs(self, sample_ids: Set<Text>) {
       run_key(id) returns _ and run_key(id) == key and any done in @runs[..at] { done.id == id }
     }
 
+    // This is what the keys are kept for.
     invariant has_distinct_ids(@runs[..at])
 
     key = run_key(run.id)

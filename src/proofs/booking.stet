@@ -214,14 +214,6 @@ proof fn entered_alike(
   require settled.orders == resettled.orders
 
   claim first.records.orders == second.records.orders
-
-  prove every i in 0..records.orders.size {
-    first.records.orders[i] == second.records.orders[i]
-  } by {
-    prove every j in 0..records.orders[i].samples.size {
-      first.records.orders[i].samples[j] == second.records.orders[i].samples[j]
-    }
-  }
 }
 
 // A sample's loads follow from its decision, and giving the runs their ids leaves them alone.
@@ -268,6 +260,7 @@ proof fn loaded_alike(
       booked_loads(settled.top_up_runs, id) == booked_loads(resettled.top_up_runs, id)
     }
   } by {
+    // The two settlements have the same decision for this sample, which fixes its loads in each.
     prove is_booked(settled.orders[i].decisions[j], settled.top_up_runs, records)
     prove is_booked(resettled.orders[i].decisions[j], resettled.top_up_runs, other)
   }
