@@ -46,7 +46,9 @@
 - Samples from different orders and customers may share a top-up run, and a run needn't be full.
 - A repeat that takes several loads has one margin, on all its missing reads.
 - Reads above one sample's promise don't make up for another's shortfall, and aren't charged for.
-- A `refunded` of 0 is the same as none. A sample that has never been run is "not run yet", even if it's refunded.
+- A `refunded` of 0 is the same as none. A sample that has never been run is "not run yet", even if it's
+  refunded.
+- A change to the contract or a recipe also applies to samples that were run before it.
 - Failed and pending runs count toward `max_runs_per_sample`.
 - A reading that equals the contract's minimum passes the incoming check.
 - If several grounds decide who bears a shortfall, the one given is the first of: a failed run, a waiver
@@ -67,6 +69,7 @@
 - A refund of 0.00 is booked as a `refunded` of 0.00, so the next settlement shows it again.
 - Results are refused if the records couldn't be settled with them, as when a sample's reads wouldn't fit in
   64 bits. Of several bad results, the first is named.
+- A result may be dated any time after its booking, even years ahead. No earlier date can then be booked.
 - An accepted result needs `yields` even if its run has no samples.
 - Saved records are laid out afresh. A field that has a default is written out, and a null is left out.
 - `--json` makes no difference to `--results`.
