@@ -112,6 +112,12 @@ pub fn settle_orders(records: Records) -> List<SettledOrder> {
 
   records.validate()
   histories = Histories(records.runs)
+
+  // Only an order whose sums are too large can fail from here on.
+  prove every order in records.orders {
+    if most_at_stake(order) <= Int.max_value() { settle_order(order, records, histories) succeeds }
+  }
+
   records.orders.map(order => settle_order(order, records, histories))
 }
 
