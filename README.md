@@ -143,6 +143,12 @@ or if it's dated before the run's `booked`. One bad result stops them all.
 the sample's refund. So a goodwill credit that's entered there would cost the customer a repeat that they're
 still owed.
 
+## Limits
+- A change to the contract or a recipe also applies to samples that were run before it.
+- A result may be dated years ahead, so a mistyped year blocks bookings until it's corrected by hand.
+- A sample that's on no run stays "not run yet" and is never made good, even if it can never be run, or was
+  only left out of its run's `yields`.
+
 ## What's proved, and what's tested
 These are proved of every settlement that `settle` returns:
 - No two orders, samples or runs have the same id, and every recipe and sample that's named exists. Nor do
