@@ -1,5 +1,10 @@
 # Notes
 
+## Open question for the owner
+- **Is the 500.00 in case 3 of the tidying ticket a slip for 550.00?** With `barley-3` left out of R1 and a
+  `refunded` of 50.00, O-101's lines have 200.00, 200.00 and 150.00 paid, and no new refund. The program
+  totals those as 550.00. A total of 500.00 would count the refund twice and break rule 6, so it stays.
+
 ## What must always hold
 1. Reads from every accepted run count once toward my sample's promise, even if the run's id is typed again in
    another case or with stray spaces at its ends. No other reads count.

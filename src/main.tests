@@ -626,6 +626,7 @@ test "a corrected yield can add to a refund, but takes none back" with scenarios
       "520.00. The center owes 30.00.",
     ),
     (16_000_000, "16,000,000 already refunded", "550.00. Nothing is owed."),
+    (20_000_000, "20,000,000 promise met", "550.00. Nothing is owed."),
   )
 
   with_corrected_run(
@@ -662,5 +663,99 @@ test "a cent that was refunded leads to the rest and no repeat, if the center be
       report_with_refunded("moss", "0.01"),
       "moss 30,000,000 9,000,000 already refunded",
     )
+  })
+}
+
+test "a change to the contract applies to samples that were run before it" with scenarios {
+  with_tool(() => {
+    stricter = spring().replace(`"min_integrity": 7`, `"min_integrity": 9.5`)
+    printed = run_command("", input: stricter).stdout
+    expect has_row(
+      printed,
+      "barley-2 20,000,000 14,000,000 customer (failed check) price stands: no extra work agreed",
+    )
+    expect printed.cut_text("Top-up run ").1 == """
+      1, PE150
+        Sample  Tag          Reads
+        orchid  CGATGT  30,000,000
+        fern    TGACCA  12,000,000
+
+      """
+  })
+}
+
+test "a sample that's left out of its run's yields isn't run yet, even if it's refunded"
+    with scenarios {
+  with_tool(() => {
+    left_out = spring().replace(`"barley-3": 15000000, `, "")
+    expect has_row(run_command("", input: left_out).stdout, "barley-3 20,000,000 0 not run yet")
+
+    refunded = left_out.replace(`"id": "barley-3"`, `"id": "barley-3", "refunded": 50.00`)
+    printed = run_command("", input: refunded).stdout
+    expect has_row(printed, "barley-3 20,000,000 0 not run yet")
+    expect has_row(printed, "barley-3 150.00 0.00 0.00")
+    expect has_row(printed, "The revised total is 550.00. Nothing is owed.")
+  })
+}
+
+test "a result's mistyped year is entered, and blocks bookings" with scenarios {
+  with_results(() => {
+    write_file("results.json", "[{lost_result.replace("2026-03-12", "2062-03-12")}]")
+    expect run_command("booked.json --results results.json --save late.json") == CommandResult {}
+    expect failure(1, "late.json --book 2026-03-13 --save new.json")
+      == "shortfall: can't book before 2062-03-12, the date of run T-2026-03-10-1\n"
+  })
+}
+
+test "of several bad results, the first is named" with scenarios {
+  with_results(() => {
+    unknown = lost_result.replace("t-2026-03-10-1", "T-9")
+    finished = lost_result.replace("t-2026-03-10-1", "R1")
+    write_file("results.json", "[{unknown}, {finished}]")
+    expect failure(1, enter_spring) == "shortfall: there's a result for the unknown run T-9\n"
+    write_file("results.json", "[{finished}, {unknown}]")
+    expect failure(1, enter_spring) == "shortfall: run R1 is already finished\n"
+  })
+}
+
+test "an accepted result needs yields, even if its run has no samples" with scenarios {
+  var records = spring_records()
+  records.runs.push(run("R4", 10, :pending, []))
+  arguments = "--results results.json --save new.json"
+  with_tool(() => {
+    write_file("results.json", `[{"id": "R4", "date": "2026-03-12", "outcome": "accepted"}]`)
+    expect failure(1, arguments, json.encode(records))
+      == "shortfall: the result for run R4 is accepted, so it needs yields\n"
+
+    write_file(
+      "results.json",
+      `[{"id": "R4", "date": "2026-03-12", "outcome": "accepted", "yields": {}}]`,
+    )
+    expect run_command(arguments, input: json.encode(records)) == CommandResult {}
+    expect saved_records("new.json").runs[3] == booked_on(10, run("R4", 12, :accepted, []))
+  })
+}
+
+test "saved records have each default written out, and no nulls" with scenarios {
+  with_tool(() => {
+    input = spring().replace(`"id": "barley-1"`, `"id": "barley-1", "max_extra_charge": null`)
+    write_file("results.json", "[]")
+    expect run_command("--results results.json --save new.json", input: input) == CommandResult {}
+
+    saved = (read_file("new.json") else panic("that was saved")).words().list().join("")
+    expect saved.contains(
+      `{"id":"barley-1","recipe":"PE150","tag":"ATCACG","promised_reads":20000000,"prepaid":200.00,`
+        + `"material_left":40.000,"is_own_risk":false,"extra_paid":0.00}`
+    )
+    expect saved.contains(`"refund_up_to_percent":0,"repeat_margin_percent":0}`)
+    expect saved.contains(`"is_retired":false}`)
+  })
+}
+
+test "--json may be given twice, but the records may not" with scenarios {
+  with_tool(() => {
+    once = run_command("spring.json --json").stdout
+    expect run_command("spring.json --json --json") == CommandResult { stdout: once }
+    expect failure(2, "spring.json spring.json").contains("too many arguments")
   })
 }
