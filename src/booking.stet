@@ -4,15 +4,15 @@ part proofs/booking
 import time
 import ./history { History, describes }
 import ./invoice { Line, is_line_for }
+import ./promises {
+  is_booked, is_decided, is_for_a_sample, is_settled, loads_to_repeat, margin_changes_no_order,
+}
 import ./records {
   Contract, Name, Order, Percent, PositiveReads, Price, Reads, Reading, Records, Run, Sample,
 }
 import ./remedy { Shortfall, Status, does_no_harm }
 import ./run_ids { run_key }
-import ./settlement {
-  Decision, SettledOrder, Settlement, is_booked, is_decided, is_for_a_sample, is_settled,
-  loads_to_repeat, margin_changes_no_order, settle, settle_orders,
-}
+import ./settlement { Decision, SettledOrder, Settlement, settle, settle_orders }
 import ./top_up { TopUpRun, booked_loads }
 
 // A settlement whose top-up runs have their ids, and the records with it entered.

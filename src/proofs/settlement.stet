@@ -1,6 +1,35 @@
 // The lemmas behind settlement.stet's claims.
 part of settlement
 
+import ../history { open_failure_is_a_lost_run }
+import ../invoice { Line, is_line_for }
+import ../promises { covers }
+import ../records { Recipe, times_listed }
+import ../remedy { Shortfall }
+import ../top_up { fewest_loads, is_plan_for }
+
+spec fn are_repeats_for(repeats: [Repeat], orders: [SettledOrder], records: Records) -> Bool {
+  (every repeat in repeats { repeats_a_sample(repeat, orders) })
+    and (every id: Text { repeats_of(repeats, id) <= times_decided(orders, id) })
+    and every id: Text {
+      reads_asked(repeats, id) == orders.sum(order => owed_reads(order.decisions, id, records))
+    }
+}
+
+spec fn repeats_a_sample(repeat: Repeat, orders: [SettledOrder]) -> Bool {
+  any order in orders {
+    any decision in order.decisions { is_repeat_of(repeat, decision.sample) }
+  }
+}
+
+spec fn is_repeat_of(repeat: Repeat, sample: Sample) -> Bool {
+  repeat.sample == sample.id and repeat.recipe == sample.recipe and repeat.tag == sample.tag
+}
+
+spec fn times_decided(orders: [SettledOrder], id: Text) -> Int {
+  orders.sum(order => order.decisions.count(decision => decision.sample.id == id))
+}
+
 proof fn sums_compare(smaller: [Int], larger: [Int]) {
   require smaller.size == larger.size, every i in 0..smaller.size { smaller[i] <= larger[i] }
 

@@ -1,0 +1,188 @@
+// What `settle` promises, in the terms that its claims use. Nothing here is run.
+import ./history { accepted_reads, awaits_a_repeat, describes, lost_a_run, was_on }
+import ./invoice { Line, adds_up, is_line_for }
+import ./liability { is_at_customer_risk }
+import ./margin { reads_to_book }
+import ./records { Contract, Order, Percent, Records, Sample }
+import ./remedy { Shortfall, is_fair }
+import ./settlement { Decision, SettledOrder, settle }
+import ./top_up { Load, TopUpRun, booked_loads, booked_reads }
+
+// This is the id of a sample whose reads don't fit in 64 bits, or of an order whose cents may not.
+pub spec fn is_too_large(records: Records, id: Text) -> Bool {
+  accepted_reads(records.runs, id) > Int.max_value()
+    or any order in records.orders { order.id == id and most_at_stake(order) > Int.max_value() }
+}
+
+pub spec fn most_at_stake(order: Order) -> Int { order.samples.sum(sample => at_stake(sample)) }
+
+// All that the customer has paid for a sample, and has agreed to pay, in cents.
+pub spec fn at_stake(sample: Sample) -> Int {
+  sample.prepaid.units + sample.extra_paid.units + (sample.max_extra_charge else 0).units
+}
+
+pub spec fn is_settled(settled: SettledOrder, order: Order, records: Records) -> Bool {
+  settled.id == order.id
+    and settled.customer == order.customer
+    and settled.decisions.size == order.samples.size
+    and settled.invoice.lines.size == order.samples.size
+    and adds_up(settled.invoice)
+    and every i, sample in order.samples {
+      is_decided(settled.decisions[i], sample, records)
+        and is_line_for(settled.invoice.lines[i], sample, settled.decisions[i].status)
+    }
+}
+
+pub spec fn is_decided(decision: Decision, sample: Sample, records: Records) -> Bool {
+  decision.sample == sample
+    and describes(decision.history, records.runs, sample.id)
+    and records.recipes.get(sample.recipe) is some(recipe)
+    and is_fair(decision.status, records.contract, recipe, sample, decision.history)
+}
+
+// A repeat has all its missing reads and what fits of their margin, under its own recipe and tag,
+// in the loads that the missing reads need. Its material and its runs left will cover those. Any
+// other sample has no load.
+pub spec fn is_booked(decision: Decision, runs: [TopUpRun], records: Records) -> Bool {
+  sample = decision.sample
+  recipe = records.recipes.get(sample.recipe) else return false
+  reads = reads_to_repeat(decision, records)
+  loads = booked_loads(runs, sample.id)
+  is_possible = not recipe.is_retired
+    and loads * recipe.material_per_load.units <= sample.material_left.units
+    and decision.history.run_count + loads <= records.contract.max_runs_per_sample
+
+  booked_reads(runs, sample.id) == reads
+    and loads == loads_to_repeat(decision, records)
+    and (loads == 0 or is_possible)
+    and every run in runs {
+      every load in run.loads {
+        if load.sample == sample.id { is_load_of(load, sample) }
+      }
+    }
+}
+
+pub spec fn reads_to_repeat(decision: Decision, records: Records) -> Int {
+  recipe = records.recipes.get(decision.sample.recipe) else return 0
+  match decision.status {
+    :short(Shortfall { missing, remedy: :free_repeat | :paid_repeat(_), .. }) =>
+      reads_to_book(records.contract, recipe, missing)
+    else => 0
+  }
+}
+
+pub spec fn loads_to_repeat(decision: Decision, records: Records) -> Int {
+  recipe = records.recipes.get(decision.sample.recipe) else return 0
+  match decision.status {
+    :short(Shortfall { missing, remedy: :free_repeat | :paid_repeat(_), .. }) =>
+      missing.ceil_div(recipe.reads_per_run)
+    else => 0
+  }
+}
+
+pub spec fn owed_reads(decisions: [Decision], id: Text, records: Records) -> Int {
+  decisions.sum(decision => if decision.sample.id == id {
+    reads_to_repeat(decision, records)
+  } else {
+    0
+  })
+}
+
+pub spec fn is_for_a_sample(load: Load, orders: [SettledOrder]) -> Bool {
+  any order in orders {
+    any decision in order.decisions { is_load_of(load, decision.sample) }
+  }
+}
+
+spec fn is_load_of(load: Load, sample: Sample) -> Bool {
+  load.sample == sample.id and load.recipe == sample.recipe and load.tag == sample.tag
+}
+
+// What must never happen to either side. It's judged only by the records, the invoice and the
+// top-up runs, since those are what people act on, and not by the decision that led to them.
+pub spec fn is_unharmed(sample: Sample, line: Line, runs: [TopUpRun], records: Records) -> Bool {
+  missing = sample.promised_reads - accepted_reads(records.runs, sample.id)
+  refunded = (sample.refunded else 0).units
+  is_short = missing > 0
+    and (any run in records.runs { run.yields.has(sample.id) })
+    and not (any run in records.runs { was_on(run, sample.id, :pending) })
+  booked = booked_reads(runs, sample.id)
+  if not is_short { return booked == 0 and line.refund == 0 and line.charge == 0 }
+
+  is_covered = refunded == 0 and covers(booked, missing, records.contract.repeat_margin_percent)
+  if customer_bears(sample, records) {
+    // Whatever the rule for ending a failure is, it can't end before anything has been done.
+    if awaits_a_repeat(records.runs, sample.id) { return false }
+
+    is_left = booked == 0 and line.charge == 0
+    is_bought = is_covered
+      and line.charge > 0
+      and sample.max_extra_charge is some(limit)
+      and sample.extra_paid.units + line.charge.units <= limit.units
+    return line.refund == 0 and (is_left or is_bought)
+  }
+
+  is_repeated = is_covered and line.refund == 0
+
+  // All its refunds together return the charges and a full share of the price. A new one never
+  // takes them a whole cent above that, so nothing is refunded twice.
+  share = refunded + line.refund.units - sample.extra_paid.units
+  is_refunded = booked == 0
+    and line.refund <= line.paid
+    and share * sample.promised_reads >= sample.prepaid.units * missing
+    and (line.refund == 0 or (share - 1) * sample.promised_reads < sample.prepaid.units * missing)
+  gets_nothing = booked == 0 and refunded + line.refund.units == 0
+  line.charge == 0
+    and (is_repeated or is_refunded)
+    and not (gets_nothing and can_be_repeated(sample, missing, records))
+}
+
+spec fn customer_bears(sample: Sample, records: Records) -> Bool {
+  is_at_customer_risk(records.contract, sample)
+    and not (records.recipes.get(sample.recipe) is some(recipe)
+      and lost_a_run(records.runs, sample, recipe))
+}
+
+spec fn can_be_repeated(sample: Sample, missing: Int, records: Records) -> Bool {
+  recipe = records.recipes.get(sample.recipe) else return false
+  loads = missing.ceil_div(recipe.reads_per_run)
+  runs = records.runs.count(run => run.yields.has(sample.id))
+  not recipe.is_retired
+    and runs + loads <= records.contract.max_runs_per_sample
+    and loads * recipe.material_per_load.units <= sample.material_left.units
+}
+
+// All that's missing is booked, and any more is less than a read above the margin.
+pub spec fn covers(booked: Int, missing: Int, margin_percent: Int) -> Bool {
+  booked >= missing and (booked - missing - 1) * 100 < missing * margin_percent
+}
+
+// The specification's own rules, for each decision that `settle` makes.
+pub proof fn keeps_the_promises(decision: Decision, sample: Sample, records: Records) {
+  require is_decided(decision, sample, records)
+
+  claim decision.history.delivered == accepted_reads(records.runs, sample.id)
+  claim if decision.status is :short(Shortfall { remedy: :free_repeat | :refund(_), .. }) {
+    not customer_bears(sample, records)
+  }
+
+  claim if decision.status is :short(Shortfall { remedy: :paid_repeat(_) | :price_stands(_), .. }) {
+    customer_bears(sample, records)
+  }
+}
+
+// Records that differ only in their margin get the same decisions and the same invoices.
+pub proof fn margin_changes_no_order(records: Records, percent: Percent) {
+  spec other = Records {
+    ..records,
+    contract: Contract { ..records.contract, repeat_margin_percent: percent },
+  }
+
+  claim if settle(records) returns first and settle(other) returns second {
+    first.orders == second.orders
+  }
+
+  if settle(records) returns first and settle(other) returns second {
+    prove every i in 0..records.orders.size { first.orders[i] == second.orders[i] }
+  }
+}
