@@ -5,7 +5,8 @@ import time
 import ./history { History, describes }
 import ./invoice { Line, is_line_for }
 import ./promises {
-  is_booked, is_decided, is_for_a_sample, is_settled, loads_to_repeat, margin_changes_no_order,
+  are_booked, are_settled, is_booked, is_decided, is_for_a_sample, is_settled, loads_to_repeat,
+  margin_changes_no_order,
 }
 import ./records {
   Contract, Name, Order, Percent, PositiveReads, Price, Reads, Reading, Records, Run, Sample,

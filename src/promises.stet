@@ -3,10 +3,18 @@ import ./history { accepted_reads, awaits_a_repeat, describes, lost_a_run, was_o
 import ./invoice { Line, adds_up, is_line_for }
 import ./liability { is_at_customer_risk }
 import ./margin { reads_to_book }
-import ./records { Contract, Order, Percent, Records, Sample }
+import ./records { Contract, Order, Percent, Problem, Records, Sample, has_problem, is_sound }
 import ./remedy { Shortfall, is_fair }
 import ./settlement { Decision, SettledOrder, settle }
-import ./top_up { Load, TopUpRun, booked_loads, booked_reads }
+import ./top_up { Load, TopUpRun, booked_loads, booked_reads, is_runnable }
+
+pub spec fn can_be_settled(records: Records) -> Bool {
+  is_sound(records) and every id: Text { not is_too_large(records, id) }
+}
+
+pub spec fn is_true_reason(problem: Problem, records: Records) -> Bool {
+  if problem is :too_large(id) { is_too_large(records, id) } else { has_problem(records, problem) }
+}
 
 // This is the id of a sample whose reads don't fit in 64 bits, or of an order whose cents may not.
 pub spec fn is_too_large(records: Records, id: Text) -> Bool {
@@ -19,6 +27,11 @@ pub spec fn most_at_stake(order: Order) -> Int { order.samples.sum(sample => at_
 // All that the customer has paid for a sample, and has agreed to pay, in cents.
 pub spec fn at_stake(sample: Sample) -> Int {
   sample.prepaid.units + sample.extra_paid.units + (sample.max_extra_charge else 0).units
+}
+
+pub spec fn are_settled(orders: [SettledOrder], records: Records) -> Bool {
+  orders.size == records.orders.size
+    and every i, order in records.orders { is_settled(orders[i], order, records) }
 }
 
 pub spec fn is_settled(settled: SettledOrder, order: Order, records: Records) -> Bool {
@@ -38,6 +51,28 @@ pub spec fn is_decided(decision: Decision, sample: Sample, records: Records) -> 
     and describes(decision.history, records.runs, sample.id)
     and records.recipes.get(sample.recipe) is some(recipe)
     and is_fair(decision.status, records.contract, recipe, sample, decision.history)
+}
+
+pub spec fn are_runnable(runs: [TopUpRun], orders: [SettledOrder], records: Records) -> Bool {
+  every run in runs {
+    is_runnable(run, records.recipes) and every load in run.loads { is_for_a_sample(load, orders) }
+  }
+}
+
+pub spec fn hold_just_what_is_due(
+  runs: [TopUpRun],
+  orders: [SettledOrder],
+  records: Records,
+) -> Bool {
+  every id: Text {
+    booked_reads(runs, id) == orders.sum(order => owed_reads(order.decisions, id, records))
+  }
+}
+
+pub spec fn are_booked(orders: [SettledOrder], runs: [TopUpRun], records: Records) -> Bool {
+  every order in orders {
+    every decision in order.decisions { is_booked(decision, runs, records) }
+  }
 }
 
 // A repeat has all its missing reads and what fits of their margin, under its own recipe and tag,
@@ -96,6 +131,14 @@ pub spec fn is_for_a_sample(load: Load, orders: [SettledOrder]) -> Bool {
 
 spec fn is_load_of(load: Load, sample: Sample) -> Bool {
   load.sample == sample.id and load.recipe == sample.recipe and load.tag == sample.tag
+}
+
+pub spec fn harms_nobody(orders: [SettledOrder], runs: [TopUpRun], records: Records) -> Bool {
+  every i, order in records.orders {
+    every j, sample in order.samples {
+      is_unharmed(sample, orders[i].invoice.lines[j], runs, records)
+    }
+  }
 }
 
 // What must never happen to either side. It's judged only by the records, the invoice and the

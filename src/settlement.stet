@@ -2,16 +2,16 @@
 part proofs/settlement
 
 import json { Json }
-import ./history { Histories, History, accepted_reads, describes }
+import ./history { Histories, History, describes }
 import ./invoice { Invoice, add_up, line_for }
 import ./margin { repeat_reads }
 import ./promises {
-  at_stake, is_booked, is_decided, is_for_a_sample, is_settled, is_too_large, is_unharmed,
-  most_at_stake, owed_reads, reads_to_repeat,
+  are_booked, are_runnable, are_settled, can_be_settled, harms_nobody, hold_just_what_is_due,
+  is_decided, is_settled, is_true_reason, most_at_stake, owed_reads, reads_to_repeat,
 }
-import ./records { Order, Problem, Records, Sample, has_problem, is_sound }
-import ./remedy { Status, decide, does_no_harm }
-import ./top_up { Repeat, TopUpRun, booked_reads, is_runnable, repeats_of, reads_asked }
+import ./records { Order, Problem, Records, Sample, is_sound }
+import ./remedy { Status, decide }
+import ./top_up { Repeat, TopUpRun, repeats_of, reads_asked }
 
 // Orders and their samples are listed as they were in the records.
 pub data Settlement { orders: List<SettledOrder>, top_up_runs: List<TopUpRun> }
@@ -25,48 +25,16 @@ pub fn settle(records: Records) -> Settlement {
   claim never panics
   claim terminates
   claim succeeds == (settle_orders(records) succeeds)
-  claim if is_sound(records) and (every id: Text { not is_too_large(records, id) }) { succeeds }
-  claim if fails problem {
-    if problem is :too_large(id) {
-      is_too_large(records, id)
-    } else {
-      has_problem(records, problem)
-    }
+  claim if can_be_settled(records) { succeeds }
+  claim if fails problem { is_true_reason(problem, records) }
+  claim if succeeds { is_sound(records) and are_settled(result.orders, records) }
+  claim if succeeds { are_runnable(result.top_up_runs, result.orders, records) }
+  claim if succeeds {
+    hold_just_what_is_due(result.top_up_runs, result.orders, records)
   }
 
-  claim if succeeds {
-    is_sound(records)
-      and result.orders.size == records.orders.size
-      and every i, order in records.orders { is_settled(result.orders[i], order, records) }
-  }
-
-  claim if succeeds {
-    every run in result.top_up_runs {
-      is_runnable(run, records.recipes)
-        and every load in run.loads { is_for_a_sample(load, result.orders) }
-    }
-  }
-
-  claim if succeeds {
-    every id: Text {
-      booked_reads(result.top_up_runs, id)
-        == result.orders.sum(order => owed_reads(order.decisions, id, records))
-    }
-  }
-
-  claim if succeeds {
-    every order in result.orders {
-      every decision in order.decisions { is_booked(decision, result.top_up_runs, records) }
-    }
-  }
-
-  claim if succeeds {
-    every i, order in records.orders {
-      every j, sample in order.samples {
-        is_unharmed(sample, result.orders[i].invoice.lines[j], result.top_up_runs, records)
-      }
-    }
-  }
+  claim if succeeds { are_booked(result.orders, result.top_up_runs, records) }
+  claim if succeeds { harms_nobody(result.orders, result.top_up_runs, records) }
 
   orders = settle_orders(records)
   repeats = repeats_for(orders, records)
@@ -80,31 +48,11 @@ pub fn settle(records: Records) -> Settlement {
 pub fn settle_orders(records: Records) -> List<SettledOrder> {
   claim never panics
   claim terminates
-  claim if is_sound(records) and (every id: Text { not is_too_large(records, id) }) { succeeds }
-  claim if fails problem {
-    if problem is :too_large(id) {
-      is_too_large(records, id)
-    } else {
-      has_problem(records, problem)
-    }
-  }
+  claim if can_be_settled(records) { succeeds }
+  claim if fails problem { is_true_reason(problem, records) }
+  claim if succeeds { is_sound(records) and are_settled(result, records) }
 
-  claim if succeeds {
-    is_sound(records)
-      and result.size == records.orders.size
-      and every i, order in records.orders { is_settled(result[i], order, records) }
-  }
-
-  prove every order in records.orders {
-    if most_at_stake(order) > Int.max_value() { is_too_large(records, order.id) }
-  }
-
-  // Saying this the other way round too spares the prover a long search.
-  prove if every id: Text { not is_too_large(records, id) } {
-    (every id: Text { accepted_reads(records.runs, id) <= Int.max_value() })
-      and every order in records.orders { most_at_stake(order) <= Int.max_value() }
-  }
-
+  proof too_large_by_parts(records)
   records.validate()
   histories = Histories(records.runs)
 
@@ -132,22 +80,7 @@ fn settle_order(order: Order, records: Records, histories: Histories) -> Settled
   })
 
   lines = decisions.map(decision => line_for(decision.sample, decision.status))
-  prove every i in 0..lines.size {
-    lines[i].paid.units + lines[i].charge.units <= at_stake(order.samples[i])
-      and lines[i].refund.units <= at_stake(order.samples[i])
-  } by {
-    does_no_harm(
-      decisions[i].status,
-      records.contract,
-      records.recipes[order.samples[i].recipe],
-      order.samples[i],
-      decisions[i].history,
-    )
-  }
-
-  spec stakes = order.samples.map(sample => at_stake(sample))
-  proof sums_compare(lines.map(line => line.paid.units + line.charge.units), stakes)
-  proof sums_compare(lines.map(line => line.refund.units), stakes)
+  proof totals_are_within_the_stake(lines, decisions, order, records)
   invoice = add_up(lines) else fail Problem.too_large(order.id)
   SettledOrder { id: order.id, customer: order.customer, decisions, invoice }
 }
@@ -157,11 +90,7 @@ fn repeats_for(orders: [SettledOrder], records: Records) -> List<Repeat> {
     every decision in order.decisions { is_decided(decision, decision.sample, records) }
   }
 
-  claim every repeat in result { repeats_a_sample(repeat, orders) }
-  claim every id: Text { repeats_of(result, id) <= times_decided(orders, id) }
-  claim every id: Text {
-    reads_asked(result, id) == orders.sum(order => owed_reads(order.decisions, id, records))
-  }
+  claim are_repeats_for(result, orders, records)
 
   orders.flat_map(order => repeats_among(order.decisions, records))
 }

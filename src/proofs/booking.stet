@@ -230,14 +230,9 @@ proof fn loaded_alike(
   require is_booking_of(first, settled, records, date),
     is_booking_of(second, resettled, other, date)
   require settled.orders == resettled.orders
-  require every i, order in records.orders { is_settled(settled.orders[i], order, records) }
-  require every order in settled.orders {
-    every decision in order.decisions { is_booked(decision, settled.top_up_runs, records) }
-  }
-
-  require every order in resettled.orders {
-    every decision in order.decisions { is_booked(decision, resettled.top_up_runs, other) }
-  }
+  require are_settled(settled.orders, records)
+  require are_booked(settled.orders, settled.top_up_runs, records),
+    are_booked(resettled.orders, resettled.top_up_runs, other)
 
   claim every order in records.orders {
     every sample in order.samples {

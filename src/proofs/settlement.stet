@@ -1,11 +1,11 @@
 // The lemmas behind settlement.stet's claims.
 part of settlement
 
-import ../history { open_failure_is_a_lost_run }
+import ../history { accepted_reads, open_failure_is_a_lost_run }
 import ../invoice { Line, is_line_for }
-import ../promises { covers }
+import ../promises { at_stake, covers, is_booked, is_too_large, is_unharmed }
 import ../records { Recipe, times_listed }
-import ../remedy { Shortfall }
+import ../remedy { Shortfall, does_no_harm }
 import ../top_up { fewest_loads, is_plan_for }
 
 spec fn are_repeats_for(repeats: [Repeat], orders: [SettledOrder], records: Records) -> Bool {
@@ -30,6 +30,51 @@ spec fn times_decided(orders: [SettledOrder], id: Text) -> Int {
   orders.sum(order => order.decisions.count(decision => decision.sample.id == id))
 }
 
+// Saying this both ways round spares the prover a long search in `settle_orders`.
+proof fn too_large_by_parts(records: Records) {
+  claim every order in records.orders {
+    if most_at_stake(order) > Int.max_value() { is_too_large(records, order.id) }
+  }
+
+  claim if every id: Text { not is_too_large(records, id) } {
+    (every id: Text { accepted_reads(records.runs, id) <= Int.max_value() })
+      and every order in records.orders { most_at_stake(order) <= Int.max_value() }
+  }
+}
+
+// So an invoice can be added up whenever its order's stake fits in 64 bits.
+proof fn totals_are_within_the_stake(
+  lines: [Line],
+  decisions: [Decision],
+  order: Order,
+  records: Records,
+) {
+  require decisions.size == order.samples.size, lines.size == order.samples.size
+  require every i, sample in order.samples {
+    is_decided(decisions[i], sample, records) and is_line_for(lines[i], sample, decisions[i].status)
+  }
+
+  claim lines.sum(line => line.paid.units + line.charge.units) <= most_at_stake(order)
+  claim lines.sum(line => line.refund.units) <= most_at_stake(order)
+
+  prove every i in 0..lines.size {
+    lines[i].paid.units + lines[i].charge.units <= at_stake(order.samples[i])
+      and lines[i].refund.units <= at_stake(order.samples[i])
+  } by {
+    does_no_harm(
+      decisions[i].status,
+      records.contract,
+      records.recipes[order.samples[i].recipe],
+      order.samples[i],
+      decisions[i].history,
+    )
+  }
+
+  stakes = order.samples.map(sample => at_stake(sample))
+  sums_compare(lines.map(line => line.paid.units + line.charge.units), stakes)
+  sums_compare(lines.map(line => line.refund.units), stakes)
+}
+
 proof fn sums_compare(smaller: [Int], larger: [Int]) {
   require smaller.size == larger.size, every i in 0..smaller.size { smaller[i] <= larger[i] }
 
@@ -44,13 +89,10 @@ proof fn each_is_booked(
   runs: [TopUpRun],
   records: Records,
 ) {
-  require is_sound(records), orders.size == records.orders.size
-  require every i, order in records.orders { is_settled(orders[i], order, records) }
+  require is_sound(records), are_settled(orders, records)
   require are_repeats_for(repeats, orders, records), is_plan_for(runs, repeats, records.recipes)
 
-  claim every order in orders {
-    every decision in order.decisions { is_booked(decision, runs, records) }
-  }
+  claim are_booked(orders, runs, records)
 
   prove every i in 0..orders.size {
     every j in 0..orders[i].decisions.size { is_booked(orders[i].decisions[j], runs, records) }
@@ -91,8 +133,7 @@ proof fn loads_for_one_repeat(repeats: [Repeat], recipes: Map<Text, Recipe>, sam
 }
 
 proof fn decided_as_listed(orders: [SettledOrder], records: Records, id: Text) {
-  require orders.size == records.orders.size
-  require every i, order in records.orders { is_settled(orders[i], order, records) }
+  require are_settled(orders, records)
 
   claim times_decided(orders, id) == times_listed(records.orders, id)
 
@@ -124,17 +165,9 @@ proof fn is_only_decision(orders: [SettledOrder], i: Int, j: Int, records: Recor
 }
 
 proof fn none_is_harmed(orders: [SettledOrder], runs: [TopUpRun], records: Records) {
-  require orders.size == records.orders.size
-  require every i, order in records.orders { is_settled(orders[i], order, records) }
-  require every order in orders {
-    every decision in order.decisions { is_booked(decision, runs, records) }
-  }
+  require are_settled(orders, records), are_booked(orders, runs, records)
 
-  claim every i, order in records.orders {
-    every j, sample in order.samples {
-      is_unharmed(sample, orders[i].invoice.lines[j], runs, records)
-    }
-  }
+  claim harms_nobody(orders, runs, records)
 
   prove every i in 0..orders.size {
     every j in 0..records.orders[i].samples.size {
