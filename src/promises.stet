@@ -4,7 +4,7 @@ import ./invoice { Line, adds_up, is_line_for }
 import ./liability { is_at_customer_risk }
 import ./margin { reads_to_book }
 import ./records { Contract, Order, Percent, Problem, Records, Sample, has_problem, is_sound }
-import ./remedy { Shortfall, is_fair }
+import ./remedy { Shortfall, Status, is_fair, is_repeat }
 import ./settlement { Decision, SettledOrder, settle }
 import ./top_up { Load, TopUpRun, booked_loads, booked_reads, is_runnable }
 
@@ -99,20 +99,17 @@ pub spec fn is_booked(decision: Decision, runs: [TopUpRun], records: Records) ->
 
 pub spec fn reads_to_repeat(decision: Decision, records: Records) -> Int {
   recipe = records.recipes.get(decision.sample.recipe) else return 0
-  match decision.status {
-    :short(Shortfall { missing, remedy: :free_repeat | :paid_repeat(_), .. }) =>
-      reads_to_book(records.contract, recipe, missing)
-    else => 0
-  }
+  reads_to_book(records.contract, recipe, gap_to_fill(decision.status))
 }
 
 pub spec fn loads_to_repeat(decision: Decision, records: Records) -> Int {
   recipe = records.recipes.get(decision.sample.recipe) else return 0
-  match decision.status {
-    :short(Shortfall { missing, remedy: :free_repeat | :paid_repeat(_), .. }) =>
-      missing.ceil_div(recipe.reads_per_run)
-    else => 0
-  }
+  gap_to_fill(decision.status).ceil_div(recipe.reads_per_run)
+}
+
+// The missing reads of a sample that's to be repeated, and 0 for any other.
+spec fn gap_to_fill(status: Status) -> Int {
+  if status is :short(shortfall) and is_repeat(status) { shortfall.missing } else { 0 }
 }
 
 pub spec fn owed_reads(decisions: [Decision], id: Text, records: Records) -> Int {

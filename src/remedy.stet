@@ -125,6 +125,11 @@ fn charge_for(recipe: Recipe, missing: PositiveReads) -> Price? {
   try fees.checked_add(reads)
 }
 
+// The specification's own test, which doesn't take the word of `Remedy.is_repeat`.
+pub spec fn is_repeat(status: Status) -> Bool {
+  status is :short(Shortfall { remedy: :free_repeat | :paid_repeat(_), .. })
+}
+
 // All that the contract promises about one sample. Amounts are in cents.
 pub spec fn is_fair(
   status: Status,
@@ -210,7 +215,5 @@ pub proof fn does_no_harm(
       and amount.units + sample.extra_paid.units <= limit.units
   }
 
-  claim if status is :short(shortfall) and shortfall.remedy.is_repeat() {
-    (sample.refunded else 0) == 0
-  }
+  claim if is_repeat(status) { (sample.refunded else 0) == 0 }
 }

@@ -29,10 +29,6 @@ proof fn each_fits(settled: SettledOrder, order: Order, records: Records) {
   }
 }
 
-spec fn is_repeat(status: Status) -> Bool {
-  status is :short(Shortfall { remedy: :free_repeat | :paid_repeat(_), .. })
-}
-
 // The runs are the old ones, and then pending ones, which have the sample only if it's repeated.
 spec fn are_runs_after(booked: [Run], runs: [Run], id: Text, is_on_one: Bool) -> Bool {
   booked.size >= runs.size

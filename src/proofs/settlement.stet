@@ -5,7 +5,7 @@ import ../history { accepted_reads, open_failure_is_a_lost_run }
 import ../invoice { Line, is_line_for }
 import ../promises { at_stake, covers, is_booked, is_too_large, is_unharmed }
 import ../records { Recipe, times_listed }
-import ../remedy { Shortfall, does_no_harm }
+import ../remedy { Shortfall, does_no_harm, is_repeat }
 import ../top_up { fewest_loads, is_plan_for }
 
 spec fn are_repeats_for(repeats: [Repeat], orders: [SettledOrder], records: Records) -> Bool {
@@ -188,7 +188,7 @@ proof fn none_is_harmed(orders: [SettledOrder], runs: [TopUpRun], records: Recor
 proof fn repeat_is_covered(decision: Decision, sample: Sample, records: Records) {
   require is_decided(decision, sample, records)
 
-  claim if decision.status is :short(shortfall) and shortfall.remedy.is_repeat() {
+  claim if decision.status is :short(shortfall) and is_repeat(decision.status) {
     covers(
       reads_to_repeat(decision, records),
       shortfall.missing,
