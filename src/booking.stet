@@ -11,7 +11,7 @@ import ./promises {
 import ./records {
   Contract, Name, Order, Percent, PositiveReads, Price, Reads, Reading, Records, Run, Sample,
 }
-import ./remedy { Shortfall, Status, does_no_harm, is_repeat }
+import ./remedy { Shortfall, Status, fair_is_within_limits, is_repeat }
 import ./run_ids { run_key }
 import ./settlement { Decision, SettledOrder, Settlement, settle, settle_orders }
 import ./top_up { TopUpRun, booked_loads }

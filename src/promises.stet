@@ -1,4 +1,10 @@
-// What `settle` promises, in the terms that its claims use. Nothing here is run.
+// What `settle` promises, in the order of its claims. Nothing here is run.
+//
+// There are two accounts of a right outcome, and both are proved:
+// - The rule says exactly what each sample gets. Read it first, from `are_settled` on. It takes
+//   each sample's status from `is_fair` in remedy.stet.
+// - `harms_nobody` says what must never happen. It doesn't use the rule, so it would catch a
+//   mistake that the rule and the code shared.
 import ./history { accepted_reads, awaits_a_repeat, describes, lost_a_run, was_on }
 import ./invoice { Line, adds_up, is_line_for }
 import ./liability { is_at_customer_risk }
@@ -8,10 +14,12 @@ import ./remedy { Shortfall, Status, is_fair, is_repeat }
 import ./settlement { Decision, SettledOrder, settle }
 import ./top_up { Load, TopUpRun, booked_loads, booked_reads, is_runnable }
 
-pub spec fn can_be_settled(records: Records) -> Bool {
+// Such records are never refused.
+pub spec fn is_sound_and_fits(records: Records) -> Bool {
   is_sound(records) and every id: Text { not is_too_large(records, id) }
 }
 
+// When records are refused, they really have the problem that's given.
 pub spec fn is_true_reason(problem: Problem, records: Records) -> Bool {
   if problem is :too_large(id) { is_too_large(records, id) } else { has_problem(records, problem) }
 }
@@ -29,6 +37,7 @@ pub spec fn at_stake(sample: Sample) -> Int {
   sample.prepaid.units + sample.extra_paid.units + (sample.max_extra_charge else 0).units
 }
 
+// Each sample is decided by the contract, and each order's invoice follows its decisions.
 pub spec fn are_settled(orders: [SettledOrder], records: Records) -> Bool {
   orders.size == records.orders.size
     and every i, order in records.orders { is_settled(orders[i], order, records) }
@@ -51,14 +60,19 @@ pub spec fn is_decided(decision: Decision, sample: Sample, records: Records) -> 
     and describes(decision.history, records.runs, sample.id)
     and records.recipes.get(sample.recipe) is some(recipe)
     and is_fair(decision.status, records.contract, recipe, sample, decision.history)
+    // `is_fair` takes the history's word for whether a failure is open. This ties it to the runs.
+    and decision.history.has_open_failure(sample, recipe)
+      == lost_a_run(records.runs, sample, recipe)
 }
 
+// No top-up run is empty or overfull, mixes recipes or has a tag twice. Each load is a sample's.
 pub spec fn are_runnable(runs: [TopUpRun], orders: [SettledOrder], records: Records) -> Bool {
   every run in runs {
     is_runnable(run, records.recipes) and every load in run.loads { is_for_a_sample(load, orders) }
   }
 }
 
+// The top-up runs have all the reads that the decisions call for, and no others.
 pub spec fn hold_just_what_is_due(
   runs: [TopUpRun],
   orders: [SettledOrder],
@@ -69,6 +83,7 @@ pub spec fn hold_just_what_is_due(
   }
 }
 
+// Each repeat that's promised can be done.
 pub spec fn are_booked(orders: [SettledOrder], runs: [TopUpRun], records: Records) -> Bool {
   every order in orders {
     every decision in order.decisions { is_booked(decision, runs, records) }
@@ -130,6 +145,7 @@ spec fn is_load_of(load: Load, sample: Sample) -> Bool {
   load.sample == sample.id and load.recipe == sample.recipe and load.tag == sample.tag
 }
 
+// No customer is left short or overcharged, and the center gives nothing that it doesn't owe.
 pub spec fn harms_nobody(orders: [SettledOrder], runs: [TopUpRun], records: Records) -> Bool {
   every i, order in records.orders {
     every j, sample in order.samples {
@@ -138,8 +154,8 @@ pub spec fn harms_nobody(orders: [SettledOrder], runs: [TopUpRun], records: Reco
   }
 }
 
-// What must never happen to either side. It's judged only by the records, the invoice and the
-// top-up runs, since those are what people act on, and not by the decision that led to them.
+// This is judged only by the records, the invoice and the top-up runs, since those are what people
+// act on, and not by the decision that led to them.
 pub spec fn is_unharmed(sample: Sample, line: Line, runs: [TopUpRun], records: Records) -> Bool {
   missing = sample.promised_reads - accepted_reads(records.runs, sample.id)
   refunded = (sample.refunded else 0).units
@@ -195,20 +211,6 @@ spec fn can_be_repeated(sample: Sample, missing: Int, records: Records) -> Bool 
 // All that's missing is booked, and any more is less than a read above the margin.
 pub spec fn covers(booked: Int, missing: Int, margin_percent: Int) -> Bool {
   booked >= missing and (booked - missing - 1) * 100 < missing * margin_percent
-}
-
-// The specification's own rules, for each decision that `settle` makes.
-pub proof fn keeps_the_promises(decision: Decision, sample: Sample, records: Records) {
-  require is_decided(decision, sample, records)
-
-  claim decision.history.delivered == accepted_reads(records.runs, sample.id)
-  claim if decision.status is :short(Shortfall { remedy: :free_repeat | :refund(_), .. }) {
-    not customer_bears(sample, records)
-  }
-
-  claim if decision.status is :short(Shortfall { remedy: :paid_repeat(_) | :price_stands(_), .. }) {
-    customer_bears(sample, records)
-  }
 }
 
 // Records that differ only in their margin get the same decisions and the same invoices.

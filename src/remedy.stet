@@ -1,4 +1,6 @@
 // Chooses what's done about a sample's shortfall.
+part proofs/remedy
+
 import json { Json }
 import ./history { History }
 import ./liability { Ground, ground_for, is_at_customer_risk, is_ground }
@@ -130,7 +132,7 @@ pub spec fn is_repeat(status: Status) -> Bool {
   status is :short(Shortfall { remedy: :free_repeat | :paid_repeat(_), .. })
 }
 
-// All that the contract promises about one sample. Amounts are in cents.
+// The contract's rule for one sample, which allows just one status. Amounts are in cents.
 pub spec fn is_fair(
   status: Status,
   contract: Contract,
@@ -192,28 +194,4 @@ pub spec fn is_fair(
         customer_bears and can_repeat and is_agreed and charge.amount.units == cost
       :price_stands(_) => customer_bears and not (can_repeat and is_agreed)
     }
-}
-
-// These say what must never happen to either side, whatever the rules above are.
-pub proof fn does_no_harm(
-  status: Status,
-  contract: Contract,
-  recipe: Recipe,
-  sample: Sample,
-  history: History,
-) {
-  require is_fair(status, contract, recipe, sample, history)
-
-  claim if status is :short(Shortfall { remedy: :refund(Refund { amount, .. }), .. }) {
-    (sample.refunded else 0).units + amount.units <= sample.prepaid.units + sample.extra_paid.units
-      and (amount > 0 or sample.prepaid == 0)
-  }
-
-  claim if status is :short(Shortfall { remedy: :paid_repeat(Charge { amount }), .. }) {
-    amount > 0
-      and sample.max_extra_charge is some(limit)
-      and amount.units + sample.extra_paid.units <= limit.units
-  }
-
-  claim if is_repeat(status) { (sample.refunded else 0) == 0 }
 }

@@ -1,13 +1,15 @@
-// The library's entry point, which settles all the orders in a center's records.
+// Settles all the orders in a center's records. It validates them, adds up each sample's runs,
+// decides each sample, revises each invoice, and then groups the repeats into top-up runs.
+// promises.stet says what makes the result right.
 part proofs/settlement
 
 import json { Json }
-import ./history { Histories, History, describes }
+import ./history { Histories, History, describes, open_failure_is_a_lost_run }
 import ./invoice { Invoice, add_up, line_for }
 import ./margin { repeat_reads }
 import ./promises {
-  are_booked, are_runnable, are_settled, can_be_settled, harms_nobody, hold_just_what_is_due,
-  is_decided, is_settled, is_true_reason, most_at_stake, owed_reads, reads_to_repeat,
+  are_booked, are_runnable, are_settled, harms_nobody, hold_just_what_is_due, is_decided,
+  is_settled, is_sound_and_fits, is_true_reason, most_at_stake, owed_reads, reads_to_repeat,
 }
 import ./records { Order, Problem, Records, Sample, is_sound }
 import ./remedy { Status, decide }
@@ -25,7 +27,7 @@ pub fn settle(records: Records) -> Settlement {
   claim never panics
   claim terminates
   claim succeeds == (settle_orders(records) succeeds)
-  claim if can_be_settled(records) { succeeds }
+  claim if is_sound_and_fits(records) { succeeds }
   claim if fails problem { is_true_reason(problem, records) }
   claim if succeeds { is_sound(records) and are_settled(result.orders, records) }
   claim if succeeds { are_runnable(result.top_up_runs, result.orders, records) }
@@ -48,7 +50,7 @@ pub fn settle(records: Records) -> Settlement {
 pub fn settle_orders(records: Records) -> List<SettledOrder> {
   claim never panics
   claim terminates
-  claim if can_be_settled(records) { succeeds }
+  claim if is_sound_and_fits(records) { succeeds }
   claim if fails problem { is_true_reason(problem, records) }
   claim if succeeds { is_sound(records) and are_settled(result, records) }
 
@@ -76,6 +78,7 @@ fn settle_order(order: Order, records: Records, histories: Histories) -> Settled
   decisions = order.samples.map(sample => {
     recipe = records.recipes.get(sample.recipe) else panic("the records were validated")
     history = histories.of(sample.id)
+    proof open_failure_is_a_lost_run(history, records.runs, sample, recipe)
     Decision { sample, history, status: decide(records.contract, recipe, sample, history) }
   })
 

@@ -82,7 +82,7 @@ proof fn one_is_left_nothing(
     first.sample.id,
     is_repeat(first.status),
   )
-  does_no_harm(
+  fair_is_within_limits(
     first.status,
     records.contract,
     records.recipes[first.sample.recipe],

@@ -1,11 +1,11 @@
 // The lemmas behind settlement.stet's claims.
 part of settlement
 
-import ../history { accepted_reads, open_failure_is_a_lost_run }
+import ../history { accepted_reads }
 import ../invoice { Line, is_line_for }
 import ../promises { at_stake, covers, is_booked, is_too_large, is_unharmed }
 import ../records { Recipe, times_listed }
-import ../remedy { Shortfall, does_no_harm, is_repeat }
+import ../remedy { Shortfall, fair_is_within_limits, is_repeat }
 import ../top_up { fewest_loads, is_plan_for }
 
 spec fn are_repeats_for(repeats: [Repeat], orders: [SettledOrder], records: Records) -> Bool {
@@ -61,7 +61,7 @@ proof fn totals_are_within_the_stake(
     lines[i].paid.units + lines[i].charge.units <= at_stake(order.samples[i])
       and lines[i].refund.units <= at_stake(order.samples[i])
   } by {
-    does_no_harm(
+    fair_is_within_limits(
       decisions[i].status,
       records.contract,
       records.recipes[order.samples[i].recipe],
@@ -219,8 +219,7 @@ proof fn one_is_unharmed(
 
   claim is_unharmed(sample, line, runs, records)
 
-  open_failure_is_a_lost_run(decision.history, records.runs, sample, records.recipes[sample.recipe])
-  does_no_harm(
+  fair_is_within_limits(
     decision.status,
     records.contract,
     records.recipes[sample.recipe],
