@@ -759,3 +759,17 @@ test "--json may be given twice, but the records may not" with scenarios {
     expect failure(2, "spring.json spring.json").contains("too many arguments")
   })
 }
+
+test "options that don't make up one step are refused before any file is read" with scenarios {
+  with_tool(() => {
+    for options in ["--book 2026-03-10", "--results x", "--save new.json"] {
+      expect failure(2, "x {options}")
+        == "shortfall: --save goes with --book or --results, which both need it (see --help)\n"
+    }
+
+    for save in ["", " --save new.json"] {
+      expect failure(2, "x --book 2026-03-10 --results x{save}")
+        == "shortfall: --book and --results can't be used together (see --help)\n"
+    }
+  })
+}
