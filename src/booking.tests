@@ -1,7 +1,7 @@
-import ./fixtures { booked_on, march, one_order, run, sample, spring_records }
+import ./fixtures {
+  booked_on, march, one_order, run, sample, spring_records, spring_report, with_run_ids,
+}
 import ./report { render }
-
-const spring_report: [u8] = embed "../examples/spring.txt"
 
 fn pending(id: Str, day: Int, samples: [Text]) -> Run {
   booked_on(day, run(id, day, :pending, samples.map(name => (name, 0))))
@@ -25,8 +25,7 @@ test "Spring's runs, material, charge and refund are entered, and nothing else c
 }
 
 test "the report has each run's id in place of its number" {
-  expect render(book(spring_records(), march(10)).settlement)
-    == spring_report.utf8_lossy().replace("Top-up run ", "Top-up run T-2026-03-10-")
+  expect render(book(spring_records(), march(10)).settlement) == with_run_ids(spring_report())
 }
 
 test "once Spring is booked, nothing more is owed, and booking it again changes nothing" {

@@ -1,17 +1,28 @@
-// Ordinary records, for tests to vary.
+// What the tests share: ordinary records and results to vary, and ways to read a settlement.
 import json
 import time
 import unicode
 import ./records {
   Contract, IncomingCheck, Order, Outcome, Price, Reads, Recipe, Records, Run, Sample,
 }
-import ./remedy { Charge, NoRepeat, Obstacle, Refund, Remedy }
+import ./remedy { Charge, NoRepeat, Obstacle, Refund, Remedy, Status }
+import ./results { RunResult }
+import ./settlement { Settlement }
 
-const spring_json: [u8] = embed "../examples/spring.json"
+// Spring is the example in README.md.
+const spring_json_file: [u8] = embed "../examples/spring.json"
+const spring_report_file: [u8] = embed "../examples/spring.txt"
 
-// The records in README.md's example.
+pub fn spring_json() -> Text { spring_json_file.utf8_lossy() }
+pub fn spring_report() -> Text { spring_report_file.utf8_lossy() }
+
 pub fn spring_records() -> Records {
-  json.decode_strict<Records>(spring_json) catch _ { panic("the example is sound") }
+  json.decode_strict<Records>(spring_json_file) catch _ { panic("the example is sound") }
+}
+
+// The report as it's printed by a booking on 2026-03-10.
+pub fn with_run_ids(report: Str) -> Text {
+  report.replace("Top-up run ", "Top-up run T-2026-03-10-")
 }
 
 pub fn contract() -> Contract {
@@ -57,9 +68,32 @@ pub fn one_order(samples: [Sample], runs: [Run]) -> Records {
   }
 }
 
+pub fn ended(id: Str, day: Int, outcome: Outcome, yields: [(Text, Reads)]) -> RunResult {
+  RunResult { id, date: march(day), outcome, yields: Map.of_pairs(yields) }
+}
+
+// The result of a failed run, which leaves its yields out.
+pub fn lost(id: Str, day: Int) -> RunResult { RunResult { id, date: march(day), outcome: :failed } }
+
 pub fn paid_repeat(amount: Price) -> Remedy { :paid_repeat(Charge { amount }) }
 pub fn refund(amount: Price, reason: Obstacle) -> Remedy { :refund(Refund { amount, reason }) }
 pub fn price_stands(reason: Obstacle) -> Remedy { :price_stands(NoRepeat { reason }) }
+
+pub fn remedy_in(status: Status) -> Remedy? {
+  if status is :short(shortfall) { shortfall.remedy } else { none }
+}
+
+// There's one for each sample, through all the orders.
+pub fn remedies(settled: Settlement) -> List<Remedy?> {
+  settled.orders.flat_map(order => order.decisions.map(decision => remedy_in(decision.status)))
+}
+
+// Writes each top-up run as its samples and their reads, as in "a 500, b 20".
+pub fn loads_by_run(settled: Settlement) -> List<Text> {
+  settled.top_up_runs.map(
+    top_up => top_up.loads.map(load => "{load.sample} {load.reads}").join(", ")
+  )
+}
 
 // It's a space or an invisible character, going by Unicode's categories.
 pub fn is_unseen(character: Char) -> Bool {

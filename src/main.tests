@@ -4,30 +4,28 @@ import server/scenarios {
   CommandResult, DiskFault, check_all_or_nothing, check_concurrent, read_file, run_command,
   set_disk_fault, start_command, write_file,
 }
-import ./fixtures { booked_on, march, one_order, run, sample, spring_records }
+import ./fixtures {
+  booked_on, loads_by_run, march, one_order, remedy_in, run, sample, spring_json, spring_records,
+  spring_report, with_run_ids,
+}
 import ./records { Order, Reads, Recipe, Run, Sample }
 
-const spring_bytes: [u8] = embed "../examples/spring.json"
-const spring_report: [u8] = embed "../examples/spring.txt"
-
-fn spring() -> Str { spring_bytes.utf8() else panic("the example is UTF-8") }
-
 fn with_tool(scene: fn()) {
-  scenarios.run(main, autostart: false, files: [("spring.json", spring())], scene)
+  scenarios.run(main, autostart: false, files: [("spring.json", spring_json())], scene)
 }
 
 test "the example's report" with scenarios {
   with_tool(() => {
-    expect run_command("spring.json") == CommandResult { stdout: spring_report.utf8_lossy() }
+    expect run_command("spring.json") == CommandResult { stdout: spring_report() }
   })
 }
 
 test "the settlement can be printed as JSON" with scenarios {
   with_tool(() => {
     output = run_command("spring.json --json")
-    expect run_command("--json", input: spring()) == output
+    expect run_command("--json", input: spring_json()) == output
     expect json.decode_strict<Settlement>(output.stdout)
-      == settle(json.decode_strict<Records>(spring()))
+      == settle(json.decode_strict<Records>(spring_json()))
 
     document = json.parse(output.stdout)
     barley = document.at("orders").item(0)
@@ -42,7 +40,7 @@ test "the settlement can be printed as JSON" with scenarios {
 
 // Runs the example with one piece of its text changed, and returns why it's refused.
 fn refusal(before: Str, after: Str) -> Text {
-  output = run_command("", input: spring().replace(before, after))
+  output = run_command("", input: spring_json().replace(before, after))
   expect (output.exit_code, output.stdout) == (1, "")
   output.stderr
 }
@@ -76,7 +74,7 @@ test "a run may be booked on its date, but no later, whatever its outcome" with 
   with_tool(() => {
     before = `"booked": "2026-02-27", "date": "2026-03-04", "outcome": "failed"`
     rest = "\"date\": \"2026-03-04\", \"outcome\": \"{outcome}\""
-    same_day = spring().replace(before, `"booked": "2026-03-04", ` + rest)
+    same_day = spring_json().replace(before, `"booked": "2026-03-04", ` + rest)
     expect run_command("", input: same_day).exit_code == 0
 
     message = refusal(before, `"booked": "2026-03-05", ` + rest)
@@ -92,7 +90,7 @@ test "a tag that's only a joiner is blank, but an id isn't" with scenarios {
       expect message.contains("orders[0].samples[0].tag") and message.contains("can't be blank")
     }
 
-    expect run_command("", input: spring().replace(`"moss"`, `"-"`)).exit_code == 0
+    expect run_command("", input: spring_json().replace(`"moss"`, `"-"`)).exit_code == 0
   })
 }
 
@@ -183,7 +181,7 @@ fn saved_records(path: Str) -> Records {
 fn failure(exit_code: Int, arguments: Str, input: Str = "") -> Text {
   output = run_command(arguments, input: input)
   expect (output.exit_code, output.stdout) == (exit_code, "")
-  expect read_file("new.json") is none and read_file("spring.json") == spring()
+  expect read_file("new.json") is none and read_file("spring.json") == spring_json()
   output.stderr
 }
 
@@ -191,10 +189,10 @@ const book_spring = "spring.json --book 2026-03-10 --save new.json"
 
 test "booking prints the report with the runs' ids, and saves the records" with scenarios {
   with_tool(() => {
-    stdout = spring_report.utf8_lossy().replace("Top-up run ", "Top-up run T-2026-03-10-")
+    stdout = with_run_ids(spring_report())
     expect run_command(book_spring) == CommandResult { stdout }
     expect saved_records("new.json") == book(spring_records(), march(10)).records
-    expect read_file("spring.json") == spring()
+    expect read_file("spring.json") == spring_json()
 
     again = run_command("new.json --book 2026-03-10 --save again.json")
     expect again == run_command("new.json")
@@ -205,7 +203,7 @@ test "booking prints the report with the runs' ids, and saves the records" with 
 
 test "in the JSON, a top-up run has an id only if it was booked" with scenarios {
   with_tool(() => {
-    booked = run_command("--json --book 2026-03-10 --save new.json", input: spring()).stdout
+    booked = run_command("--json --book 2026-03-10 --save new.json", input: spring_json()).stdout
     expect json.parse(booked).at("top_up_runs").item(1).at("id").text() == "T-2026-03-10-2"
     expect booked.lines().filter(line => not line.contains(`"id": "T-`))
       == run_command("spring.json --json").stdout.lines()
@@ -217,7 +215,7 @@ test "a refused date or refused records exit with 1, and nothing is saved" with 
     expect failure(1, "spring.json --book 2026-03-08 --save new.json")
       == "shortfall: can't book before 2026-03-09, the date of run R3\n"
     for (before, after) in [(`"R3"`, `"R1"`), (`"is_own_risk"`, `"own_risk"`)] {
-      expect failure(1, "--book 2026-03-10 --save new.json", spring().replace(before, after))
+      expect failure(1, "--book 2026-03-10 --save new.json", spring_json().replace(before, after))
         == refusal(before, after)
     }
 
@@ -257,8 +255,7 @@ test "a booking whose settlement can't be printed is kept, and says how to print
     expect run_unread(book_spring) == CommandResult { exit_code: 2, stderr }
 
     again = run_command("spring.json --book 2026-03-10 --save again.json")
-    expect again.stdout
-      == spring_report.utf8_lossy().replace("Top-up run ", "Top-up run T-2026-03-10-")
+    expect again.stdout == with_run_ids(spring_report())
     expect read_file("new.json") == read_file("again.json")
   })
 }
@@ -424,8 +421,11 @@ test "results for records that are refused exit with 1" with scenarios {
   with_tool(() => {
     write_file("results.json", "[]")
     for (before, after) in [(`"R3"`, `"R1"`), (`12000000`, `9223372036854775807`)] {
-      expect failure(1, "--results results.json --save new.json", spring().replace(before, after))
-        == refusal(before, after)
+      expect failure(
+        1,
+        "--results results.json --save new.json",
+        spring_json().replace(before, after),
+      ) == refusal(before, after)
     }
   })
 }
@@ -498,13 +498,14 @@ test "what's saved keeps every other value, however odd" with scenarios {
 }
 
 fn spring_with_margin(percent: Str) -> Text {
-  spring().replace(`"min_integrity"`, "\"repeat_margin_percent\": {percent}, \"min_integrity\"")
+  spring_json()
+    .replace(`"min_integrity"`, "\"repeat_margin_percent\": {percent}, \"min_integrity\"")
 }
 
 test "a margin of 0 is the same as none" with scenarios {
   with_tool(() => {
     expect run_command("", input: spring_with_margin("0"))
-      == CommandResult { stdout: spring_report.utf8_lossy() }
+      == CommandResult { stdout: spring_report() }
     expect run_command("--json", input: spring_with_margin("0"))
       == run_command("spring.json --json")
   })
@@ -522,7 +523,7 @@ test "a margin that isn't a whole number from 0 to 100 is refused" with scenario
 
 test "a margin shows in the top-up runs, and nowhere else" with scenarios {
   with_tool(() => {
-    stdout = spring_report.utf8_lossy()
+    stdout = spring_report()
       .replace("CGATGT  30,000,000", "CGATGT  37,500,000")
       .replace("TGACCA  12,000,000", "TGACCA  15,000,000")
       .replace("CGATGT  6,000,000", "CGATGT  7,500,000")
@@ -550,8 +551,7 @@ fn settle_owing_nothing(path: Str) -> Settlement {
 test "a margin is kept through the whole round, and isn't promised" with scenarios {
   with_tool(() => {
     output = run_command("--book 2026-03-10 --save booked.json", input: spring_with_margin("25"))
-    expect output.stdout == run_command("", input: spring_with_margin("25")).stdout
-      .replace("Top-up run ", "Top-up run T-2026-03-10-")
+    expect output.stdout == with_run_ids(run_command("", input: spring_with_margin("25")).stdout)
 
     booked = saved_records("booked.json")
     expect booked.contract.repeat_margin_percent == 25
@@ -571,10 +571,8 @@ test "a margin is kept through the whole round, and isn't promised" with scenari
 
     settled = settle_owing_nothing("new.json")
     expect [0, 2].all(at => settled.orders[1].decisions[at].status == :met)
-    expect settled.orders[0].decisions[1].status is :short(barley) and barley.remedy == :free_repeat
-    expect settled.top_up_runs.flat_map(
-      top_up => top_up.loads.map(load => (load.sample, load.reads))
-    ) == [("barley-2", 1_250_000)]
+    expect remedy_in(settled.orders[0].decisions[1].status) == :free_repeat
+    expect loads_by_run(settled) == ["barley-2 1250000"]
   })
 }
 
@@ -641,7 +639,7 @@ test "a corrected yield can add to a refund, but takes none back" with scenarios
 
 fn report_with_refunded(id: Str, amount: Str) -> Text {
   field = "\"id\": \"{id}\""
-  run_command("", input: spring().replace(field, "{field}, \"refunded\": {amount}")).stdout
+  run_command("", input: spring_json().replace(field, "{field}, \"refunded\": {amount}")).stdout
 }
 
 test "a cent that was refunded leads to the rest and no repeat, if the center bears the shortfall"
@@ -668,7 +666,7 @@ test "a cent that was refunded leads to the rest and no repeat, if the center be
 
 test "a change to the contract applies to samples that were run before it" with scenarios {
   with_tool(() => {
-    stricter = spring().replace(`"min_integrity": 7`, `"min_integrity": 9.5`)
+    stricter = spring_json().replace(`"min_integrity": 7`, `"min_integrity": 9.5`)
     printed = run_command("", input: stricter).stdout
     expect has_row(
       printed,
@@ -687,7 +685,7 @@ test "a change to the contract applies to samples that were run before it" with 
 test "a sample that's left out of its run's yields isn't run yet, even if it's refunded"
     with scenarios {
   with_tool(() => {
-    left_out = spring().replace(`"barley-3": 15000000, `, "")
+    left_out = spring_json().replace(`"barley-3": 15000000, `, "")
     expect has_row(run_command("", input: left_out).stdout, "barley-3 20,000,000 0 not run yet")
 
     refunded = left_out.replace(`"id": "barley-3"`, `"id": "barley-3", "refunded": 50.00`)
@@ -738,7 +736,7 @@ test "an accepted result needs yields, even if its run has no samples" with scen
 
 test "saved records have each default written out, and no nulls" with scenarios {
   with_tool(() => {
-    input = spring().replace(`"id": "barley-1"`, `"id": "barley-1", "max_extra_charge": null`)
+    input = spring_json().replace(`"id": "barley-1"`, `"id": "barley-1", "max_extra_charge": null`)
     write_file("results.json", "[]")
     expect run_command("--results results.json --save new.json", input: input) == CommandResult {}
 

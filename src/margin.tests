@@ -1,9 +1,16 @@
 import ./booking { book }
-import ./fixtures { booked_on, march, one_order, paid_repeat, run, sample, spring_records }
+import ./fixtures {
+  booked_on, ended, loads_by_run, lost, march, one_order, paid_repeat, refund, remedies, run,
+  sample, spring_records,
+}
 import ./records { Order, Percent, PositiveReads, Records, Run, Sample }
-import ./remedy { Remedy, Shortfall }
-import ./results { RunResult, enter_results }
-import ./settlement { Settlement, settle }
+import ./remedy { Shortfall }
+import ./results { enter_results }
+import ./settlement { settle }
+
+// These are places among Spring's samples.
+const barley_2 = 1
+const fern = 3
 
 fn spring_with(margin: Percent) -> Records {
   var records = spring_records()
@@ -11,22 +18,13 @@ fn spring_with(margin: Percent) -> Records {
   records
 }
 
-// Writes each top-up run as its samples and their reads.
-fn Settlement.loads(self) -> List<Text> {
-  @top_up_runs.map(top_up => top_up.loads.map(load => "{load.sample} {load.reads}").join(", "))
-}
-
-fn Settlement.remedy(self, order: Int, place: Int) -> Remedy? {
-  if @orders[order].decisions[place].status is :short(shortfall) { shortfall.remedy } else { none }
-}
-
 test "a margin is rounded up to a whole read, and isn't charged for" {
   var records = spring_with(25)
   records.runs[0].yields["barley-2"] = 19_999_999
   records.runs[0].yields["fern"] = 17_999_997
   settled = settle(records)
-  expect settled.loads() == ["orchid 37500000, fern 15000004", "barley-2 2"]
-  expect settled.remedy(1, 0) == paid_repeat(73.01)
+  expect loads_by_run(settled) == ["orchid 37500000, fern 15000004", "barley-2 2"]
+  expect remedies(settled)[fern] == paid_repeat(73.01)
 }
 
 test "a margin doesn't count toward a small shortfall or the agreed limit" {
@@ -34,9 +32,9 @@ test "a margin doesn't count toward a small shortfall or the agreed limit" {
   records.contract.refund_up_to_percent = 30
   records.orders[1].samples[0].max_extra_charge = 73
   settled = settle(records)
-  expect settled.remedy(0, 1) == fixtures.refund(60, :small_shortfall)
-  expect settled.remedy(1, 0) == paid_repeat(73)
-  expect settled.loads() == ["orchid 60000000, fern 24000000"]
+  expect remedies(settled)[barley_2] == refund(60, :small_shortfall)
+  expect remedies(settled)[fern] == paid_repeat(73)
+  expect loads_by_run(settled) == ["orchid 60000000, fern 24000000"]
   expect settled.orders.map(order => order.invoice.revised_total) == [490, 913]
 }
 
@@ -59,8 +57,8 @@ test "a margin that doesn't fit is cut, though there's material and a run for an
   records.orders[0].samples[0].material_left = 20
   records.contract.max_runs_per_sample = 3
   booking = book(records, march(2))
-  expect booking.settlement.loads() == ["a 100000000"]
-  expect booking.settlement.remedy(0, 0) == paid_repeat(385)
+  expect loads_by_run(booking.settlement) == ["a 100000000"]
+  expect remedies(booking.settlement) == [paid_repeat(385)]
   expect booking.records.orders[0].samples[0].material_left == 10
 }
 
@@ -73,8 +71,8 @@ test "a margin is cut where there's no material or no run for another load" {
   }
 
   booking = book(records, march(2))
-  expect booking.settlement.loads() == ["a 100000000"]
-  expect booking.settlement.remedy(0, 0) == paid_repeat(385)
+  expect loads_by_run(booking.settlement) == ["a 100000000"]
+  expect remedies(booking.settlement) == [paid_repeat(385)]
   expect booking.records.orders[0].samples[0].material_left
     == records.orders[0].samples[0].material_left - 10
 }
@@ -88,11 +86,11 @@ test "a second load that's already booked stays, and losing either of the two is
   records.orders[0].samples[0].max_extra_charge = 1000
   records.runs[1] = Run { ..records.runs[1], date: march(3), outcome: :failed }
   records.runs[2] = booked_on(2, run("T2", 4, :accepted, [("a", 12_500_000)]))
-  expect settle(records).remedy(0, 0) == :free_repeat
+  expect remedies(settle(records)) == [:free_repeat]
 
   // Without the day that it was booked, the second load passes for the repeat of the first.
   records.runs[2].booked = none
-  expect settle(records).remedy(0, 0) == paid_repeat(335)
+  expect remedies(settle(records)) == [paid_repeat(335)]
 
   records.runs[1] = booked_on(2, run("T1", 3, :accepted, [("a", 90_000_000)]))
   records.runs[2] = booked_on(2, run("T2", 4, :failed, [("a", 0)]))
@@ -103,7 +101,7 @@ test "a recipe that takes no material has its margin cut too" {
   var records = nearly_a_run()
   records.recipes["short"].material_per_load = 0
   records.orders[0].samples[0].material_left = 0
-  expect settle(records).loads() == ["a 100000000"]
+  expect loads_by_run(settle(records)) == ["a 100000000"]
 }
 
 test "the largest shortfall's margin fills its loads" {
@@ -112,10 +110,10 @@ test "the largest shortfall's margin fills its loads" {
     one_order([Sample { ..sample("a"), promised_reads: most }], [run("R1", 1, :failed, [("a", 0)])])
   records.recipes["short"].reads_per_run = most
   records.contract.repeat_margin_percent = 100
-  expect book(records, march(2)).settlement.loads() == ["a {most}"]
+  expect loads_by_run(book(records, march(2)).settlement) == ["a {most}"]
 
   records.recipes["short"].reads_per_run = most - 1
-  expect book(records, march(2)).settlement.loads() == ["a {most - 1}", "a {most - 1}"]
+  expect loads_by_run(book(records, march(2)).settlement) == ["a {most - 1}", "a {most - 1}"]
 }
 
 // Oak's one run gave 10 million reads. A run holds 400 million, a load takes 10 of its material,
@@ -138,13 +136,12 @@ fn oak(promised_reads: PositiveReads) -> Records {
 
 test "a margin leaves the material that a second repeat needs" {
   booking = book(oak(400_000_000), march(10))
-  expect booking.settlement.loads() == ["oak 400000000"]
+  expect loads_by_run(booking.settlement) == ["oak 400000000"]
   expect booking.records.orders[0].samples[0].material_left == 10
 
-  lost = RunResult { id: "T-2026-03-10-1", date: march(12), outcome: :failed }
-  next = settle(enter_results(booking.records, [lost]))
-  expect next.remedy(0, 0) == :free_repeat
-  expect next.loads() == ["oak 400000000"]
+  next = settle(enter_results(booking.records, [lost("T-2026-03-10-1", 12)]))
+  expect remedies(next) == [:free_repeat]
+  expect loads_by_run(next) == ["oak 400000000"]
   expect next.orders[0].invoice.refunds == 0
 }
 
@@ -153,27 +150,21 @@ test "a paid repeat has no run for its margin, whose failure the center would be
   records.orders[0].samples[0].is_own_risk = true
   records.orders[0].samples[0].max_extra_charge = 2000
   booking = book(records, march(10))
-  expect booking.settlement.loads() == ["oak 400000000"]
-  expect booking.settlement.remedy(0, 0) == paid_repeat(1585)
+  expect loads_by_run(booking.settlement) == ["oak 400000000"]
+  expect remedies(booking.settlement) == [paid_repeat(1585)]
 
-  nearly = RunResult {
-    id: "T-2026-03-10-1",
-    date: march(12),
-    outcome: :accepted,
-    yields: Map.of_pairs([("oak", 389_000_000)]),
-  }
-
+  nearly = ended("T-2026-03-10-1", 12, :accepted, [("oak", 389_000_000)])
   next = settle(enter_results(booking.records, [nearly]))
   expect next.orders[0].decisions[0].status
     == :short(Shortfall { missing: 1_000_000, ground: :waiver, remedy: paid_repeat(29) })
-  expect next.loads() == ["oak 1250000"]
+  expect loads_by_run(next) == ["oak 1250000"]
 }
 
 // Oak's loads, when it has the material for three.
 fn oak_loads(promised_reads: PositiveReads) -> List<Text> {
   var records = oak(promised_reads)
   records.orders[0].samples[0].material_left = 30
-  book(records, march(10)).settlement.loads()
+  loads_by_run(book(records, march(10)).settlement)
 }
 
 test "a margin is cut to fill the loads that the missing reads need" {

@@ -203,16 +203,17 @@ fn short_by(missing: Int, ground: Ground, remedy: Remedy) -> Status {
   :short(Shortfall { missing, ground, remedy })
 }
 
+fn all_loads(settled: Settlement) -> List<Load> { settled.top_up_runs.flat_map(run => run.loads) }
+
 test "every sample gets what the model says" (world: World) {
   records = world.records()
   settled = settle(records)
-  all_loads = settled.top_up_runs.flat_map(run => run.loads)
   for i, order in records.orders {
     invoice = settled.orders[i].invoice
     var total = 0
     for j, sample in order.samples {
       expected = model(records, sample)
-      loads = all_loads.filter(load => load.sample == sample.id)
+      loads = all_loads(settled).filter(load => load.sample == sample.id)
       expect expected == Expected {
         delivered: settled.orders[i].decisions[j].history.delivered,
         status: settled.orders[i].decisions[j].status,
@@ -332,7 +333,7 @@ test "the center bears a repeat that lost a load, and a repeat that lost none en
     if fate.has_failed { losers.extend(run.yields.keys()) }
   }
 
-  repeated = Set.of(first.top_up_runs.flat_map(run => run.loads.map(load => load.sample)))
+  repeated = Set.of(all_loads(first).map(load => load.sample))
   for decision in settle(records).orders.flat_map(order => order.decisions) {
     if losers.has(decision.sample.id) {
       expect decision.status is :short(Shortfall { remedy: :free_repeat | :refund(_), .. })

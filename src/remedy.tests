@@ -1,4 +1,4 @@
-import ./fixtures { contract, march, paid_repeat, price_stands, recipe, refund, sample }
+import ./fixtures { contract, march, paid_repeat, price_stands, recipe, refund, remedy_in, sample }
 
 // A sample that was promised 20 million reads for 200.00, and got 15 million from one run.
 data Case {
@@ -10,9 +10,7 @@ data Case {
 
 fn Case.status(self) -> Status { decide(@terms, @recipe, @sample, @history) }
 
-fn Case.remedy(self) -> Remedy? {
-  if @status() is :short(shortfall) { shortfall.remedy } else { none }
-}
+fn Case.remedy(self) -> Remedy? { remedy_in(@status()) }
 
 fn own_risk(max_extra_charge: Price?) -> Case {
   Case { sample: Sample { ..sample("a"), is_own_risk: true, max_extra_charge } }

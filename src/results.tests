@@ -1,5 +1,5 @@
 import ./booking { book }
-import ./fixtures { booked_on, march, one_order, run, sample, spring_records }
+import ./fixtures { booked_on, ended, lost, march, one_order, run, sample, spring_records }
 import ./records { Problem, Sample }
 import ./remedy { Shortfall }
 import ./settlement { settle }
@@ -10,12 +10,6 @@ const second = "T-2026-03-10-2"
 fn booked_spring() -> Records {
   book(spring_records(), march(10)).records catch _ { panic("Spring can be booked") }
 }
-
-fn ended(id: Str, day: Int, outcome: Outcome, yields: [(Text, Reads)]) -> RunResult {
-  RunResult { id, date: march(day), outcome, yields: Map.of_pairs(yields) }
-}
-
-fn lost(id: Str, day: Int) -> RunResult { RunResult { id, date: march(day), outcome: :failed } }
 
 fn barley_result() -> RunResult { ended(second, 12, :accepted, [("barley-2", 6_000_000)]) }
 

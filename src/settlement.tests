@@ -1,18 +1,8 @@
 import ./fixtures {
-  booked_on, one_order, paid_repeat, price_stands, refund, run, sample, spring_records,
+  booked_on, loads_by_run, one_order, paid_repeat, price_stands, refund, remedies, run, sample,
+  spring_records,
 }
 import ./records { Run }
-import ./remedy { Remedy }
-
-fn Settlement.remedies(self) -> List<Remedy?> {
-  @orders.flat_map(order => order.decisions.map(decision => {
-    if decision.status is :short(shortfall) { shortfall.remedy } else { none }
-  }))
-}
-
-fn Settlement.samples_by_run(self) -> List<List<Text>> {
-  @top_up_runs.map(top_up_run => top_up_run.loads.map(load => load.sample))
-}
 
 test "one order can have each kind of remedy" {
   samples = [
@@ -26,14 +16,14 @@ test "one order can have each kind of remedy" {
   var first = run("R1", 1, :accepted, samples.map(short => (short.id, 15_000_000)))
   first.yields["met"] = 20_000_000
   settlement = settle(one_order(samples, [first]))
-  expect settlement.remedies() == [
+  expect remedies(settlement) == [
     none,
     :free_repeat,
     refund(50, :too_little_material),
     paid_repeat(45),
     price_stands(:not_agreed),
   ]
-  expect settlement.samples_by_run() == [["free", "paid"]]
+  expect loads_by_run(settlement) == ["free 5000000, paid 5000000"]
   expect settlement.orders[0].invoice.revised_total == 995
 }
 
@@ -41,16 +31,16 @@ test "orders share top-up runs, unless their tags clash" {
   var records = one_order([sample("a")], [run("R1", 1, :failed, [("a", 0), ("b", 0), ("c", 0)])])
   samples = [Sample { ..sample("b"), tag: "A" }, sample("c")]
   records.orders.push(Order { id: "O2", customer: "Eden", samples })
-  expect settle(records).samples_by_run() == [["a", "c"], ["b"]]
+  expect loads_by_run(settle(records)) == ["a 20000000, c 20000000", "b 20000000"]
 }
 
 test "a failed run earns an own-risk sample one free repeat, and no second" {
   risky = Sample { ..sample("a"), is_own_risk: true }
   var records = one_order([risky], [run("R1", 1, :failed, [("a", 20_000_000)])])
-  expect settle(records).remedies() == [:free_repeat]
+  expect remedies(settle(records)) == [:free_repeat]
 
   records.runs.push(run("R2", 2, :accepted, [("a", 0)]))
-  expect settle(records).remedies() == [price_stands(:not_agreed)]
+  expect remedies(settle(records)) == [price_stands(:not_agreed)]
 }
 
 test "records with a problem aren't settled" {
@@ -84,10 +74,10 @@ test "a sample that was refunded in full gets nothing more" {
 test "a sample that has had 0.00 refunded is still made good" {
   untouched = Sample { ..sample("a"), refunded: 0 }
   var records = one_order([untouched], [run("R1", 1, :failed, [("a", 0)])])
-  expect settle(records).remedies() == [:free_repeat]
+  expect remedies(settle(records)) == [:free_repeat]
 
   records.orders[0].samples[0].material_left = 0
-  expect settle(records).remedies() == [refund(200, :too_little_material)]
+  expect remedies(settle(records)) == [refund(200, :too_little_material)]
 }
 
 test "a small shortfall is refunded in place of a repeat only if the refund is above 0.00" {
@@ -95,9 +85,8 @@ test "a small shortfall is refunded in place of a repeat only if the refund is a
   records.contract.refund_up_to_percent = 30
   gift = Sample { ..records.orders[0].samples[1], prepaid: 0 }
   records.orders[0].samples[1] = gift
-  expect settle(records).remedies()[1] == :free_repeat
-  expect settle(records).top_up_runs[1].loads.map(load => (load.sample, load.reads))
-    == [("barley-2", 6_000_000)]
+  expect remedies(settle(records))[1] == :free_repeat
+  expect loads_by_run(settle(records))[1] == "barley-2 6000000"
 
   for (barley, remedy) in [
     (Sample { ..gift, prepaid: 0.01 }, refund(0.01, :small_shortfall)),
@@ -105,7 +94,7 @@ test "a small shortfall is refunded in place of a repeat only if the refund is a
     (Sample { ..gift, material_left: 5 }, refund(0, :too_little_material)),
   ] {
     records.orders[0].samples[1] = barley
-    expect settle(records).remedies()[1] == remedy
+    expect remedies(settle(records))[1] == remedy
   }
 }
 
@@ -120,18 +109,18 @@ fn after_paid_repeat(outcome: records.Outcome) -> Records {
 
 test "the agreed limit covers all of a sample's charges together" {
   var records = after_paid_repeat(:accepted)
-  expect settle(records).remedies() == [paid_repeat(45)]
+  expect remedies(settle(records)) == [paid_repeat(45)]
 
   records.orders[0].samples[0].max_extra_charge = 89.99
-  expect settle(records).remedies() == [price_stands(:over_agreed_limit)]
+  expect remedies(settle(records)) == [price_stands(:over_agreed_limit)]
 }
 
 test "a paid repeat whose run failed is done again for free, or its charge comes back" {
   var records = after_paid_repeat(:failed)
-  expect settle(records).remedies() == [:free_repeat]
+  expect remedies(settle(records)) == [:free_repeat]
 
   records.orders[0].samples[0].material_left = 0
-  expect settle(records).remedies() == [refund(95, :too_little_material)]
+  expect remedies(settle(records)) == [refund(95, :too_little_material)]
   expect settle(records).orders[0].invoice.revised_total == 150
 }
 
@@ -153,11 +142,11 @@ test "a load that a failed run lost isn't charged for again because another load
 
   var records = one_order([paid], runs)
   records.contract.max_runs_per_sample = 9
-  expect settle(records).remedies() == [:free_repeat]
+  expect remedies(settle(records)) == [:free_repeat]
 
   // That free repeat is all that the failure earns.
   records.runs.push(run("T3", 5, :accepted, [("a", 0)]))
-  expect settle(records).remedies() == [paid_repeat(425)]
+  expect remedies(settle(records)) == [paid_repeat(425)]
 }
 
 // A sample may have six runs here. A run holds 400 million reads, at 1.00 a million.
@@ -210,12 +199,11 @@ test "a lost load isn't charged for again because the load before it gave more t
   ]
 
   // Without the day that it was booked, T3 passes for the repeat of T2.
-  expect settle(on_large_runs([paid], [first] + loads)).remedies() == [paid_repeat(365)]
+  expect remedies(settle(on_large_runs([paid], [first] + loads))) == [paid_repeat(365)]
 
   settlement = settle(on_large_runs([paid], [first] + loads.map(load => booked_on(5, load))))
-  expect settlement.remedies() == [:free_repeat]
-  expect settlement.top_up_runs.flat_map(top_up_run => top_up_run.loads.map(load => load.reads))
-    == [340_000_000]
+  expect remedies(settlement) == [:free_repeat]
+  expect loads_by_run(settlement) == ["fern 340000000"]
   expect settlement.orders[0].invoice.charges == 0
 }
 
