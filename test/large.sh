@@ -2,22 +2,13 @@
 # Settles 100,000 samples with the built program, and checks the top-up runs and the money.
 set -e
 
-python3 - > records.json <<'PYTHON'
+PYTHONPATH=$(dirname "$0") python3 -B - > records.json <<'PYTHON'
 import json, random
+from plates import make_records
 random.seed(1)
-orders, runs = [], []
-for plate in range(1000):
-    samples = [{"id": f"s{plate}-{well}", "recipe": f"recipe{plate % 3}", "tag": f"tag{well}",
-                "promised_reads": 20_000_000, "prepaid": 200, "material_left": 10 if well % 10 else 0}
-               for well in range(100)]
-    orders.append({"id": f"O{plate}", "customer": "Kew", "samples": samples})
-    runs.append({"id": f"R{plate}", "date": "2026-03-01", "outcome": "accepted",
-                 "yields": {sample["id"]: random.randrange(200) * 100_000 for sample in samples}})
-recipe = {"reads_per_run": 800_000_000, "material_per_load": 10, "fee_per_load": 25,
-          "price_per_million_reads": 4}
-print(json.dumps({
-    "contract": {"min_concentration": 2, "min_integrity": 7, "max_runs_per_sample": 3},
-    "recipes": {f"recipe{n}": recipe for n in range(3)}, "orders": orders, "runs": runs}))
+print(json.dumps(make_records(
+    lambda plate, well: {"recipe": f"recipe{plate % 3}", "material_left": 10 if well % 10 else 0},
+    reads=lambda: random.randrange(200) * 100_000)))
 PYTHON
 
 "$PROGRAM" records.json > report.txt

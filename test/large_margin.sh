@@ -2,28 +2,21 @@
 # Books 100,000 samples with a margin, which must change only the top-up runs' reads.
 set -e
 
-python3 - <<'PYTHON'
+PYTHONPATH=$(dirname "$0") python3 -B - <<'PYTHON'
 import json, random
-random.seed(1)
-orders, runs = [], []
-for plate in range(1000):
-    samples = [{"id": f"s{plate}-{well}", "recipe": "PE150", "tag": f"tag{well}",
-                "promised_reads": 20_000_000, "prepaid": 200, "material_left": 10 * (well % 3),
-                "is_own_risk": well % 2 == 0, "max_extra_charge": 80}
-               for well in range(100)]
+from plates import make_records
+
+def fields(plate, well):
+    usual = {"material_left": 10 * (well % 3), "is_own_risk": well % 2 == 0, "max_extra_charge": 80}
     # These have no room for all their margin, and half of them have material for a second load.
-    if plate % 10 == 0:
-        samples[1].update(promised_reads=790_000_000, material_left=10 + plate % 20)
-    orders.append({"id": f"O{plate}", "customer": "Kew", "samples": samples})
-    runs.append({"id": f"R{plate}", "date": "2026-03-01", "outcome": "accepted",
-                 "yields": {sample["id"]: random.randrange(20_000_000) for sample in samples}})
-recipe = {"reads_per_run": 800_000_000, "material_per_load": 10, "fee_per_load": 25,
-          "price_per_million_reads": 4}
-contract = {"min_concentration": 2, "min_integrity": 7, "max_runs_per_sample": 3,
-            "refund_up_to_percent": 5}
-records = {"contract": contract, "recipes": {"PE150": recipe}, "orders": orders, "runs": runs}
+    if plate % 10 == 0 and well == 1:
+        return {**usual, "promised_reads": 790_000_000, "material_left": 10 + plate % 20}
+    return usual
+
+random.seed(1)
+records = make_records(fields, reads=lambda: random.randrange(20_000_000), refund_up_to_percent=5)
 json.dump(records, open("plain.json", "w"))
-contract["repeat_margin_percent"] = 25
+records["contract"]["repeat_margin_percent"] = 25
 json.dump(records, open("margin.json", "w"))
 PYTHON
 

@@ -2,23 +2,15 @@
 # Books 100,000 samples with the built program, enters the results and settles again.
 set -e
 
-python3 - > records.json <<'PYTHON'
+PYTHONPATH=$(dirname "$0") python3 -B - > records.json <<'PYTHON'
 import json
-orders, runs = [], []
-for plate in range(1000):
-    samples = [{"id": f"s{plate}-{well}", "recipe": "PE150", "tag": f"tag{well}",
-                "promised_reads": 20_000_000, "prepaid": 200, "material_left": 20 if well % 10 else 0,
-                "is_own_risk": well % 10 == 1, "max_extra_charge": 100, "extra_paid": 0}
-               for well in range(100)]
-    orders.append({"id": f"O{plate}", "customer": "Kew", "samples": samples})
+from plates import make_records
+print(json.dumps(make_records(
+    lambda plate, well: {"material_left": 20 if well % 10 else 0, "is_own_risk": well % 10 == 1,
+                         "max_extra_charge": 100, "extra_paid": 0},
+    reads=lambda: 15_000_000,
     # These take the first thousand ids that a booking would give.
-    runs.append({"id": f"t-2026-03-10-{plate + 1}", "date": "2026-03-01", "outcome": "accepted",
-                 "yields": {sample["id"]: 15_000_000 for sample in samples}})
-recipe = {"reads_per_run": 800_000_000, "material_per_load": 10, "fee_per_load": 25,
-          "price_per_million_reads": 4}
-print(json.dumps({
-    "contract": {"min_concentration": 2, "min_integrity": 7, "max_runs_per_sample": 3},
-    "recipes": {"PE150": recipe}, "orders": orders, "runs": runs}))
+    run_id=lambda plate: f"t-2026-03-10-{plate + 1}")))
 PYTHON
 
 "$PROGRAM" records.json --book 2026-03-10 --save booked.json --json > settlement.json
