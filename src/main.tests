@@ -10,8 +10,46 @@ import ./fixtures {
 }
 import ./records { Order, Reads, Recipe, Run, Sample }
 
-fn with_tool(scene: fn()) {
+pub const book_spring = "spring.json --book 2026-03-10 --save new.json"
+pub const enter_spring = "booked.json --results results.json --save new.json"
+
+pub const barley_result = `{"id": "T-2026-03-10-2", "date": "2026-03-12", "outcome": "accepted", "yields": {"barley-2": 6000000}}`
+pub const lost_result = `{"id": "t-2026-03-10-1", "date": "2026-03-12", "outcome": "failed"}`
+
+// The machine starts with Spring in spring.json.
+pub fn with_tool(scene: fn()) {
   scenarios.run(main, autostart: false, files: [("spring.json", spring_json())], scene)
+}
+
+// Spring is booked, and its two top-up runs have results that aren't entered yet.
+pub fn with_results(scene: fn()) {
+  with_tool(() => {
+    expect run_command("spring.json --book 2026-03-10 --save booked.json").exit_code == 0
+    write_file("results.json", "[{lost_result}, {barley_result}]")
+    scene()
+  })
+}
+
+// Runs a command that has to fail without printing or saving anything, and returns its message.
+pub fn run_failing(exit_code: Int, arguments: Str, input: Str = "") -> Text {
+  output = run_command(arguments, input: input)
+  expect (output.exit_code, output.stdout) == (exit_code, "")
+  expect read_file("new.json") is none and read_file("spring.json") == spring_json()
+  output.stderr
+}
+
+// Settles Spring with one piece of its text changed, and returns why it's refused.
+pub fn error_for_edited_records(before: Str, after: Str) -> Text {
+  run_failing(1, "", spring_json().replace(before, after))
+}
+
+pub fn saved_records(path: Str) -> Records {
+  json.decode_strict<Records>(read_file(path) else panic("nothing was saved"))
+}
+
+// A line of the report, with one space between its columns.
+pub fn has_row(report: Str, row: Str) -> Bool {
+  report.lines().any(line => line.words().list().join(" ") == row)
 }
 
 test "the example's report" with scenarios {
@@ -38,34 +76,35 @@ test "the settlement can be printed as JSON" with scenarios {
   })
 }
 
-// Runs the example with one piece of its text changed, and returns why it's refused.
-fn refusal(before: Str, after: Str) -> Text {
-  output = run_command("", input: spring_json().replace(before, after))
-  expect (output.exit_code, output.stdout) == (1, "")
-  output.stderr
-}
-
 test "bad records are refused, with the place and the reason" with scenarios {
   with_tool(() => {
-    expect refusal(`"R3"`, `"R1"`) == "shortfall: run R1 is listed twice\n"
-    expect refusal(`"O-102"`, `"O-101"`) == "shortfall: order O-101 is listed twice\n"
-    expect refusal(`"id": "moss"`, `"id": "fern"`) == "shortfall: sample fern is listed twice\n"
-    expect refusal(`"PE150":`, `"SE50":`)
+    expect error_for_edited_records(`"R3"`, `"R1"`) == "shortfall: run R1 is listed twice\n"
+    expect error_for_edited_records(`"O-102"`, `"O-101"`)
+      == "shortfall: order O-101 is listed twice\n"
+    expect error_for_edited_records(`"id": "moss"`, `"id": "fern"`)
+      == "shortfall: sample fern is listed twice\n"
+    expect error_for_edited_records(`"PE150":`, `"SE50":`)
       == "shortfall: sample barley-1 has the unknown recipe PE150\n"
-    expect refusal(`"orchid":`, `"Orchid":`)
+    expect error_for_edited_records(`"orchid":`, `"Orchid":`)
       == "shortfall: run R2 has a yield for the unknown sample Orchid\n"
-    expect refusal(`12000000`, `9223372036854775807`)
+    expect error_for_edited_records(`12000000`, `9223372036854775807`)
       == "shortfall: the numbers for barley-1 are too large to add up\n"
-    expect refusal(`"is_own_risk"`, `"own_risk"`).contains("own_risk")
-    expect refusal(`"prepaid": 200`, `"prepaid": -1`).contains("orders[0].samples[0].prepaid")
-    expect refusal(`"prepaid": 200`, `"prepaid": 1.005`).contains("orders[0].samples[0].prepaid")
-    expect refusal(`"prepaid": 200`, `"prepaid": 200, "refunded": 200.01`)
+    expect error_for_edited_records(`"is_own_risk"`, `"own_risk"`).contains("own_risk")
+    expect error_for_edited_records(`"prepaid": 200`, `"prepaid": -1`)
+      .contains("orders[0].samples[0].prepaid")
+    expect error_for_edited_records(`"prepaid": 200`, `"prepaid": 1.005`)
+      .contains("orders[0].samples[0].prepaid")
+    expect error_for_edited_records(`"prepaid": 200`, `"prepaid": 200, "refunded": 200.01`)
       .contains("more was refunded than was paid")
-    expect refusal(`"prepaid": 200`, `"prepaid": 200, "extra_paid": 92233720368547758.07`)
-      .contains("the payments are too large to add up")
-    expect refusal(`"ATCACG"`, `" "`).contains("can't be blank")
-    expect refusal(`25, "price_per_million_reads": 4`, `0, "price_per_million_reads": 0`)
-      .contains("extra work must have a price")
+    expect error_for_edited_records(
+      `"prepaid": 200`,
+      `"prepaid": 200, "extra_paid": 92233720368547758.07`,
+    ).contains("the payments are too large to add up")
+    expect error_for_edited_records(`"ATCACG"`, `" "`).contains("can't be blank")
+    expect error_for_edited_records(
+      `25, "price_per_million_reads": 4`,
+      `0, "price_per_million_reads": 0`,
+    ).contains("extra work must have a price")
   })
 }
 
@@ -77,7 +116,7 @@ test "a run may be booked on its date, but no later, whatever its outcome" with 
     same_day = spring_json().replace(before, `"booked": "2026-03-04", ` + rest)
     expect run_command("", input: same_day).exit_code == 0
 
-    message = refusal(before, `"booked": "2026-03-05", ` + rest)
+    message = error_for_edited_records(before, `"booked": "2026-03-05", ` + rest)
     expect message.contains("runs[1]")
     expect message.contains("a run can't be booked later than its date")
   })
@@ -86,7 +125,7 @@ test "a run may be booked on its date, but no later, whatever its outcome" with 
 test "a tag that's only a joiner is blank, but an id isn't" with scenarios {
   with_tool(() => {
     for tag in [`"-"`, `" + "`] {
-      message = refusal(`"ATCACG"`, tag)
+      message = error_for_edited_records(`"ATCACG"`, tag)
       expect message.contains("orders[0].samples[0].tag") and message.contains("can't be blank")
     }
 
@@ -144,16 +183,20 @@ test "each field refuses a value that's outside its range" with scenarios {
       ("date", `"2026-03-02"`, `"2026-02-30"`),
       ("outcome", `"failed"`, `"lost"`),
     ] {
-      expect refusal("\"{field}\": {good}", "\"{field}\": {bad}").contains(".{field}")
+      expect error_for_edited_records("\"{field}\": {good}", "\"{field}\": {bad}")
+        .contains(".{field}")
     }
 
     for (field, bad) in [("extra_paid", "-0.01"), ("refunded", "-0.01")] {
-      expect refusal(`"prepaid"`, "\"{field}\": {bad}, \"prepaid\"").contains(".{field}")
+      expect error_for_edited_records(`"prepaid"`, "\"{field}\": {bad}, \"prepaid\"")
+        .contains(".{field}")
     }
 
     for percent in [-1, 101] {
-      expect refusal(`"min_integrity"`, "\"refund_up_to_percent\": {percent}, \"min_integrity\"")
-        .contains(".refund_up_to_percent")
+      expect error_for_edited_records(
+        `"min_integrity"`,
+        "\"refund_up_to_percent\": {percent}, \"min_integrity\"",
+      ).contains(".refund_up_to_percent")
     }
   })
 }
@@ -172,20 +215,6 @@ test "a file that can't be read exits with 2" with scenarios {
       == CommandResult { exit_code: 2, stderr: "shortfall: \"x\": no such file or folder\n" }
   })
 }
-
-fn saved_records(path: Str) -> Records {
-  json.decode_strict<Records>(read_file(path) else panic("nothing was saved"))
-}
-
-// Runs a command that has to fail without printing or saving anything, and returns its message.
-fn failure(exit_code: Int, arguments: Str, input: Str = "") -> Text {
-  output = run_command(arguments, input: input)
-  expect (output.exit_code, output.stdout) == (exit_code, "")
-  expect read_file("new.json") is none and read_file("spring.json") == spring_json()
-  output.stderr
-}
-
-const book_spring = "spring.json --book 2026-03-10 --save new.json"
 
 test "booking prints the report with the runs' ids, and saves the records" with scenarios {
   with_tool(() => {
@@ -212,11 +241,14 @@ test "in the JSON, a top-up run has an id only if it was booked" with scenarios 
 
 test "a refused date or refused records exit with 1, and nothing is saved" with scenarios {
   with_tool(() => {
-    expect failure(1, "spring.json --book 2026-03-08 --save new.json")
+    expect run_failing(1, "spring.json --book 2026-03-08 --save new.json")
       == "shortfall: can't book before 2026-03-09, the date of run R3\n"
     for (before, after) in [(`"R3"`, `"R1"`), (`"is_own_risk"`, `"own_risk"`)] {
-      expect failure(1, "--book 2026-03-10 --save new.json", spring_json().replace(before, after))
-        == refusal(before, after)
+      expect run_failing(
+        1,
+        "--book 2026-03-10 --save new.json",
+        spring_json().replace(before, after),
+      ) == error_for_edited_records(before, after)
     }
 
     expect run_command("spring.json --book 2026-03-09 --save new.json").exit_code == 0
@@ -227,14 +259,14 @@ test "a booking with bad options or files exits with 2, and changes no file" wit
   with_tool(() => {
     write_file("taken.json", "mine")
     for new in ["taken.json", "spring.json", "nowhere/new.json"] {
-      expect failure(2, "spring.json --book 2026-03-10 --save {new}").contains(new)
+      expect run_failing(2, "spring.json --book 2026-03-10 --save {new}").contains(new)
     }
 
     expect read_file("taken.json") == "mine" and read_file("nowhere/new.json") is none
-    expect failure(2, "x --book 2026-03-10 --save new.json").contains("no such file")
-    expect failure(2, "spring.json --book 2026-02-30 --save new.json").contains("--book")
-    expect failure(2, "spring.json --book 2026-03-10").contains("--save")
-    expect failure(2, "spring.json --save new.json").contains("--book")
+    expect run_failing(2, "x --book 2026-03-10 --save new.json").contains("no such file")
+    expect run_failing(2, "spring.json --book 2026-02-30 --save new.json").contains("--book")
+    expect run_failing(2, "spring.json --book 2026-03-10").contains("--save")
+    expect run_failing(2, "spring.json --save new.json").contains("--book")
   })
 }
 
@@ -292,7 +324,7 @@ test "a step that finds the disk full saves and prints nothing" with scenarios {
   step = each(book_spring, enter_spring)
   with_results(() => {
     set_disk_fault(:full)
-    expect failure(2, step) == "shortfall: \"new.json\": the disk is full\n"
+    expect run_failing(2, step) == "shortfall: \"new.json\": the disk is full\n"
   })
 }
 
@@ -334,19 +366,6 @@ test "of two bookings that are saved to one name at once, only one is made" with
   with_tool(() => check_concurrent(book_spring, "spring.json --book 2026-03-11 --save new.json"))
 }
 
-const barley_result = `{"id": "T-2026-03-10-2", "date": "2026-03-12", "outcome": "accepted", "yields": {"barley-2": 6000000}}`
-const lost_result = `{"id": "t-2026-03-10-1", "date": "2026-03-12", "outcome": "failed"}`
-const enter_spring = "booked.json --results results.json --save new.json"
-
-// Spring is booked, and its two top-up runs have results that aren't entered yet.
-fn with_results(scene: fn()) {
-  with_tool(() => {
-    expect run_command("spring.json --book 2026-03-10 --save booked.json").exit_code == 0
-    write_file("results.json", "[{lost_result}, {barley_result}]")
-    scene()
-  })
-}
-
 test "results are saved and nothing is printed, and the records can be booked again"
     with scenarios {
   with_results(() => {
@@ -377,16 +396,17 @@ test "an empty list of results saves the records as they are" with scenarios {
 }
 
 // Changes a piece of the failed run's result, and returns why it's refused beside the good one.
-fn result_refusal(before: Str, after: Str) -> Text {
+fn error_for_edited_result(before: Str, after: Str) -> Text {
   write_file("results.json", "[{barley_result}, {lost_result.replace(before, after)}]")
-  failure(1, enter_spring).trim_prefix("shortfall: ").trim_suffix("\n")
+  run_failing(1, enter_spring).trim_prefix("shortfall: ").trim_suffix("\n")
 }
 
 test "a bad result exits with 1, names its run and saves nothing" with scenarios {
   with_results(() => {
-    expect result_refusal("t-2026-03-10-1", "R1") == "run R1 is already finished"
-    expect result_refusal("t-2026-03-10-1", "T-9") == "there's a result for the unknown run T-9"
-    expect result_refusal("10-1", "10-2") == "run T-2026-03-10-2 has two results"
+    expect error_for_edited_result("t-2026-03-10-1", "R1") == "run R1 is already finished"
+    expect error_for_edited_result("t-2026-03-10-1", "T-9")
+      == "there's a result for the unknown run T-9"
+    expect error_for_edited_result("10-1", "10-2") == "run T-2026-03-10-2 has two results"
     for (before, after, reason) in [
       ("failed", "pending", "must be accepted or failed"),
       ("03-12", "03-09", "is dated before its booking on 2026-03-10"),
@@ -398,22 +418,24 @@ test "a bad result exits with 1, names its run and saves nothing" with scenarios
         "has a yield for sample moss, which wasn't on it",
       ),
     ] {
-      expect result_refusal(before, after) == "the result for run T-2026-03-10-1 {reason}"
+      expect error_for_edited_result(before, after) == "the result for run T-2026-03-10-1 {reason}"
     }
   })
 }
 
 test "results that aren't in the right form exit with 1" with scenarios {
   with_results(() => {
-    expect result_refusal(`"date"`, `"booked": "2026-03-11", "date"`)
+    expect error_for_edited_result(`"date"`, `"booked": "2026-03-11", "date"`)
       == `in the results: "[1]": line 1: the name at column 131 isn't allowed here`
-    expect result_refusal("03-12", "02-30").contains("[1].date")
-    expect result_refusal(`"failed"`, `"failed", "yields": {"orchid": -1, "fern": 0}`)
+    expect error_for_edited_result("03-12", "02-30").contains("[1].date")
+    expect error_for_edited_result(`"failed"`, `"failed", "yields": {"orchid": -1, "fern": 0}`)
       .contains("[1].yields")
-    expect result_refusal(`"failed"`, `"failed", "yields": {"orchid": 1, "fern": 0, "fern": 1}`)
-      .starts_with("in the results: ")
+    expect error_for_edited_result(
+      `"failed"`,
+      `"failed", "yields": {"orchid": 1, "fern": 0, "fern": 1}`,
+    ).starts_with("in the results: ")
     write_file("results.json", lost_result)
-    expect failure(1, enter_spring).contains("in the results: ")
+    expect run_failing(1, enter_spring).contains("in the results: ")
   })
 }
 
@@ -421,11 +443,11 @@ test "results for records that are refused exit with 1" with scenarios {
   with_tool(() => {
     write_file("results.json", "[]")
     for (before, after) in [(`"R3"`, `"R1"`), (`12000000`, `9223372036854775807`)] {
-      expect failure(
+      expect run_failing(
         1,
         "--results results.json --save new.json",
         spring_json().replace(before, after),
-      ) == refusal(before, after)
+      ) == error_for_edited_records(before, after)
     }
   })
 }
@@ -434,13 +456,13 @@ test "results with bad options or files exit with 2, and change no file" with sc
   with_results(() => {
     for new in ["booked.json", "results.json", "nowhere/new.json"] {
       before = read_file(new)
-      expect failure(2, "booked.json --results results.json --save {new}").contains(new)
+      expect run_failing(2, "booked.json --results results.json --save {new}").contains(new)
       expect read_file(new) == before
     }
 
-    expect failure(2, "booked.json --results x --save new.json").contains("no such file")
-    expect failure(2, "booked.json --results results.json").contains("--save")
-    expect failure(2, enter_spring + " --book 2026-03-13").contains("can't be used together")
+    expect run_failing(2, "booked.json --results x --save new.json").contains("no such file")
+    expect run_failing(2, "booked.json --results results.json").contains("--save")
+    expect run_failing(2, enter_spring + " --book 2026-03-13").contains("can't be used together")
   })
 }
 
@@ -456,7 +478,7 @@ test "an option that's given twice is refused and named, even with the same valu
       ("--save", "--book 2026-03-10 --save a.json --save b.json"),
       ("--save", "--results first.json --save new.json --save new.json"),
     ] {
-      expect failure(2, "booked.json {arguments}").contains("{option} was given twice")
+      expect run_failing(2, "booked.json {arguments}").contains("{option} was given twice")
       expect read_file("a.json") is none and read_file("b.json") is none
     }
   })
@@ -515,7 +537,7 @@ test "a margin that isn't a whole number from 0 to 100 is refused" with scenario
   percent = each("-1", "101", "2.5", `"25"`)
   with_tool(() => {
     for arguments in ["", "--book 2026-03-10 --save new.json"] {
-      expect failure(1, arguments, spring_with_margin(percent))
+      expect run_failing(1, arguments, spring_with_margin(percent))
         .contains("contract.repeat_margin_percent")
     }
   })
@@ -574,11 +596,6 @@ test "a margin is kept through the whole round, and isn't promised" with scenari
     expect remedy_in(settled.orders[0].decisions[1].status) == :free_repeat
     expect loads_by_run(settled) == ["barley-2 1250000"]
   })
-}
-
-// A line of the report, with one space between its columns.
-fn has_row(report: Str, row: Str) -> Bool {
-  report.lines().any(line => line.words().list().join(" ") == row)
 }
 
 // Spring is booked, which refunds 50.00 for barley-3, and then run R1 is corrected.
@@ -700,7 +717,7 @@ test "a result's mistyped year is entered, and blocks bookings" with scenarios {
   with_results(() => {
     write_file("results.json", "[{lost_result.replace("2026-03-12", "2062-03-12")}]")
     expect run_command("booked.json --results results.json --save late.json") == CommandResult {}
-    expect failure(1, "late.json --book 2026-03-13 --save new.json")
+    expect run_failing(1, "late.json --book 2026-03-13 --save new.json")
       == "shortfall: can't book before 2062-03-12, the date of run T-2026-03-10-1\n"
   })
 }
@@ -710,9 +727,9 @@ test "of several bad results, the first is named" with scenarios {
     unknown = lost_result.replace("t-2026-03-10-1", "T-9")
     finished = lost_result.replace("t-2026-03-10-1", "R1")
     write_file("results.json", "[{unknown}, {finished}]")
-    expect failure(1, enter_spring) == "shortfall: there's a result for the unknown run T-9\n"
+    expect run_failing(1, enter_spring) == "shortfall: there's a result for the unknown run T-9\n"
     write_file("results.json", "[{finished}, {unknown}]")
-    expect failure(1, enter_spring) == "shortfall: run R1 is already finished\n"
+    expect run_failing(1, enter_spring) == "shortfall: run R1 is already finished\n"
   })
 }
 
@@ -722,7 +739,7 @@ test "an accepted result needs yields, even if its run has no samples" with scen
   arguments = "--results results.json --save new.json"
   with_tool(() => {
     write_file("results.json", `[{"id": "R4", "date": "2026-03-12", "outcome": "accepted"}]`)
-    expect failure(1, arguments, json.encode(records))
+    expect run_failing(1, arguments, json.encode(records))
       == "shortfall: the result for run R4 is accepted, so it needs yields\n"
 
     write_file(
@@ -754,19 +771,19 @@ test "--json may be given twice, but the records may not" with scenarios {
   with_tool(() => {
     once = run_command("spring.json --json").stdout
     expect run_command("spring.json --json --json") == CommandResult { stdout: once }
-    expect failure(2, "spring.json spring.json").contains("too many arguments")
+    expect run_failing(2, "spring.json spring.json").contains("too many arguments")
   })
 }
 
 test "options that don't make up one step are refused before any file is read" with scenarios {
   with_tool(() => {
     for options in ["--book 2026-03-10", "--results x", "--save new.json"] {
-      expect failure(2, "x {options}")
+      expect run_failing(2, "x {options}")
         == "shortfall: --save goes with --book or --results, which both need it (see --help)\n"
     }
 
     for save in ["", " --save new.json"] {
-      expect failure(2, "x --book 2026-03-10 --results x{save}")
+      expect run_failing(2, "x --book 2026-03-10 --results x{save}")
         == "shortfall: --book and --results can't be used together (see --help)\n"
     }
   })
