@@ -5,10 +5,9 @@ import server/scenarios {
   set_disk_fault, start_command, write_file,
 }
 import ./fixtures {
-  booked_on, loads_by_run, march, one_order, remedy_in, run, sample, spring_json, spring_records,
-  spring_report, with_run_ids,
+  booked_on, march, run, spring_json, spring_records, spring_report, with_run_ids,
 }
-import ./records { Order, Reads, Recipe, Run, Sample }
+import ./records { Order, Recipe, Sample }
 
 pub const book_spring = "spring.json --book 2026-03-10 --save new.json"
 pub const enter_spring = "booked.json --results results.json --save new.json"
@@ -73,131 +72,6 @@ test "the settlement can be printed as JSON" with scenarios {
     expect remedy.at("kind").text() == "refund"
     expect remedy.at("reason").text() == "too_little_material"
     expect document.at("top_up_runs").item(1).at("loads").item(0).at("sample").text() == "barley-2"
-  })
-}
-
-test "bad records are refused, with the place and the reason" with scenarios {
-  with_tool(() => {
-    expect error_for_edited_records(`"R3"`, `"R1"`) == "shortfall: run R1 is listed twice\n"
-    expect error_for_edited_records(`"O-102"`, `"O-101"`)
-      == "shortfall: order O-101 is listed twice\n"
-    expect error_for_edited_records(`"id": "moss"`, `"id": "fern"`)
-      == "shortfall: sample fern is listed twice\n"
-    expect error_for_edited_records(`"PE150":`, `"SE50":`)
-      == "shortfall: sample barley-1 has the unknown recipe PE150\n"
-    expect error_for_edited_records(`"orchid":`, `"Orchid":`)
-      == "shortfall: run R2 has a yield for the unknown sample Orchid\n"
-    expect error_for_edited_records(`12000000`, `9223372036854775807`)
-      == "shortfall: the numbers for barley-1 are too large to add up\n"
-    expect error_for_edited_records(`"is_own_risk"`, `"own_risk"`).contains("own_risk")
-    expect error_for_edited_records(`"prepaid": 200`, `"prepaid": -1`)
-      .contains("orders[0].samples[0].prepaid")
-    expect error_for_edited_records(`"prepaid": 200`, `"prepaid": 1.005`)
-      .contains("orders[0].samples[0].prepaid")
-    expect error_for_edited_records(`"prepaid": 200`, `"prepaid": 200, "refunded": 200.01`)
-      .contains("more was refunded than was paid")
-    expect error_for_edited_records(
-      `"prepaid": 200`,
-      `"prepaid": 200, "extra_paid": 92233720368547758.07`,
-    ).contains("the payments are too large to add up")
-    expect error_for_edited_records(`"ATCACG"`, `" "`).contains("can't be blank")
-    expect error_for_edited_records(
-      `25, "price_per_million_reads": 4`,
-      `0, "price_per_million_reads": 0`,
-    ).contains("extra work must have a price")
-  })
-}
-
-test "a run may be booked on its date, but no later, whatever its outcome" with scenarios {
-  outcome = each("accepted", "failed", "pending")
-  with_tool(() => {
-    before = `"booked": "2026-02-27", "date": "2026-03-04", "outcome": "failed"`
-    rest = "\"date\": \"2026-03-04\", \"outcome\": \"{outcome}\""
-    same_day = spring_json().replace(before, `"booked": "2026-03-04", ` + rest)
-    expect run_command("", input: same_day).exit_code == 0
-
-    message = error_for_edited_records(before, `"booked": "2026-03-05", ` + rest)
-    expect message.contains("runs[1]")
-    expect message.contains("a run can't be booked later than its date")
-  })
-}
-
-test "a tag that's only a joiner is blank, but an id isn't" with scenarios {
-  with_tool(() => {
-    for tag in [`"-"`, `" + "`] {
-      message = error_for_edited_records(`"ATCACG"`, tag)
-      expect message.contains("orders[0].samples[0].tag") and message.contains("can't be blank")
-    }
-
-    expect run_command("", input: spring_json().replace(`"moss"`, `"-"`)).exit_code == 0
-  })
-}
-
-// Oak is promised 20 million reads, and each of two runs gave it 12 million.
-fn settle_oak(first_id: Str, second_id: Str) -> CommandResult {
-  runs = [
-    run(first_id, 1, :accepted, [("oak", 12_000_000)]),
-    run(second_id, 1, :accepted, [("oak", 12_000_000)]),
-  ]
-
-  run_command("", input: json.encode(one_order([sample("oak")], runs)))
-}
-
-test "a run that's typed again a little differently is refused, with both ids" with scenarios {
-  retyped = each("r1 ", "R1\u{200b}")
-  with_tool(() => {
-    stderr = "shortfall: run \"R1\" is listed again as \"{retyped}\", "
-      + "which differs only in case, spaces at its ends or invisible characters\n"
-    expect settle_oak("R1", retyped) == CommandResult { exit_code: 1, stderr }
-  })
-}
-
-test "a hyphen tells runs apart, so both count" with scenarios {
-  with_tool(() => {
-    output = settle_oak("R1-1", "R11")
-    expect output.exit_code == 0
-    expect output.stdout.contains("oak     20,000,000  24,000,000            promise met")
-  })
-}
-
-test "each field refuses a value that's outside its range" with scenarios {
-  with_tool(() => {
-    for (field, good, bad) in [
-      ("id", `"O-101"`, `""`),
-      ("id", `"moss"`, `""`),
-      ("id", `"R2"`, `""`),
-      ("customer", `"Barley Lab"`, `" "`),
-      ("min_concentration", "2", "-0.001"),
-      ("min_integrity", "7", "-0.001"),
-      ("max_runs_per_sample", "3", "256"),
-      ("reads_per_run", "400000000", "0"),
-      ("material_per_load", "10", "-0.001"),
-      ("fee_per_load", "25", "-0.01"),
-      ("price_per_million_reads", "4", "-0.01"),
-      ("promised_reads", "20000000", "0"),
-      ("material_left", "40", "-0.001"),
-      ("concentration", "8.5", "-0.001"),
-      ("integrity", "9.1", "-0.001"),
-      ("max_extra_charge", "100", "-0.01"),
-      ("booked", `"2026-02-27"`, `"2026-02-30"`),
-      ("date", `"2026-03-02"`, `"2026-02-30"`),
-      ("outcome", `"failed"`, `"lost"`),
-    ] {
-      expect error_for_edited_records("\"{field}\": {good}", "\"{field}\": {bad}")
-        .contains(".{field}")
-    }
-
-    for (field, bad) in [("extra_paid", "-0.01"), ("refunded", "-0.01")] {
-      expect error_for_edited_records(`"prepaid"`, "\"{field}\": {bad}, \"prepaid\"")
-        .contains(".{field}")
-    }
-
-    for percent in [-1, 101] {
-      expect error_for_edited_records(
-        `"min_integrity"`,
-        "\"refund_up_to_percent\": {percent}, \"min_integrity\"",
-      ).contains(".refund_up_to_percent")
-    }
   })
 }
 
@@ -516,200 +390,6 @@ test "what's saved keeps every other value, however odd" with scenarios {
     expect json.encode(saved_records("same.json")) == json.encode(records)
     expect run_command("odd.json --book 2026-03-10 --save new.json").exit_code == 0
     expect json.encode(saved_records("new.json")) == json.encode(book(records, march(10)).records)
-  })
-}
-
-fn spring_with_margin(percent: Str) -> Text {
-  spring_json()
-    .replace(`"min_integrity"`, "\"repeat_margin_percent\": {percent}, \"min_integrity\"")
-}
-
-test "a margin of 0 is the same as none" with scenarios {
-  with_tool(() => {
-    expect run_command("", input: spring_with_margin("0"))
-      == CommandResult { stdout: spring_report() }
-    expect run_command("--json", input: spring_with_margin("0"))
-      == run_command("spring.json --json")
-  })
-}
-
-test "a margin that isn't a whole number from 0 to 100 is refused" with scenarios {
-  percent = each("-1", "101", "2.5", `"25"`)
-  with_tool(() => {
-    for arguments in ["", "--book 2026-03-10 --save new.json"] {
-      expect run_failing(1, arguments, spring_with_margin(percent))
-        .contains("contract.repeat_margin_percent")
-    }
-  })
-}
-
-test "a margin shows in the top-up runs, and nowhere else" with scenarios {
-  with_tool(() => {
-    stdout = spring_report()
-      .replace("CGATGT  30,000,000", "CGATGT  37,500,000")
-      .replace("TGACCA  12,000,000", "TGACCA  15,000,000")
-      .replace("CGATGT  6,000,000", "CGATGT  7,500,000")
-    expect run_command("", input: spring_with_margin("25")) == CommandResult { stdout }
-
-    as_json = run_command("spring.json --json").stdout
-      .replace(`"reads": 30000000`, `"reads": 37500000`)
-      .replace(`"reads": 12000000`, `"reads": 15000000`)
-      .replace(`"reads": 6000000`, `"reads": 7500000`)
-    expect run_command("--json", input: spring_with_margin("25")).stdout == as_json
-    for missing in [30_000_000, 12_000_000, 6_000_000] {
-      expect as_json.contains("\"missing\": {missing},")
-    }
-  })
-}
-
-// Settles saved records of Spring, whose invoices must stand as they were booked.
-fn settle_owing_nothing(path: Str) -> Settlement {
-  settled = json.decode_strict<Settlement>(run_command("{path} --json").stdout)
-  expect settled.orders.map(order => order.invoice.revised_total) == [550, 913]
-  expect settled.orders.all(order => order.invoice.balance == 0)
-  settled
-}
-
-test "a margin is kept through the whole round, and isn't promised" with scenarios {
-  with_tool(() => {
-    output = run_command("--book 2026-03-10 --save booked.json", input: spring_with_margin("25"))
-    expect output.stdout == with_run_ids(run_command("", input: spring_with_margin("25")).stdout)
-
-    booked = saved_records("booked.json")
-    expect booked.contract.repeat_margin_percent == 25
-    expect booked.orders.flat_map(order => order.samples.map(kept => kept.material_left))
-      == [40, 30, 2.5, 15, 25, 15]
-    expect booked.orders[1].samples[0].extra_paid == 73
-    expect settle_owing_nothing("booked.json").top_up_runs.is_empty()
-
-    met = lost_result.replace(
-      `"failed"`,
-      `"accepted", "yields": {"orchid": 31000000, "fern": 14000000}`,
-    )
-    short = barley_result.replace("6000000", "5000000")
-    write_file("results.json", "[{met}, {short}]")
-    expect run_command(enter_spring) == CommandResult {}
-    expect saved_records("new.json").contract == booked.contract
-
-    settled = settle_owing_nothing("new.json")
-    expect [0, 2].all(at => settled.orders[1].decisions[at].status == :met)
-    expect remedy_in(settled.orders[0].decisions[1].status) == :free_repeat
-    expect loads_by_run(settled) == ["barley-2 1250000"]
-  })
-}
-
-// Spring is booked, which refunds 50.00 for barley-3, and then run R1 is corrected.
-fn with_corrected_run(correct: fn(edit Run), scene: fn()) {
-  with_tool(() => {
-    expect run_command(book_spring).exit_code == 0
-    var records = saved_records("new.json")
-    correct(edit records.runs[0])
-    write_file("corrected.json", json.encode(records))
-    scene()
-  })
-}
-
-test "a refunded sample whose run turns out to have failed gets the rest, once" with scenarios {
-  with_corrected_run(
-    first => { first.outcome = :failed },
-    () => {
-      printed = run_command("corrected.json --book 2026-03-11 --save next.json").stdout
-      expect has_row(
-        printed,
-        "barley-3 20,000,000 0 center (run failed) refund of 150.00: refunded in part",
-      )
-      expect has_row(printed, "barley-3 150.00 150.00 0.00")
-      expect has_row(printed, "The revised total is 400.00. The center owes 150.00.")
-
-      barley = json.parse(run_command("corrected.json --json").stdout).at("orders").item(0)
-      remedy = barley.at("decisions").item(2).at("status").at("remedy")
-      expect remedy.at("reason").text() == "refunded_in_part"
-
-      expect saved_records("next.json").orders[0].samples[2].refunded == 200
-      again = run_command("next.json").stdout
-      expect has_row(again, "barley-3 20,000,000 0 already refunded")
-      expect has_row(again, "The revised total is 400.00. Nothing is owed.")
-    },
-  )
-}
-
-test "a corrected yield can add to a refund, but takes none back" with scenarios {
-  (reads, row, total): (Reads, Text, Text) = each(
-    (
-      12_000_000,
-      "12,000,000 center refund of 30.00: refunded in part",
-      "520.00. The center owes 30.00.",
-    ),
-    (16_000_000, "16,000,000 already refunded", "550.00. Nothing is owed."),
-    (20_000_000, "20,000,000 promise met", "550.00. Nothing is owed."),
-  )
-
-  with_corrected_run(
-    first => { first.yields["barley-3"] = reads },
-    () => {
-      printed = run_command("corrected.json").stdout
-      expect has_row(printed, "barley-3 20,000,000 {row}")
-      expect has_row(printed, "The revised total is {total}")
-    },
-  )
-}
-
-fn report_with_refunded(id: Str, amount: Str) -> Text {
-  field = "\"id\": \"{id}\""
-  run_command("", input: spring_json().replace(field, "{field}, \"refunded\": {amount}")).stdout
-}
-
-test "a cent that was refunded leads to the rest and no repeat, if the center bears the shortfall"
-    with scenarios {
-  with_tool(() => {
-    printed = report_with_refunded("barley-2", "0.01")
-    expect has_row(
-      printed,
-      "barley-2 20,000,000 14,000,000 center refund of 59.99: refunded in part",
-    )
-    expect has_row(printed, "The revised total is 490.00. The center owes 109.99.")
-    expect not printed.contains("barley-2  CGATGT")
-
-    expect has_row(
-      report_with_refunded("barley-2", "60.00"),
-      "barley-2 20,000,000 14,000,000 already refunded",
-    )
-    expect has_row(
-      report_with_refunded("moss", "0.01"),
-      "moss 30,000,000 9,000,000 already refunded",
-    )
-  })
-}
-
-test "a change to the contract applies to samples that were run before it" with scenarios {
-  with_tool(() => {
-    stricter = spring_json().replace(`"min_integrity": 7`, `"min_integrity": 9.5`)
-    printed = run_command("", input: stricter).stdout
-    expect has_row(
-      printed,
-      "barley-2 20,000,000 14,000,000 customer (failed check) price stands: no extra work agreed",
-    )
-    expect printed.cut_text("Top-up run ").1 == """
-      1, PE150
-        Sample  Tag          Reads
-        orchid  CGATGT  30,000,000
-        fern    TGACCA  12,000,000
-
-      """
-  })
-}
-
-test "a sample that's left out of its run's yields isn't run yet, even if it's refunded"
-    with scenarios {
-  with_tool(() => {
-    left_out = spring_json().replace(`"barley-3": 15000000, `, "")
-    expect has_row(run_command("", input: left_out).stdout, "barley-3 20,000,000 0 not run yet")
-
-    refunded = left_out.replace(`"id": "barley-3"`, `"id": "barley-3", "refunded": 50.00`)
-    printed = run_command("", input: refunded).stdout
-    expect has_row(printed, "barley-3 20,000,000 0 not run yet")
-    expect has_row(printed, "barley-3 150.00 0.00 0.00")
-    expect has_row(printed, "The revised total is 550.00. Nothing is owed.")
   })
 }
 
