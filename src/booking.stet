@@ -5,16 +5,16 @@ import time
 import ./history { History, describes }
 import ./invoice { Line, is_line_for }
 import ./promises {
-  are_booked, are_settled, is_booked, is_decided, is_for_a_sample, is_settled, loads_to_repeat,
+  are_planned, are_settled, is_decided, is_for_a_sample, is_planned, is_settled, loads_due,
   margin_changes_no_order,
 }
 import ./records {
-  Contract, Name, Order, Percent, PositiveReads, Price, Reads, Reading, Records, Run, Sample,
+  Contract, Name, Order, Percent, PositiveReads, Price, Reading, Reads, Records, Run, Sample,
 }
 import ./remedy { Shortfall, Status, fair_is_within_limits, is_repeat }
 import ./run_ids { run_key }
 import ./settlement { Decision, SettledOrder, Settlement, settle, settle_orders }
-import ./top_up { TopUpRun, booked_loads }
+import ./top_up { TopUpRun, planned_loads }
 
 // A settlement whose top-up runs have their ids, and the records with it entered.
 pub data Booking { settlement: Settlement, records: Records }
@@ -237,10 +237,10 @@ spec fn is_sample_entered(
     }
 }
 
-// What a repeat's loads take, in thousandths. `is_booked` says that it has this many.
+// What a repeat's loads take, in thousandths. `is_planned` says that it has this many.
 spec fn material_for(decision: Decision, records: Records) -> Int {
   recipe = records.recipes.get(decision.sample.recipe) else return 0
-  loads_to_repeat(decision, records) * recipe.material_per_load.units
+  loads_due(decision, records) * recipe.material_per_load.units
 }
 
 spec fn is_pending_for(added: Run, run: TopUpRun, date: time.Date) -> Bool {
@@ -296,8 +296,8 @@ pub proof fn margin_takes_no_load(records: Records, percent: Percent, date: time
     if book(records, date) returns first and book(other, date) returns second {
       first.records.orders == second.records.orders and every order in records.orders {
         every sample in order.samples {
-          booked_loads(first.settlement.top_up_runs, sample.id)
-            == booked_loads(second.settlement.top_up_runs, sample.id)
+          planned_loads(first.settlement.top_up_runs, sample.id)
+            == planned_loads(second.settlement.top_up_runs, sample.id)
         }
       }
     }

@@ -8,11 +8,11 @@
 import ./history { accepted_reads, awaits_a_repeat, describes, lost_a_run, was_on }
 import ./invoice { Line, adds_up, is_line_for }
 import ./liability { is_at_customer_risk }
-import ./margin { reads_to_book }
+import ./margin { missing_plus_margin }
 import ./records { Contract, Order, Percent, Problem, Records, Sample, has_problem, is_sound }
 import ./remedy { Shortfall, Status, is_fair, is_repeat }
 import ./settlement { Decision, SettledOrder, settle }
-import ./top_up { Load, TopUpRun, booked_loads, booked_reads, is_runnable }
+import ./top_up { Load, TopUpRun, is_runnable, planned_loads, planned_reads }
 
 // Such records are never refused.
 pub spec fn is_sound_and_fits(records: Records) -> Bool {
@@ -79,31 +79,31 @@ pub spec fn hold_just_what_is_due(
   records: Records,
 ) -> Bool {
   every id: Text {
-    booked_reads(runs, id) == orders.sum(order => owed_reads(order.decisions, id, records))
+    planned_reads(runs, id) == orders.sum(order => sum_due_to(order.decisions, id, records))
   }
 }
 
 // Each repeat that's promised can be done.
-pub spec fn are_booked(orders: [SettledOrder], runs: [TopUpRun], records: Records) -> Bool {
+pub spec fn are_planned(orders: [SettledOrder], runs: [TopUpRun], records: Records) -> Bool {
   every order in orders {
-    every decision in order.decisions { is_booked(decision, runs, records) }
+    every decision in order.decisions { is_planned(decision, runs, records) }
   }
 }
 
 // A repeat has all its missing reads and what fits of their margin, under its own recipe and tag,
 // in the loads that the missing reads need. Its material and its runs left will cover those. Any
 // other sample has no load.
-pub spec fn is_booked(decision: Decision, runs: [TopUpRun], records: Records) -> Bool {
+pub spec fn is_planned(decision: Decision, runs: [TopUpRun], records: Records) -> Bool {
   sample = decision.sample
   recipe = records.recipes.get(sample.recipe) else return false
-  reads = reads_to_repeat(decision, records)
-  loads = booked_loads(runs, sample.id)
+  reads = reads_due(decision, records)
+  loads = planned_loads(runs, sample.id)
   is_possible = not recipe.is_retired
     and loads * recipe.material_per_load.units <= sample.material_left.units
     and decision.history.run_count + loads <= records.contract.max_runs_per_sample
 
-  booked_reads(runs, sample.id) == reads
-    and loads == loads_to_repeat(decision, records)
+  planned_reads(runs, sample.id) == reads
+    and loads == loads_due(decision, records)
     and (loads == 0 or is_possible)
     and every run in runs {
       every load in run.loads {
@@ -112,12 +112,12 @@ pub spec fn is_booked(decision: Decision, runs: [TopUpRun], records: Records) ->
     }
 }
 
-pub spec fn reads_to_repeat(decision: Decision, records: Records) -> Int {
+pub spec fn reads_due(decision: Decision, records: Records) -> Int {
   recipe = records.recipes.get(decision.sample.recipe) else return 0
-  reads_to_book(records.contract, recipe, gap_to_fill(decision.status))
+  missing_plus_margin(records.contract, recipe, gap_to_fill(decision.status))
 }
 
-pub spec fn loads_to_repeat(decision: Decision, records: Records) -> Int {
+pub spec fn loads_due(decision: Decision, records: Records) -> Int {
   recipe = records.recipes.get(decision.sample.recipe) else return 0
   gap_to_fill(decision.status).ceil_div(recipe.reads_per_run)
 }
@@ -127,12 +127,9 @@ spec fn gap_to_fill(status: Status) -> Int {
   if status is :short(shortfall) and is_repeat(status) { shortfall.missing } else { 0 }
 }
 
-pub spec fn owed_reads(decisions: [Decision], id: Text, records: Records) -> Int {
-  decisions.sum(decision => if decision.sample.id == id {
-    reads_to_repeat(decision, records)
-  } else {
-    0
-  })
+// The reads that are due to the sample with this id, among these decisions.
+pub spec fn sum_due_to(decisions: [Decision], id: Text, records: Records) -> Int {
+  decisions.sum(decision => if decision.sample.id == id { reads_due(decision, records) } else { 0 })
 }
 
 pub spec fn is_for_a_sample(load: Load, orders: [SettledOrder]) -> Bool {
@@ -162,15 +159,17 @@ pub spec fn is_unharmed(sample: Sample, line: Line, runs: [TopUpRun], records: R
   is_short = missing > 0
     and (any run in records.runs { run.yields.has(sample.id) })
     and not (any run in records.runs { was_on(run, sample.id, :pending) })
-  booked = booked_reads(runs, sample.id)
-  if not is_short { return booked == 0 and line.refund == 0 and line.charge == 0 }
+  planned = planned_reads(runs, sample.id)
+  if not is_short {
+    return planned == 0 and line.refund == 0 and line.charge == 0
+  }
 
-  is_covered = refunded == 0 and covers(booked, missing, records.contract.repeat_margin_percent)
+  is_covered = refunded == 0 and covers(planned, missing, records.contract.repeat_margin_percent)
   if customer_bears(sample, records) {
     // Whatever the rule for ending a failure is, it can't end before anything has been done.
     if awaits_a_repeat(records.runs, sample.id) { return false }
 
-    is_left = booked == 0 and line.charge == 0
+    is_left = planned == 0 and line.charge == 0
     is_bought = is_covered
       and line.charge > 0
       and sample.max_extra_charge is some(limit)
@@ -183,11 +182,11 @@ pub spec fn is_unharmed(sample: Sample, line: Line, runs: [TopUpRun], records: R
   // All its refunds together return the charges and a full share of the price. A new one never
   // takes them a whole cent above that, so nothing is refunded twice.
   share = refunded + line.refund.units - sample.extra_paid.units
-  is_refunded = booked == 0
+  is_refunded = planned == 0
     and line.refund <= line.paid
     and share * sample.promised_reads >= sample.prepaid.units * missing
     and (line.refund == 0 or (share - 1) * sample.promised_reads < sample.prepaid.units * missing)
-  gets_nothing = booked == 0 and refunded + line.refund.units == 0
+  gets_nothing = planned == 0 and refunded + line.refund.units == 0
   line.charge == 0
     and (is_repeated or is_refunded)
     and not (gets_nothing and can_be_repeated(sample, missing, records))
@@ -208,9 +207,9 @@ spec fn can_be_repeated(sample: Sample, missing: Int, records: Records) -> Bool 
     and loads * recipe.material_per_load.units <= sample.material_left.units
 }
 
-// All that's missing is booked, and any more is less than a read above the margin.
-pub spec fn covers(booked: Int, missing: Int, margin_percent: Int) -> Bool {
-  booked >= missing and (booked - missing - 1) * 100 < missing * margin_percent
+// All that's missing is planned, and any more is less than a read above the margin.
+pub spec fn covers(planned: Int, missing: Int, margin_percent: Int) -> Bool {
+  planned >= missing and (planned - missing - 1) * 100 < missing * margin_percent
 }
 
 // Records that differ only in their margin get the same decisions and the same invoices.

@@ -38,7 +38,7 @@ pub data Contract {
   min_integrity: Measure,
   max_runs_per_sample: u8,             // Failed runs count too.
   refund_up_to_percent: Percent = 0,   // The center refunds a shortfall this small, with no repeat.
-  repeat_margin_percent: Percent = 0,  // A repeat is booked for this much more than is missing.
+  repeat_margin_percent: Percent = 0,  // A repeat asks for this much more than is missing.
 }
 
 // A way to sequence, such as an instrument and a read length. Samples are compatible if they have

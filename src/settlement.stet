@@ -6,14 +6,14 @@ part proofs/settlement
 import json { Json }
 import ./history { Histories, History, describes, open_failure_is_a_lost_run }
 import ./invoice { Invoice, add_up, line_for }
-import ./margin { repeat_reads }
+import ./margin { add_margin }
 import ./promises {
-  are_booked, are_runnable, are_settled, harms_nobody, hold_just_what_is_due, is_decided,
-  is_settled, is_sound_and_fits, is_true_reason, most_at_stake, owed_reads, reads_to_repeat,
+  are_planned, are_runnable, are_settled, harms_nobody, hold_just_what_is_due, is_decided,
+  is_settled, is_sound_and_fits, is_true_reason, most_at_stake, reads_due, sum_due_to,
 }
 import ./records { Order, Problem, Records, Sample, is_sound }
 import ./remedy { Status, decide }
-import ./top_up { Repeat, TopUpRun, repeats_of, reads_asked }
+import ./top_up { Repeat, TopUpRun, repeats_of, total_requested }
 
 // Orders and their samples are listed as they were in the records.
 pub data Settlement { orders: List<SettledOrder>, top_up_runs: List<TopUpRun> }
@@ -35,13 +35,13 @@ pub fn settle(records: Records) -> Settlement {
     hold_just_what_is_due(result.top_up_runs, result.orders, records)
   }
 
-  claim if succeeds { are_booked(result.orders, result.top_up_runs, records) }
+  claim if succeeds { are_planned(result.orders, result.top_up_runs, records) }
   claim if succeeds { harms_nobody(result.orders, result.top_up_runs, records) }
 
   orders = settle_orders(records)
   repeats = repeats_for(orders, records)
   top_up_runs = top_up.plan(repeats, records.recipes)
-  proof each_is_booked(orders, repeats, top_up_runs, records)
+  proof each_is_planned(orders, repeats, top_up_runs, records)
   proof none_is_harmed(orders, top_up_runs, records)
   Settlement { orders, top_up_runs }
 }
@@ -106,7 +106,7 @@ fn repeats_among(decisions: [Decision], records: Records) -> List<Repeat> {
   }
 
   claim every id: Text {
-    reads_asked(result, id) == owed_reads(decisions, id, records)
+    total_requested(result, id) == sum_due_to(decisions, id, records)
   }
 
   claim every id: Text {
@@ -120,14 +120,14 @@ fn Decision.repeat(self, records: Records) -> Repeat? {
   proved require is_decided(self, @sample, records)
 
   claim if result is some(repeat) {
-    is_repeat_of(repeat, @sample) and repeat.reads == reads_to_repeat(self, records)
+    is_repeat_of(repeat, @sample) and repeat.reads == reads_due(self, records)
   } else {
-    reads_to_repeat(self, records) == 0
+    reads_due(self, records) == 0
   }
 
   :short(shortfall) = @status else return none
   if not shortfall.remedy.is_repeat() { return none }
   recipe = records.recipes[@sample.recipe]
-  reads = repeat_reads(records.contract, recipe, shortfall.missing)
+  reads = add_margin(records.contract, recipe, shortfall.missing)
   Repeat { sample: @sample.id, recipe: @sample.recipe, tag: @sample.tag, reads }
 }

@@ -14,7 +14,8 @@ pub data Load { sample: Text, recipe: Text, tag: Text, reads: PositiveReads }
 // It has no id until its settlement has been entered in the records.
 pub data TopUpRun { id: Text? = none, recipe: Text, loads: List<Load> }
 
-// Books every repeat. One that's larger than a run is split into the fewest loads that hold it.
+// Gives every repeat its loads. One that's larger than a run is split into the fewest loads that
+// hold it.
 pub fn plan(repeats: [Repeat], recipes: Map<Text, Recipe>) -> List<TopUpRun> {
   require every repeat in repeats { recipes.has(repeat.recipe) }
 
@@ -62,7 +63,7 @@ fn split_all(repeats: [Repeat], recipes: Map<Text, Recipe>) -> List<Load> {
   require every repeat in repeats { recipes.has(repeat.recipe) }
 
   claim every load in result { fits_a_run(load, recipes) and is_part_of_any(load, repeats) }
-  claim every id: Text { reads_of(result, id) == reads_asked(repeats, id) }
+  claim every id: Text { reads_of(result, id) == total_requested(repeats, id) }
   claim every id: Text { loads_of(result, id) == fewest_loads(repeats, recipes, id) }
 
   var loads = List<Load>()
@@ -79,7 +80,7 @@ fn split_all(repeats: [Repeat], recipes: Map<Text, Recipe>) -> List<Load> {
 
 fn split(repeat: Repeat, capacity: PositiveReads) -> List<Load> {
   claim result.size == loads_to_hold(repeat.reads, capacity)
-  claim every id: Text { reads_of(result, id) == reads_asked([repeat], id) }
+  claim every id: Text { reads_of(result, id) == total_requested([repeat], id) }
   claim every id: Text {
     loads_of(result, id) == if id == repeat.sample { result.size } else { 0 }
   }
@@ -198,8 +199,10 @@ pub spec fn is_plan_for(runs: [TopUpRun], repeats: [Repeat], recipes: Map<Text, 
     and (every run in runs {
       every load in run.loads { is_part_of_any(load, repeats) }
     })
-    and (every id: Text { booked_reads(runs, id) == reads_asked(repeats, id) })
-    and every id: Text { booked_loads(runs, id) == fewest_loads(repeats, recipes, id) }
+    and (every id: Text { planned_reads(runs, id) == total_requested(repeats, id) })
+    and every id: Text {
+      planned_loads(runs, id) == fewest_loads(repeats, recipes, id)
+    }
 }
 
 spec fn fits_a_run(load: Load, recipes: Map<Text, Recipe>) -> Bool {
@@ -228,7 +231,8 @@ spec fn reads_of(loads: [Load], id: Text) -> Int {
   loads.sum(load => if load.sample == id { load.reads } else { 0 })
 }
 
-pub spec fn reads_asked(repeats: [Repeat], id: Text) -> Int {
+// What these repeats ask for the sample with this id.
+pub spec fn total_requested(repeats: [Repeat], id: Text) -> Int {
   repeats.sum(repeat => if repeat.sample == id { repeat.reads } else { 0 })
 }
 
@@ -236,13 +240,13 @@ pub spec fn repeats_of(repeats: [Repeat], id: Text) -> Int {
   repeats.count(repeat => repeat.sample == id)
 }
 
-pub spec fn booked_reads(runs: [TopUpRun], id: Text) -> Int {
+pub spec fn planned_reads(runs: [TopUpRun], id: Text) -> Int {
   runs.sum(run => reads_of(run.loads, id))
 }
 
 spec fn loads_of(loads: [Load], id: Text) -> Int { loads.count(load => load.sample == id) }
 
-pub spec fn booked_loads(runs: [TopUpRun], id: Text) -> Int {
+pub spec fn planned_loads(runs: [TopUpRun], id: Text) -> Int {
   runs.sum(run => loads_of(run.loads, id))
 }
 

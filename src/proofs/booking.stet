@@ -105,7 +105,7 @@ proof fn runs_after(
   decision: Decision,
 ) {
   require is_booking_of(booking, settled, records, date),
-    is_booked(decision, settled.top_up_runs, records)
+    is_planned(decision, settled.top_up_runs, records)
   require is_decided(decision, decision.sample, records)
 
   claim are_runs_after(
@@ -115,7 +115,7 @@ proof fn runs_after(
     is_repeat(decision.status),
   )
 
-  prove is_repeat(decision.status) == (booked_loads(settled.top_up_runs, decision.sample.id) > 0)
+  prove is_repeat(decision.status) == (planned_loads(settled.top_up_runs, decision.sample.id) > 0)
   prove is_repeat(decision.status) == is_repeated(decision.sample.id, settled.top_up_runs)
 }
 
@@ -131,7 +131,7 @@ proof fn order_is_left_nothing(
   require is_settled(settled.orders[i], records.orders[i], records),
     is_settled(again, booking.records.orders[i], booking.records)
   require every decision in settled.orders[i].decisions {
-    is_booked(decision, settled.top_up_runs, records)
+    is_planned(decision, settled.top_up_runs, records)
   }
 
   claim again.invoice.revised_total == settled.orders[i].invoice.revised_total
@@ -178,7 +178,7 @@ proof fn nothing_is_left(booking: Booking, settled: Settlement, records: Records
 proof fn no_repeats_need_no_runs(settled: Settlement, records: Records) {
   require every order in settled.orders {
     every decision in order.decisions {
-      not is_repeat(decision.status) and is_booked(decision, settled.top_up_runs, records)
+      not is_repeat(decision.status) and is_planned(decision, settled.top_up_runs, records)
     }
   }
 
@@ -189,8 +189,8 @@ proof fn no_repeats_need_no_runs(settled: Settlement, records: Records) {
   claim settled.top_up_runs.is_empty()
 
   if not settled.top_up_runs.is_empty() {
-    // The first load would be for a sample that has none booked.
-    prove booked_loads(settled.top_up_runs, settled.top_up_runs[0].loads[0].sample) > 0
+    // The first load would be for a sample that has none planned.
+    prove planned_loads(settled.top_up_runs, settled.top_up_runs[0].loads[0].sample) > 0
   }
 }
 
@@ -227,32 +227,32 @@ proof fn loaded_alike(
     is_booking_of(second, resettled, other, date)
   require settled.orders == resettled.orders
   require are_settled(settled.orders, records)
-  require are_booked(settled.orders, settled.top_up_runs, records),
-    are_booked(resettled.orders, resettled.top_up_runs, other)
+  require are_planned(settled.orders, settled.top_up_runs, records),
+    are_planned(resettled.orders, resettled.top_up_runs, other)
 
   claim every order in records.orders {
     every sample in order.samples {
-      booked_loads(first.settlement.top_up_runs, sample.id)
-        == booked_loads(second.settlement.top_up_runs, sample.id)
+      planned_loads(first.settlement.top_up_runs, sample.id)
+        == planned_loads(second.settlement.top_up_runs, sample.id)
     }
   }
 
   prove every id: Text {
-    booked_loads(first.settlement.top_up_runs, id) == booked_loads(settled.top_up_runs, id)
+    planned_loads(first.settlement.top_up_runs, id) == planned_loads(settled.top_up_runs, id)
   }
 
   prove every id: Text {
-    booked_loads(second.settlement.top_up_runs, id) == booked_loads(resettled.top_up_runs, id)
+    planned_loads(second.settlement.top_up_runs, id) == planned_loads(resettled.top_up_runs, id)
   }
 
   prove every i in 0..records.orders.size {
     every j in 0..records.orders[i].samples.size {
       id: Text = records.orders[i].samples[j].id
-      booked_loads(settled.top_up_runs, id) == booked_loads(resettled.top_up_runs, id)
+      planned_loads(settled.top_up_runs, id) == planned_loads(resettled.top_up_runs, id)
     }
   } by {
     // The two settlements have the same decision for this sample, which fixes its loads in each.
-    prove is_booked(settled.orders[i].decisions[j], settled.top_up_runs, records)
-    prove is_booked(resettled.orders[i].decisions[j], resettled.top_up_runs, other)
+    prove is_planned(settled.orders[i].decisions[j], settled.top_up_runs, records)
+    prove is_planned(resettled.orders[i].decisions[j], resettled.top_up_runs, other)
   }
 }

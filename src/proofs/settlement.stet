@@ -3,7 +3,7 @@ part of settlement
 
 import ../history { accepted_reads }
 import ../invoice { Line, is_line_for }
-import ../promises { at_stake, covers, is_booked, is_too_large, is_unharmed }
+import ../promises { at_stake, covers, is_planned, is_too_large, is_unharmed }
 import ../records { Recipe, times_listed }
 import ../remedy { Shortfall, fair_is_within_limits, is_repeat }
 import ../top_up { fewest_loads, is_plan_for }
@@ -12,7 +12,7 @@ spec fn are_repeats_for(repeats: [Repeat], orders: [SettledOrder], records: Reco
   (every repeat in repeats { repeats_a_sample(repeat, orders) })
     and (every id: Text { repeats_of(repeats, id) <= times_decided(orders, id) })
     and every id: Text {
-      reads_asked(repeats, id) == orders.sum(order => owed_reads(order.decisions, id, records))
+      total_requested(repeats, id) == orders.sum(order => sum_due_to(order.decisions, id, records))
     }
 }
 
@@ -83,7 +83,7 @@ proof fn sums_compare(smaller: [Int], larger: [Int]) {
 
 // The plan's claims are about totals for each id. Since an id names one sample, they're that
 // sample's.
-proof fn each_is_booked(
+proof fn each_is_planned(
   orders: [SettledOrder],
   repeats: [Repeat],
   runs: [TopUpRun],
@@ -92,10 +92,10 @@ proof fn each_is_booked(
   require is_sound(records), are_settled(orders, records)
   require are_repeats_for(repeats, orders, records), is_plan_for(runs, repeats, records.recipes)
 
-  claim are_booked(orders, runs, records)
+  claim are_planned(orders, runs, records)
 
   prove every i in 0..orders.size {
-    every j in 0..orders[i].decisions.size { is_booked(orders[i].decisions[j], runs, records) }
+    every j in 0..orders[i].decisions.size { is_planned(orders[i].decisions[j], runs, records) }
   } by {
     decision = orders[i].decisions[j]
     id: Text = decision.sample.id
@@ -104,20 +104,20 @@ proof fn each_is_booked(
     // This is where it matters that no two samples have one id.
     prove times_decided(orders, id) <= 1
     is_only_decision(orders, i, j, records)
-    one_is_booked(decision, repeats, runs, records)
+    one_is_planned(decision, repeats, runs, records)
   }
 }
 
-proof fn one_is_booked(decision: Decision, repeats: [Repeat], runs: [TopUpRun], records: Records) {
+proof fn one_is_planned(decision: Decision, repeats: [Repeat], runs: [TopUpRun], records: Records) {
   require is_decided(decision, decision.sample, records),
     is_plan_for(runs, repeats, records.recipes)
   require repeats_of(repeats, decision.sample.id) <= 1
-  require reads_asked(repeats, decision.sample.id) == reads_to_repeat(decision, records)
+  require total_requested(repeats, decision.sample.id) == reads_due(decision, records)
   require every repeat in repeats {
     if repeat.sample == decision.sample.id { is_repeat_of(repeat, decision.sample) }
   }
 
-  claim is_booked(decision, runs, records)
+  claim is_planned(decision, runs, records)
 
   loads_for_one_repeat(repeats, records.recipes, decision.sample)
 }
@@ -129,7 +129,7 @@ proof fn loads_for_one_repeat(repeats: [Repeat], recipes: Map<Text, Recipe>, sam
   }
 
   claim fewest_loads(repeats, recipes, sample.id)
-    == reads_asked(repeats, sample.id).ceil_div(recipes[sample.recipe].reads_per_run)
+    == total_requested(repeats, sample.id).ceil_div(recipes[sample.recipe].reads_per_run)
 }
 
 proof fn decided_as_listed(orders: [SettledOrder], records: Records, id: Text) {
@@ -150,8 +150,8 @@ proof fn is_only_decision(orders: [SettledOrder], i: Int, j: Int, records: Recor
 
   require times_decided(orders, only.sample.id) <= 1
 
-  claim orders.sum(order => owed_reads(order.decisions, only.sample.id, records))
-    == reads_to_repeat(only, records)
+  claim orders.sum(order => sum_due_to(order.decisions, only.sample.id, records))
+    == reads_due(only, records)
   claim every order in orders {
     every decision in order.decisions {
       if decision.sample.id == only.sample.id { decision == only }
@@ -161,11 +161,11 @@ proof fn is_only_decision(orders: [SettledOrder], i: Int, j: Int, records: Recor
   id: Text = only.sample.id
   decisions = orders[i].decisions
   prove decisions.count(decision => decision.sample.id == id) == 1
-  prove owed_reads(decisions, id, records) == reads_to_repeat(only, records)
+  prove sum_due_to(decisions, id, records) == reads_due(only, records)
 }
 
 proof fn none_is_harmed(orders: [SettledOrder], runs: [TopUpRun], records: Records) {
-  require are_settled(orders, records), are_booked(orders, runs, records)
+  require are_settled(orders, records), are_planned(orders, runs, records)
 
   claim harms_nobody(orders, runs, records)
 
@@ -189,11 +189,7 @@ proof fn repeat_is_covered(decision: Decision, sample: Sample, records: Records)
   require is_decided(decision, sample, records)
 
   claim if decision.status is :short(shortfall) and is_repeat(decision.status) {
-    covers(
-      reads_to_repeat(decision, records),
-      shortfall.missing,
-      records.contract.repeat_margin_percent,
-    )
+    covers(reads_due(decision, records), shortfall.missing, records.contract.repeat_margin_percent)
   }
 }
 
@@ -215,7 +211,7 @@ proof fn one_is_unharmed(
   records: Records,
 ) {
   require is_decided(decision, sample, records), is_line_for(line, sample, decision.status)
-  require is_booked(decision, runs, records)
+  require is_planned(decision, runs, records)
 
   claim is_unharmed(sample, line, runs, records)
 
