@@ -11,7 +11,7 @@ import ./promises {
 import ./records {
   Contract, Name, Order, Percent, PositiveReads, Price, Reading, Reads, Records, Run, Sample,
 }
-import ./remedy { Shortfall, Status, fair_is_within_limits, is_repeat }
+import ./remedy { Shortfall, Status, calls_for_repeat, fair_is_within_limits }
 import ./run_ids { run_key }
 import ./settlement { Decision, SettledOrder, Settlement, settle, settle_orders }
 import ./top_up { TopUpRun, planned_loads }
@@ -88,7 +88,7 @@ fn check_date(date: time.Date, runs: [Run], top_up_runs: [TopUpRun]) {
   }
 
   repeated = Set.of(top_up_runs.flat_map(run => run.loads.map(load => load.sample)))
-  prove every id: Text { repeated.has(id) == is_repeated(id, top_up_runs) }
+  prove every id: Text { repeated.has(id) == has_a_load(id, top_up_runs) }
   for run in runs {
     if run.outcome != :failed or run.date != date { continue }
     for sample, _ in run.yields {
@@ -114,9 +114,9 @@ fn sample_after(decision: Decision, records: Records) -> Sample {
   sample = decision.sample
   :short(shortfall) = decision.status else return sample
   match shortfall.remedy {
-    :free_repeat => loaded(decision, shortfall.missing, records)
+    :free_repeat => less_material_used(decision, shortfall.missing, records)
     :paid_repeat(charge) => Sample {
-      ..loaded(decision, shortfall.missing, records),
+      ..less_material_used(decision, shortfall.missing, records),
       extra_paid: sample.extra_paid + charge.amount,
     }
     :refund(refund) => Sample { ..sample, refunded: (sample.refunded else 0) + refund.amount }
@@ -125,8 +125,8 @@ fn sample_after(decision: Decision, records: Records) -> Sample {
 }
 
 // The sample, less the material for each load of its repeat.
-fn loaded(decision: Decision, missing: PositiveReads, records: Records) -> Sample {
-  proved require is_decided(decision, decision.sample, records), is_repeat(decision.status)
+fn less_material_used(decision: Decision, missing: PositiveReads, records: Records) -> Sample {
+  proved require is_decided(decision, decision.sample, records), calls_for_repeat(decision.status)
   proved require decision.status is :short(shortfall) and shortfall.missing == missing
 
   sample = decision.sample
@@ -253,7 +253,7 @@ spec fn is_pending_for(added: Run, run: TopUpRun, date: time.Date) -> Bool {
   }
 }
 
-spec fn is_repeated(id: Text, top_up_runs: [TopUpRun]) -> Bool {
+spec fn has_a_load(id: Text, top_up_runs: [TopUpRun]) -> Bool {
   any run in top_up_runs {
     any load in run.loads { load.sample == id }
   }
@@ -265,7 +265,7 @@ pub spec fn rules_out(run: Run, date: time.Date, top_up_runs: [TopUpRun]) -> Boo
     :pending => false
     :accepted => date < run.date
     :failed => date < run.date
-      or (date == run.date and any id, _ in run.yields { is_repeated(id, top_up_runs) })
+      or (date == run.date and any id, _ in run.yields { has_a_load(id, top_up_runs) })
   }
 }
 

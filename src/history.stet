@@ -38,7 +38,7 @@ pub fn Histories.new(runs: [Run]) -> Histories {
   var histories = Histories.of_failures(runs)
   for at, run in runs {
     invariant every id: Text { is_latest(histories.of(id).last_failed, runs, id, :failed) }
-    invariant every id: Text { counts(histories.of(id), runs[..at], id) }
+    invariant every id: Text { has_totals_of(histories.of(id), runs[..at], id) }
 
     prove every id: Text {
       accepted_reads(runs, id) >= accepted_reads(runs[..at], id) + accepted_reads([run], id)
@@ -145,16 +145,17 @@ pub spec fn was_on(run: Run, id: Text, outcome: Outcome) -> Bool {
 
 spec fn booking_day(run: Run) -> time.Date { run.booked else run.date }
 
-spec fn is_repeat_after(run: Run, id: Text, date: time.Date?) -> Bool {
+// The run was accepted with the sample on it, and was booked later than this date.
+spec fn counts_since(run: Run, id: Text, date: time.Date?) -> Bool {
   was_on(run, id, :accepted) and date is some(earlier) and booking_day(run) > earlier
 }
 
-spec fn runs_after(runs: [Run], id: Text, date: time.Date?) -> Int {
-  runs.count(run => is_repeat_after(run, id, date))
+spec fn runs_since(runs: [Run], id: Text, date: time.Date?) -> Int {
+  runs.count(run => counts_since(run, id, date))
 }
 
-spec fn reads_after(runs: [Run], id: Text, date: time.Date?) -> Int {
-  runs.sum(run => if is_repeat_after(run, id, date) { run.yields.get(id) else 0 } else { 0 })
+spec fn reads_since(runs: [Run], id: Text, date: time.Date?) -> Int {
+  runs.sum(run => if counts_since(run, id, date) { run.yields.get(id) else 0 } else { 0 })
 }
 
 // A whole run failed with the sample on it. The accepted runs that were booked after the last one
@@ -162,10 +163,10 @@ spec fn reads_after(runs: [Run], id: Text, date: time.Date?) -> Int {
 pub spec fn lost_a_run(runs: [Run], sample: Sample, recipe: Recipe) -> Bool {
   id: Text = sample.id
   any lost in runs {
-    delivered_then = accepted_reads(runs, id) - reads_after(runs, id, lost.date)
+    delivered_then = accepted_reads(runs, id) - reads_since(runs, id, lost.date)
     was_on(lost, id, :failed)
       and is_latest(lost.date, runs, id, :failed)
-      and delivered_then + runs_after(runs, id, lost.date) * recipe.reads_per_run
+      and delivered_then + runs_since(runs, id, lost.date) * recipe.reads_per_run
         < sample.promised_reads
   }
 }
@@ -194,17 +195,18 @@ spec fn has_only_failure(history: History, runs: [Run], id: Text) -> Bool {
     and is_latest(history.last_failed, runs, id, :failed)
 }
 
-spec fn counts(history: History, runs: [Run], id: Text) -> Bool {
+// Every field but `last_failed` is right for these runs.
+spec fn has_totals_of(history: History, runs: [Run], id: Text) -> Bool {
   history.delivered == accepted_reads(runs, id)
     and history.run_count == runs.count(run => run.yields.has(id))
     and history.is_on_pending_run == (any run in runs { was_on(run, id, :pending) })
     and is_latest(history.last_accepted, runs, id, :accepted)
-    and history.runs_since_failure == runs_after(runs, id, history.last_failed)
-    and history.reads_since_failure == reads_after(runs, id, history.last_failed)
+    and history.runs_since_failure == runs_since(runs, id, history.last_failed)
+    and history.reads_since_failure == reads_since(runs, id, history.last_failed)
 }
 
 pub spec fn describes(history: History, runs: [Run], id: Text) -> Bool {
-  counts(history, runs, id) and is_latest(history.last_failed, runs, id, :failed)
+  has_totals_of(history, runs, id) and is_latest(history.last_failed, runs, id, :failed)
 }
 
 pub proof fn open_failure_is_a_lost_run(

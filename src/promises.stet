@@ -10,7 +10,7 @@ import ./invoice { Line, adds_up, is_line_for }
 import ./liability { is_at_customer_risk }
 import ./margin { missing_plus_margin }
 import ./records { Contract, Order, Percent, Problem, Records, Sample, has_problem, is_sound }
-import ./remedy { Shortfall, Status, is_fair, is_repeat }
+import ./remedy { Shortfall, Status, calls_for_repeat, is_fair }
 import ./settlement { Decision, SettledOrder, settle }
 import ./top_up { Load, TopUpRun, is_runnable, planned_loads, planned_reads }
 
@@ -124,7 +124,7 @@ pub spec fn loads_due(decision: Decision, records: Records) -> Int {
 
 // The missing reads of a sample that's to be repeated, and 0 for any other.
 spec fn gap_to_fill(status: Status) -> Int {
-  if status is :short(shortfall) and is_repeat(status) { shortfall.missing } else { 0 }
+  if status is :short(shortfall) and calls_for_repeat(status) { shortfall.missing } else { 0 }
 }
 
 // The reads that are due to the sample with this id, among these decisions.
@@ -177,7 +177,7 @@ pub spec fn is_unharmed(sample: Sample, line: Line, runs: [TopUpRun], records: R
     return line.refund == 0 and (is_left or is_bought)
   }
 
-  is_repeated = is_covered and line.refund == 0
+  is_topped_up = is_covered and line.refund == 0
 
   // All its refunds together return the charges and a full share of the price. A new one never
   // takes them a whole cent above that, so nothing is refunded twice.
@@ -188,7 +188,7 @@ pub spec fn is_unharmed(sample: Sample, line: Line, runs: [TopUpRun], records: R
     and (line.refund == 0 or (share - 1) * sample.promised_reads < sample.prepaid.units * missing)
   gets_nothing = planned == 0 and refunded + line.refund.units == 0
   line.charge == 0
-    and (is_repeated or is_refunded)
+    and (is_topped_up or is_refunded)
     and not (gets_nothing and can_be_repeated(sample, missing, records))
 }
 

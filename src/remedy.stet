@@ -128,7 +128,7 @@ fn charge_for(recipe: Recipe, missing: PositiveReads) -> Price? {
 }
 
 // The specification's own test, which doesn't take the word of `Remedy.is_repeat`.
-pub spec fn is_repeat(status: Status) -> Bool {
+pub spec fn calls_for_repeat(status: Status) -> Bool {
   status is :short(Shortfall { remedy: :free_repeat | :paid_repeat(_), .. })
 }
 

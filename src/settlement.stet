@@ -102,7 +102,7 @@ fn repeats_among(decisions: [Decision], records: Records) -> List<Repeat> {
   proved require every decision in decisions { is_decided(decision, decision.sample, records) }
 
   claim every repeat in result {
-    any decision in decisions { is_repeat_of(repeat, decision.sample) }
+    any decision in decisions { matches_sample(repeat, decision.sample) }
   }
 
   claim every id: Text {
@@ -120,7 +120,7 @@ fn Decision.repeat(self, records: Records) -> Repeat? {
   proved require is_decided(self, @sample, records)
 
   claim if result is some(repeat) {
-    is_repeat_of(repeat, @sample) and repeat.reads == reads_due(self, records)
+    matches_sample(repeat, @sample) and repeat.reads == reads_due(self, records)
   } else {
     reads_due(self, records) == 0
   }

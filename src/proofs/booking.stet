@@ -30,7 +30,7 @@ proof fn each_fits(settled: SettledOrder, order: Order, records: Records) {
 }
 
 // The runs are the old ones, and then pending ones, which have the sample only if it's repeated.
-spec fn are_runs_after(booked: [Run], runs: [Run], id: Text, is_on_one: Bool) -> Bool {
+spec fn extends_with_pending(booked: [Run], runs: [Run], id: Text, is_on_one: Bool) -> Bool {
   booked.size >= runs.size
     and identical(booked[..runs.size], runs)
     and (every run in booked[runs.size..] { run.outcome == :pending })
@@ -47,7 +47,7 @@ proof fn history_after(
 ) {
   require describes(before, runs, id),
     describes(after, booked, id),
-    are_runs_after(booked, runs, id, is_on_one)
+    extends_with_pending(booked, runs, id, is_on_one)
 
   claim if is_on_one { after.is_on_pending_run } else { after == before }
 
@@ -70,9 +70,14 @@ proof fn one_is_left_nothing(
     is_line_for(again_line, again.sample, again.status)
   require booked.contract == records.contract, identical(booked.recipes, records.recipes)
   require is_sample_entered(again.sample, first.sample, first, records)
-  require are_runs_after(booked.runs, records.runs, first.sample.id, is_repeat(first.status))
+  require extends_with_pending(
+    booked.runs,
+    records.runs,
+    first.sample.id,
+    calls_for_repeat(first.status),
+  )
 
-  claim not is_repeat(again.status) and is_carried_over(again_line, first_line)
+  claim not calls_for_repeat(again.status) and is_carried_over(again_line, first_line)
 
   history_after(
     again.history,
@@ -80,7 +85,7 @@ proof fn one_is_left_nothing(
     booked.runs,
     records.runs,
     first.sample.id,
-    is_repeat(first.status),
+    calls_for_repeat(first.status),
   )
   fair_is_within_limits(
     first.status,
@@ -97,7 +102,7 @@ spec fn is_carried_over(again: Line, first: Line) -> Bool {
     and again.paid.units == first.paid.units + first.charge.units - first.refund.units
 }
 
-proof fn runs_after(
+proof fn only_pending_runs_are_added(
   booking: Booking,
   settled: Settlement,
   records: Records,
@@ -108,15 +113,16 @@ proof fn runs_after(
     is_planned(decision, settled.top_up_runs, records)
   require is_decided(decision, decision.sample, records)
 
-  claim are_runs_after(
+  claim extends_with_pending(
     booking.records.runs,
     records.runs,
     decision.sample.id,
-    is_repeat(decision.status),
+    calls_for_repeat(decision.status),
   )
 
-  prove is_repeat(decision.status) == (planned_loads(settled.top_up_runs, decision.sample.id) > 0)
-  prove is_repeat(decision.status) == is_repeated(decision.sample.id, settled.top_up_runs)
+  prove calls_for_repeat(decision.status)
+    == (planned_loads(settled.top_up_runs, decision.sample.id) > 0)
+  prove calls_for_repeat(decision.status) == has_a_load(decision.sample.id, settled.top_up_runs)
 }
 
 proof fn order_is_left_nothing(
@@ -136,14 +142,14 @@ proof fn order_is_left_nothing(
 
   claim again.invoice.revised_total == settled.orders[i].invoice.revised_total
   claim every line in again.invoice.lines { line.refund == 0 and line.charge == 0 }
-  claim every decision in again.decisions { not is_repeat(decision.status) }
+  claim every decision in again.decisions { not calls_for_repeat(decision.status) }
 
   first = settled.orders[i]
   prove every j in 0..first.decisions.size {
-    not is_repeat(again.decisions[j].status)
+    not calls_for_repeat(again.decisions[j].status)
       and is_carried_over(again.invoice.lines[j], first.invoice.lines[j])
   } by {
-    runs_after(booking, settled, records, date, first.decisions[j])
+    only_pending_runs_are_added(booking, settled, records, date, first.decisions[j])
     one_is_left_nothing(
       again.decisions[j],
       again.invoice.lines[j],
@@ -166,7 +172,7 @@ proof fn nothing_is_left(booking: Booking, settled: Settlement, records: Records
       order = again.orders[i]
       order.invoice.revised_total == settled.orders[i].invoice.revised_total
         and (every line in order.invoice.lines { line.refund == 0 and line.charge == 0 })
-        and every decision in order.decisions { not is_repeat(decision.status) }
+        and every decision in order.decisions { not calls_for_repeat(decision.status) }
     } by {
       order_is_left_nothing(again.orders[i], i, booking, settled, records, date)
     }
@@ -178,7 +184,7 @@ proof fn nothing_is_left(booking: Booking, settled: Settlement, records: Records
 proof fn no_repeats_need_no_runs(settled: Settlement, records: Records) {
   require every order in settled.orders {
     every decision in order.decisions {
-      not is_repeat(decision.status) and is_planned(decision, settled.top_up_runs, records)
+      not calls_for_repeat(decision.status) and is_planned(decision, settled.top_up_runs, records)
     }
   }
 

@@ -23,5 +23,5 @@ pub proof fn fair_is_within_limits(
       and amount.units + sample.extra_paid.units <= limit.units
   }
 
-  claim if is_repeat(status) { (sample.refunded else 0) == 0 }
+  claim if calls_for_repeat(status) { (sample.refunded else 0) == 0 }
 }

@@ -5,7 +5,7 @@ import ../history { accepted_reads }
 import ../invoice { Line, is_line_for }
 import ../promises { at_stake, covers, is_planned, is_too_large, is_unharmed }
 import ../records { Recipe, times_listed }
-import ../remedy { Shortfall, fair_is_within_limits, is_repeat }
+import ../remedy { Shortfall, calls_for_repeat, fair_is_within_limits }
 import ../top_up { fewest_loads, is_plan_for }
 
 spec fn are_repeats_for(repeats: [Repeat], orders: [SettledOrder], records: Records) -> Bool {
@@ -18,11 +18,11 @@ spec fn are_repeats_for(repeats: [Repeat], orders: [SettledOrder], records: Reco
 
 spec fn repeats_a_sample(repeat: Repeat, orders: [SettledOrder]) -> Bool {
   any order in orders {
-    any decision in order.decisions { is_repeat_of(repeat, decision.sample) }
+    any decision in order.decisions { matches_sample(repeat, decision.sample) }
   }
 }
 
-spec fn is_repeat_of(repeat: Repeat, sample: Sample) -> Bool {
+spec fn matches_sample(repeat: Repeat, sample: Sample) -> Bool {
   repeat.sample == sample.id and repeat.recipe == sample.recipe and repeat.tag == sample.tag
 }
 
@@ -114,7 +114,7 @@ proof fn one_is_planned(decision: Decision, repeats: [Repeat], runs: [TopUpRun],
   require repeats_of(repeats, decision.sample.id) <= 1
   require total_requested(repeats, decision.sample.id) == reads_due(decision, records)
   require every repeat in repeats {
-    if repeat.sample == decision.sample.id { is_repeat_of(repeat, decision.sample) }
+    if repeat.sample == decision.sample.id { matches_sample(repeat, decision.sample) }
   }
 
   claim is_planned(decision, runs, records)
@@ -188,7 +188,7 @@ proof fn none_is_harmed(orders: [SettledOrder], runs: [TopUpRun], records: Recor
 proof fn repeat_is_covered(decision: Decision, sample: Sample, records: Records) {
   require is_decided(decision, sample, records)
 
-  claim if decision.status is :short(shortfall) and is_repeat(decision.status) {
+  claim if decision.status is :short(shortfall) and calls_for_repeat(decision.status) {
     covers(reads_due(decision, records), shortfall.missing, records.contract.repeat_margin_percent)
   }
 }
