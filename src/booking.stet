@@ -71,6 +71,8 @@ pub fn book(records: Records, date: time.Date) -> Booking {
 
   // This can't fail unless a new id is taken, which no claim of `run_key` rules out.
   _ = settle_orders(booked)
+
+  // The booking moves `settled`, which the proof still needs. A spec value keeps it with no copy.
   spec first = settled
   booking = Booking { settlement: Settlement { ..settled, top_up_runs }, records: booked }
   proof nothing_is_left(booking, first, records, date)

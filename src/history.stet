@@ -6,7 +6,7 @@ pub data History {
   delivered: Reads = 0,
   run_count: Size = 0,
   is_on_pending_run: Bool = false,
-  last_accepted: time.Date? = none,
+  last_accepted: time.Date? = none,  // This decides nothing, and is only shown in the JSON.
   last_failed: time.Date? = none,
 
   // These count the accepted runs that were booked later than `last_failed`.

@@ -123,7 +123,7 @@ fn model(records: Records, sample: Sample) -> Expected {
   if missing <= 0 { return Expected { delivered, status: :met } }
 
   recipe = records.recipes[sample.recipe]
-  ground = model_ground(sample, recipe, runs)
+  ground = model_ground(records.contract, sample, recipe, runs)
   is_waiting = runs.any(run => run.outcome == :pending)
   var share = 0
   while share * sample.promised_reads < sample.prepaid.units * missing { share += 1 }
@@ -155,7 +155,9 @@ fn model(records: Records, sample: Sample) -> Expected {
   extra = missing * records.contract.repeat_margin_percent
   reads = min(missing + extra / 100 + Int(extra % 100 > 0), loads * recipe.reads_per_run)
   if ground is :waiver | :failed_check {
-    charge = 2 * loads + missing / million
+    // A World's promises and yields are whole millions, so there's nothing to round.
+    charge =
+      recipe.fee_per_load.units * loads + recipe.price_per_million_reads.units * (missing / million)
     if sample.max_extra_charge is some(limit) {
       if sample.extra_paid.units + charge > limit.units { obstacles.push(:over_agreed_limit) }
     } else {
@@ -183,7 +185,7 @@ fn model(records: Records, sample: Sample) -> Expected {
 }
 
 // The runs are those that the sample was on.
-fn model_ground(sample: Sample, recipe: Recipe, runs: [Run]) -> Ground {
+fn model_ground(contract: Contract, sample: Sample, recipe: Recipe, runs: [Run]) -> Ground {
   if runs.filter(run => run.outcome == :failed).max_by(run => run.date) is some(lost) {
     // The sample would still be short if it had had each run that was booked later all to itself.
     at_best = runs.filter(run => run.outcome == :accepted).sum(run => {
@@ -195,7 +197,8 @@ fn model_ground(sample: Sample, recipe: Recipe, runs: [Run]) -> Ground {
   }
 
   is_poor = sample.incoming_check is some(found)
-    and (found.concentration < 0.001 or found.integrity < 0.002)
+    and (found.concentration < contract.min_concentration
+      or found.integrity < contract.min_integrity)
   if sample.is_own_risk { :waiver } else if is_poor { :failed_check } else { :center_risk }
 }
 

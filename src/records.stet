@@ -72,7 +72,7 @@ pub data Sample {
   where prepaid.checked_add(extra_paid) is not none, "the payments are too large to add up",
     (refunded else 0) - extra_paid <= prepaid, "more was refunded than was paid"
 
-// A refund rules out any repeat. Records may say "nothing" as 0, which mustn't.
+// True if money has come back, which rules out any repeat. A `refunded` of 0 is the same as none.
 pub fn Sample.is_refunded(self) -> Bool { @refunded is some(amount) and amount > 0 }
 
 // What the center holds for this sample.

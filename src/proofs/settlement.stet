@@ -184,7 +184,7 @@ proof fn none_is_harmed(orders: [SettledOrder], runs: [TopUpRun], records: Recor
   }
 }
 
-// Only a margin is ever cut, since a sample isn't repeated without room for its missing reads.
+// A cut takes only from the margin, since a repeat has enough loads to hold its missing reads.
 proof fn repeat_is_covered(decision: Decision, sample: Sample, records: Records) {
   require is_decided(decision, sample, records)
 
