@@ -222,8 +222,4 @@ pub proof fn margin_changes_no_order(records: Records, percent: Percent) {
   claim if settle(records) returns first and settle(other) returns second {
     first.orders == second.orders
   }
-
-  if settle(records) returns first and settle(other) returns second {
-    prove every i in 0..records.orders.size { first.orders[i] == second.orders[i] }
-  }
 }

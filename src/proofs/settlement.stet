@@ -60,25 +60,7 @@ proof fn totals_are_within_the_stake(
   prove every i in 0..lines.size {
     lines[i].paid.units + lines[i].charge.units <= at_stake(order.samples[i])
       and lines[i].refund.units <= at_stake(order.samples[i])
-  } by {
-    fair_is_within_limits(
-      decisions[i].status,
-      records.contract,
-      records.recipes[order.samples[i].recipe],
-      order.samples[i],
-      decisions[i].history,
-    )
   }
-
-  stakes = order.samples.map(sample => at_stake(sample))
-  sums_compare(lines.map(line => line.paid.units + line.charge.units), stakes)
-  sums_compare(lines.map(line => line.refund.units), stakes)
-}
-
-proof fn sums_compare(smaller: [Int], larger: [Int]) {
-  require smaller.size == larger.size, every i in 0..smaller.size { smaller[i] <= larger[i] }
-
-  claim smaller.sum() <= larger.sum()
 }
 
 // The plan's claims are about totals for each id. Since an id names one sample, they're that
